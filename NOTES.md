@@ -1,0 +1,17 @@
+# Notes
+
+## Open questions
+- **Should abandoned firmware be started when nothing else is left?** The spec says that it has to be
+  abandoned, with no exception, so it isn't. If the other slot is damaged or empty, the library names
+  no slot, and the bootloader has to fetch new firmware or wait for a technician.
+- **Should a power cut during a trial count as a failed try?** It looks the same as a crash, so it
+  counts. Five cuts in a row, each before the health report, abandon firmware that may have been good.
+
+## Rules that must always hold
+1. The pump never starts a damaged image.
+2. The only proven firmware is never offered to be overwritten.
+3. New firmware that keeps failing is abandoned, even if it never reports anything, and isn't started
+   again.
+4. A power cut during a journal write loses nothing that was known before it.
+5. As long as one slot holds intact, proven firmware, the pump has something to start.
+6. Firmware only counts as proven once that very image was started and reported healthy.

@@ -1,0 +1,1 @@
+// Supervises a pump's firmware updates, for a bootloader written in C.
