@@ -1,0 +1,137 @@
+// One record of the journal, as 64 bytes. Numbers are little-endian.
+//
+//    0  format           1  newest slot       2  standing of A     3  standing of B
+//    4  sequence         8  image in A       16  image in B       24  image being downloaded
+//   32  download's size 36  bytes received   40  download's slot  41  zeros
+//   58  CRC-32 of bytes 0 to 57              62  shortfall of bytes 0 to 61
+
+must not panic
+
+import ./state { Download, Entry, Slot, Standing, State, Tries }
+
+export const record_size = 64
+
+const format = 1
+const crc_at = 58
+const shortfall_at = 62
+
+// Of two records, the one with the higher sequence was written later.
+pub data Record { sequence: u32, state: State }
+
+pub fn encode(record: Record) -> [u8; record_size] {
+  var bytes = [u8(0); record_size]
+  state = record.state
+  bytes[0] = format
+  bytes[1] = slot_code(state.newest)
+  bytes.store_le32(4, record.sequence)
+
+  if state.a is some(entry) {
+    bytes[2] = standing_code(entry.standing)
+    bytes.store_le64(8, entry.image)
+  }
+
+  if state.b is some(entry) {
+    bytes[3] = standing_code(entry.standing)
+    bytes.store_le64(16, entry.image)
+  }
+
+  if state.download is some(download) {
+    bytes.store_le64(24, download.image)
+    bytes.store_le32(32, download.size)
+    bytes.store_le32(36, download.received)
+    bytes[40] = slot_code(download.slot)
+  }
+
+  bytes.store_le32(crc_at, crc32(bytes[..crc_at]))
+  bytes.store_le16(shortfall_at, u16(shortfall(bytes[..shortfall_at])))
+  bytes
+}
+
+// Returns none for anything but a whole record, such as blank flash or a write that was cut short.
+pub fn decode(bytes: [u8]) -> Record? {
+  if bytes.size != record_size or bytes[0] != format { return none }
+  if bytes.load_le16(shortfall_at) != shortfall(bytes[..shortfall_at]) { return none }
+  if bytes.load_le32(crc_at) != crc32(bytes[..crc_at]) { return none }
+
+  var state = State { newest: try slot_of(bytes[1]) }
+  if bytes[2] != absent {
+    state.a = Entry { image: bytes.load_le64(8), standing: try standing_of(bytes[2]) }
+  }
+
+  if bytes[3] != absent {
+    state.b = Entry { image: bytes.load_le64(16), standing: try standing_of(bytes[3]) }
+  }
+
+  if bytes[40] != absent {
+    (size, received) = (bytes.load_le32(32), bytes.load_le32(36))
+    if received > size { return none }
+    slot = try slot_of(bytes[40])
+    state.download = Download { slot, image: bytes.load_le64(24), size, received }
+  }
+
+  Record { sequence: bytes.load_le32(4), state }
+}
+
+// Returns how far the bytes are below 0xff, in total.
+//
+// A write or an erase that's cut short leaves bits at 1 that the record has at 0. That can only
+// lower the shortfall of the bytes, and only raise the one that's stored, so they never agree. The
+// CRC catches other damage, but could pass a torn record by chance.
+fn shortfall(bytes: [u8]) -> Int {
+  require bytes.size <= record_size
+
+  var total = 0
+  for at, byte in bytes {
+    invariant 0 <= total <= 255 * at
+
+    total += 255 - byte
+  }
+
+  total
+}
+
+// This is the usual CRC-32. The one in std would add over 30 KB of tables to a bootloader.
+fn crc32(bytes: [u8]) -> u32 {
+  var register: u32 = 0xffff_ffff
+  for byte in bytes {
+    register ^= u32(byte)
+    for _ in 0..8 {
+      register = if (register & 1) == 1 { (register >> 1) ^ 0xedb8_8320 } else { register >> 1 }
+    }
+  }
+
+  ~register
+}
+
+// The code for a slot that has no entry, or for no download.
+const absent = 0
+
+fn slot_code(slot: Slot) -> u8 {
+  if slot == :a { 1 } else { 2 }
+}
+
+table slot_of(code: u8) -> Slot? {
+  1    => :a
+  2    => :b
+  else => none
+}
+
+const untried_code = 16
+
+fn standing_code(standing: Standing) -> u8 {
+  match standing {
+    :proven => 1
+    :abandoned(:silent) => 2
+    :abandoned(:unhealthy) => 3
+    :on_trial(tries) => u8(untried_code + tries)
+  }
+}
+
+fn standing_of(code: u8) -> Standing? {
+  match code {
+    1 => :proven
+    2 => :abandoned(:silent)
+    3 => :abandoned(:unhealthy)
+    else => :on_trial(try Tries.of(Int(code) - untried_code))
+  }
+}

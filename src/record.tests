@@ -1,0 +1,59 @@
+import codec
+import crc
+
+const sample = Record {
+  sequence: 0x0102_0304,
+  state: State {
+    a: Entry { image: 0xa1a2_a3a4_a5a6_a7a8, standing: :proven },
+    b: Entry { image: 0xb1b2_b3b4_b5b6_b7b8, standing: :on_trial(2) },
+    newest: :b,
+    download: Download { slot: :b, image: 0xc1c2_c3c4_c5c6_c7c8, size: 0x9000, received: 0x1000 },
+  },
+}
+
+// Pumps in the field hold these bytes, so the layout mustn't change by accident.
+test "a record has the documented layout" {
+  bytes = encode(sample)
+  expect codec.hex(bytes[..32])
+    == "0102011204030201a8a7a6a5a4a3a2a1b8b7b6b5b4b3b2b1c8c7c6c5c4c3c2c1"
+  expect codec.hex(bytes[32..])
+    == "0090000000100000020000000000000000000000000000000000a09bb0989129"
+}
+
+test "a record reads back as it was written" (record: Record) {
+  expect decode(encode(record)) == record
+}
+
+test "blank, zeroed or missing bytes aren't a record" {
+  expect decode([each(u8(0), 0xff); record_size]) is none
+  expect decode(encode(sample)[..each(0..record_size)]) is none
+}
+
+test "a record with unwritten bits isn't read" (record: Record, unwritten: [u8; record_size]) {
+  var bytes = encode(record)
+  for at in 0..record_size { bytes[at] |= unwritten[at] }
+  expect bytes == encode(record) or decode(bytes) is none
+}
+
+test "a record with one or two flipped bits isn't read" {
+  whole = encode(sample)
+  for first in 0..record_size * 8 {
+    for second in first..record_size * 8 {
+      var bytes = copy whole
+      bytes[first / 8] ^= u8(1 << (first % 8))
+      if second != first { bytes[second / 8] ^= u8(1 << (second % 8)) }
+      expect decode(bytes) is none
+    }
+  }
+}
+
+test "a record with good checksums and a meaningless field isn't read" {
+  (at, value) = each((0, 2), (1, 0), (1, 3), (2, 4), (3, 15), (3, 22), (39, 1), (40, 3))
+  var bytes = encode(sample)
+  bytes[at] = u8(value)
+  bytes.store_le32(crc_at, crc32(bytes[..crc_at]))
+  bytes.store_le16(shortfall_at, u16(shortfall(bytes[..shortfall_at])))
+  expect decode(bytes) is none
+}
+
+test "the CRC is the standard one" (bytes: [u8]) { expect crc32(bytes) == crc.crc32(0, bytes) }
