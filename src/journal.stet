@@ -1,0 +1,87 @@
+// The journal is two flash sectors of the same size, each a row of cells that hold one record.
+//
+// Only the newest record counts. Records are added to one sector until it's full, and then the
+// other is erased and takes over. So no write or erase ever touches the newest record.
+
+must not panic
+
+import ./record { Record, decode, encode, record_size }
+import ./state { State }
+
+pub type Journal { bytes: [u8] } where is_journal_size(bytes.size)
+
+// What the caller has to do to the flash to add a record.
+pub data Write {
+  // Where the record goes, in bytes from the start of the journal.
+  offset: Size,
+  // Whether to erase the sector that starts at `offset` first.
+  erase_first: Bool,
+  bytes: [u8; record_size],
+}
+
+data Found { cell: Size, record: Record }
+
+fn is_journal_size(size: Int) -> Bool { size > 0 and size % (2 * record_size) == 0 }
+
+// Returns none if the bytes can't be two sectors of whole cells.
+pub fn Journal.of(bytes: [u8]) -> Journal? {
+  if is_journal_size(bytes.size) { Journal { bytes } } else { none }
+}
+
+// Returns what's known, which is nothing if no record can be read.
+pub fn Journal.state(self) -> State {
+  if @newest() is some(found) { found.record.state } else { State {} }
+}
+
+// Plans the write that makes `state` the journal's. Returns none if the sequence numbers have run
+// out, which takes far more erases than flash survives.
+pub fn Journal.append(self, state: State) -> Write? {
+  newest = @newest() else return write_at(0, true, Record { sequence: 0, state })
+
+  sector_end = if newest.cell < @sector_cells() { @sector_cells() } else { @cells() }
+  cell = @first_blank(newest.cell + 1, sector_end)
+
+  // A cell that's skipped uses up a number. It may hold a weakly written record, which mustn't tie
+  // with this one if it becomes readable later.
+  sequence = try u32.of(Int(newest.record.sequence) + (cell - newest.cell))
+
+  // The other sector is erased even if it looks blank, since an erase that was cut short can too.
+  write_at(if cell == @cells() { 0 } else { cell }, cell == sector_end, Record { sequence, state })
+}
+
+fn write_at(cell: Size, erase_first: Bool, record: Record) -> Write {
+  require cell <= (1 << 56) / record_size
+
+  Write { offset: cell * record_size, erase_first, bytes: encode(record) }
+}
+
+fn Journal.newest(self) -> Found? {
+  var newest: Found? = none
+  for cell in 0..@cells() {
+    record = decode(@cell(cell)) else continue
+    if newest is some(found) and found.record.sequence >= record.sequence { continue }
+    newest = Found { cell, record }
+  }
+
+  newest
+}
+
+// Returns `end` if no cell before it is blank.
+fn Journal.first_blank(self, start: Size, end: Size) -> Size {
+  require start <= end <= @cells()
+
+  for cell in start..end {
+    if @cell(cell).all(byte => byte == 0xff) { return cell }
+  }
+
+  end
+}
+
+fn Journal.cell(self, cell: Size) -> [u8] {
+  require cell < @cells()
+
+  @bytes[cell * record_size..(cell + 1) * record_size]
+}
+
+fn Journal.cells(self) -> Size { @bytes.size / record_size }
+fn Journal.sector_cells(self) -> Size { @cells() / 2 }
