@@ -36,3 +36,22 @@ pub data State { a: Entry? = none, b: Entry? = none, newest: Slot = :a, download
 pub fn State.entry(self, slot: Slot) -> Entry? {
   if slot == :a { @a } else { @b }
 }
+
+pub fn State.set_entry(edit self, slot: Slot, entry: Entry) {
+  if slot == :a { @a = entry } else { @b = entry }
+}
+
+// Returns none unless this is the image that was recorded for the slot.
+pub fn State.standing(self, slot: Slot, image: ImageId) -> Standing? {
+  entry = try @entry(slot)
+  if entry.image == image { entry.standing } else { none }
+}
+
+// Whether the image has no future: it's abandoned, or will be unless its last try reports in.
+pub fn Standing.is_spent(self) -> Bool {
+  match self {
+    :on_trial(tries) => tries == max_tries
+    :proven => false
+    :abandoned(_) => true
+  }
+}

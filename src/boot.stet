@@ -1,0 +1,76 @@
+// Chooses the slot to start.
+
+must not panic
+
+import ./reasons { Reason }
+import ./slots { Checks, condition }
+import ./state { Entry, Slot, State, max_tries }
+
+// The slot to start, or none if nothing may be started.
+pub data Choice { slot: Slot?, reason: Reason }
+
+// Makes the choice for one boot. It only holds once the changes to `state` are saved, because a try
+// has to be counted before firmware gets the chance to crash.
+pub fn choose(edit state: State, checks: Checks) -> Choice {
+  abandon_if_silent(edit state, :a)
+  abandon_if_silent(edit state, :b)
+
+  slot = best_slot(state, checks) else {
+    is_all_damaged = checks.a == :damaged and checks.b == :damaged
+    return Choice {
+      slot: none,
+      reason: if is_all_damaged { :all_damaged } else { :only_abandoned },
+    }
+  }
+
+  :intact(image) = checks.of(slot) else never
+  match state.standing(slot, image) {
+    some(:proven) => Choice { slot, reason: why_proven(state, slot) }
+    some(:on_trial(tries)) => {
+      state.set_entry(slot, Entry { image, standing: :on_trial(tries + 1) })
+      Choice { slot, reason: if tries + 1 == max_tries { :last_try } else { :trial } }
+    }
+    some(:abandoned(_)) => never
+    none => {
+      state.set_entry(slot, Entry { image, standing: :on_trial(1) })
+      state.newest = slot
+      Choice { slot, reason: :unknown_image }
+    }
+  }
+}
+
+// Makes the choice for a boot at which nothing can be saved. A try that isn't counted could repeat
+// forever, so this only takes proven firmware.
+pub fn choose_unsaved(state: State, checks: Checks) -> Choice {
+  order = [state.newest, state.newest.other()]
+  slot = order.first_where(each_slot => condition(state, checks, each_slot) == :proven)
+  Choice { slot, reason: :journal_failed }
+}
+
+// The pump is booting again, so a last try that hasn't reported by now never will.
+fn abandon_if_silent(edit state: State, slot: Slot) {
+  if state.entry(slot) is some(entry) and entry.standing == :on_trial(max_tries) {
+    state.set_entry(slot, Entry { ..entry, standing: :abandoned(:silent) })
+  }
+}
+
+// Firmware that the journal knows comes before an unknown image, and then newer before older.
+fn best_slot(state: State, checks: Checks) -> Slot? {
+  (newer, older) = (state.newest, state.newest.other())
+  match (condition(state, checks, newer), condition(state, checks, older)) {
+    (:proven | :on_trial, _) => newer
+    (_, :proven | :on_trial) => older
+    (:unknown, _) => newer
+    (_, :unknown) => older
+    (:damaged | :spent, :damaged | :spent) => none
+  }
+}
+
+fn why_proven(state: State, slot: Slot) -> Reason {
+  if slot == state.newest { return :proven }
+  match state.entry(state.newest)?.standing {
+    some(:abandoned(:silent)) => :newer_silent
+    some(:abandoned(:unhealthy)) => :newer_unhealthy
+    else => :newer_damaged
+  }
+}

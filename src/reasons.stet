@@ -1,0 +1,28 @@
+// What the library tells a technician.
+
+must not panic
+
+// Why the library decided as it did.
+pub table Reason  | text: Str {
+  proven          | "The firmware is proven."
+  trial           | "New firmware is on trial."
+  last_try        | "New firmware is on its last try."
+  unknown_image   | "No known firmware is usable, so an image with no history is on trial."
+  newer_damaged   | "The newer firmware is damaged or was replaced, so the proven one is in use."
+  newer_silent    | "The newer firmware used up its tries without a report, and was abandoned."
+  newer_unhealthy | "The newer firmware reported a fault, and was abandoned."
+  journal_failed  | "The journal can't be written, so only proven firmware may start."
+  all_damaged     | "Neither slot has an intact image. Install new firmware."
+  only_abandoned  | "The only intact firmware failed its trial. Install new firmware."
+}
+
+// Why a call was refused. Nothing is to be written then, to the journal or to a slot.
+pub table Refusal  | text: Str {
+  bad_journal_size | "The journal has to be two equal sectors, each a multiple of 64 bytes."
+}
+
+// Returns a sentence in ASCII, which lasts as long as the program and has no zero byte after it.
+export fn Reason.explain(self) -> Str { @text }
+
+// Returns a sentence in ASCII, which lasts as long as the program and has no zero byte after it.
+export fn Refusal.explain(self) -> Str { @text }
