@@ -1,7 +1,7 @@
 import ./src/flash { Flash }
 import ./src/record { Record }
 import ./src/slots { Check }
-import ./src/state { Entry, Slot, Standing, State }
+import ./src/state { Entry, Standing }
 
 const old_image: u64 = 100
 const new_image: u64 = 200
@@ -99,4 +99,55 @@ fn worn_out(flash: Flash) -> Flash {
 test "a journal that's out of sequence numbers still starts proven firmware" {
   var flash = worn_out(updated(:on_trial(0)))
   expect power_on(edit flash) == Choice { slot: :a, reason: :journal_failed }
+}
+
+fn save(edit flash: Flash, outcome: Outcome) -> Reason {
+  if outcome.write is some(write) { flash.apply(write) }
+  outcome.reason
+}
+
+fn report(edit flash: Flash, slot: Slot, image: ImageId, verdict: Health) -> Reason {
+  outcome = report_health(flash.bytes, slot, image, verdict)
+  save(edit flash, outcome)
+}
+
+test "a healthy report on any try proves the firmware" {
+  var flash = updated(:on_trial(0))
+  for _ in 0..each(1..=5) { _ = power_on(edit flash) }
+  expect report(edit flash, :b, new_image, :healthy) == :passed_trial
+  for _ in 0..9 {
+    expect power_on(edit flash) == Choice { slot: :b, reason: :proven }
+  }
+}
+
+test "an unhealthy report abandons the firmware at once" {
+  var flash = updated(:on_trial(1))
+  expect report(edit flash, :b, new_image, :unhealthy) == :failed_trial
+  expect power_on(edit flash) == Choice { slot: :a, reason: :newer_unhealthy }
+}
+
+test "reports can't change proven firmware" {
+  flash = updated(:proven)
+  expect report_health(flash.bytes, :b, new_image, :healthy)
+    == Outcome { write: none, reason: :proven }
+  expect report_health(flash.bytes, :b, new_image, :unhealthy) fails :not_on_trial
+}
+
+test "a report is refused unless that image was started from that slot" {
+  verdict = each(Health.all)
+  expect report_health(updated(:on_trial(0)).bytes, :b, new_image, verdict) fails :not_on_trial
+  expect report_health(updated(:on_trial(1)).bytes, :b, old_image, verdict) fails :not_on_trial
+  expect report_health(updated(:on_trial(1)).bytes, :a, new_image, verdict) fails :not_on_trial
+  expect report_health(Flash().bytes, :a, old_image, verdict) fails :not_on_trial
+}
+
+test "a late report doesn't bring abandoned firmware back" {
+  var flash = updated(:on_trial(5))
+  expect power_on(edit flash).slot == :a
+  expect report_health(flash.bytes, :b, new_image, :healthy) fails :not_on_trial
+}
+
+test "a report that can't be recorded is refused" {
+  flash = worn_out(updated(:on_trial(1)))
+  expect report_health(flash.bytes, :b, new_image, :healthy) fails :journal_worn_out
 }

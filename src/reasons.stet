@@ -14,11 +14,15 @@ pub table Reason  | text: Str {
   journal_failed  | "The journal can't be written, so only proven firmware may start."
   all_damaged     | "Neither slot has an intact image. Install new firmware."
   only_abandoned  | "The only intact firmware failed its trial. Install new firmware."
+  passed_trial    | "The new firmware reported that it's healthy, and is now proven."
+  failed_trial    | "The new firmware reported a fault, and is abandoned. Restart the pump."
 }
 
 // Why a call was refused. Nothing is to be written then, to the journal or to a slot.
 pub table Refusal  | text: Str {
   bad_journal_size | "The journal has to be two equal sectors, each a multiple of 64 bytes."
+  journal_worn_out | "The journal has run out of sequence numbers."
+  not_on_trial     | "The report is about firmware that isn't running on trial."
 }
 
 // Returns a sentence in ASCII, which lasts as long as the program and has no zero byte after it.
