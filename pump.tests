@@ -151,3 +151,126 @@ test "a report that can't be recorded is refused" {
   flash = worn_out(updated(:on_trial(1)))
   expect report_health(flash.bytes, :b, new_image, :healthy) fails :journal_worn_out
 }
+
+const next = Firmware { image: 300, size: 9000 }
+const a_erased = Checks { ..both_intact, a: :damaged }
+const next_in_a = Checks { ..both_intact, a: :intact(next.image) }
+
+// Returns the slot that's offered, and where to resume.
+fn begin(edit flash: Flash, checks: Checks, running: Slot?, firmware: Firmware) -> (Slot, u32) {
+  offer = begin_download(flash.bytes, checks, running, firmware)
+  flash.apply(offer.write)
+  (offer.slot, offer.resume_at)
+}
+
+fn progress(edit flash: Flash, image: ImageId, received: u32) {
+  outcome = report_progress(flash.bytes, image, received)
+  _ = save(edit flash, outcome)
+}
+
+fn finish(edit flash: Flash, checks: Checks, image: ImageId) -> Reason {
+  outcome = finish_download(flash.bytes, checks, image)
+  save(edit flash, outcome)
+}
+
+// B is proven, and 4096 bytes of `next` are in A.
+fn downloading() -> Flash {
+  var flash = updated(:proven)
+  _ = begin(edit flash, both_intact, :b, next)
+  progress(edit flash, next.image, 4096)
+  flash
+}
+
+test "a download replaces the older firmware, and then goes on trial" {
+  var flash = updated(:proven)
+  expect begin(edit flash, both_intact, each(some(Slot.b), none), next) == (:a, 0)
+  expect finish(edit flash, next_in_a, next.image) == :download_ready
+  expect power_on(edit flash, next_in_a) == Choice { slot: :a, reason: :trial }
+}
+
+test "a download resumes after a restart" {
+  var flash = downloading()
+  expect power_on(edit flash, a_erased) == Choice { slot: :b, reason: :download_paused }
+  expect begin(edit flash, a_erased, each(some(Slot.b), none), next) == (:a, 4096)
+}
+
+test "other firmware, or the other slot, starts from the beginning" {
+  var flash = downloading()
+  other = each(Firmware { ..next, image: 301 }, Firmware { ..next, size: 9001 })
+  expect begin(edit flash, a_erased, :b, other) == (:a, 0)
+  expect begin(edit flash, Checks { ..both_intact, b: :damaged }, :a, other) == (:b, 0)
+}
+
+test "a damaged or wrong download isn't tried, and starts again" {
+  var flash = downloading()
+  checks = Checks { ..both_intact, a: each(Check.damaged, :intact(999)) }
+  expect finish(edit flash, checks, next.image) == :download_damaged
+  expect power_on(edit flash, checks).slot == :b
+  expect begin(edit flash, checks, :b, next) == (:a, 0)
+}
+
+test "reports have to match the download" {
+  flash = downloading()
+  expect report_progress(flash.bytes, next.image, 9000).write is not none
+  expect report_progress(flash.bytes, next.image, 4096).write is none
+  expect report_progress(flash.bytes, next.image, 9001) fails :past_the_end
+  expect report_progress(flash.bytes, 301, 1) fails :no_such_download
+  expect finish_download(flash.bytes, next_in_a, 301) fails :no_such_download
+  expect finish_download(updated(:proven).bytes, next_in_a, next.image) fails :no_such_download
+}
+
+test "firmware on trial can't overwrite the only proven one" {
+  flash = updated(:on_trial(each(1, 5)))
+  expect begin_download(flash.bytes, both_intact, :b, next) fails :only_proven
+  expect begin_download(flash.bytes, both_intact, none, next).slot == :b
+}
+
+test "proven firmware isn't offered if the other proven one has decayed" {
+  flash = updated(:proven)
+  checks = Checks { ..both_intact, b: each(Check.damaged, :intact(999)) }
+  expect begin_download(flash.bytes, checks, :b, next) fails :only_proven
+  expect begin_download(flash.bytes, checks, none, next).slot == :b
+}
+
+test "with a lost journal, no intact image is offered" {
+  running = each(none, some(Slot.a), some(Slot.b))
+  expect begin_download(Flash().bytes, both_intact, running, next) fails :only_fallback
+}
+
+test "a pump with nothing to start can still download" {
+  var flash = updated(:abandoned(:silent))
+  expect begin(edit flash, a_erased, none, next) == (:a, 0)
+  expect finish(edit flash, next_in_a, next.image) == :download_ready
+  expect power_on(edit flash, next_in_a).slot == :a
+}
+
+test "abandoned firmware isn't downloaded again" {
+  flash = updated(each(Standing.abandoned(:silent), :abandoned(:unhealthy), :on_trial(5)))
+  again = Firmware { image: new_image, size: 9000 }
+  expect begin_download(flash.bytes, both_intact, :a, again) fails :image_abandoned
+}
+
+test "a download that erased nothing leaves the slot's image as it stood" {
+  var good = downloading(), bad = updated(:abandoned(:silent))
+  expect power_on(edit good, Checks { ..both_intact, b: :damaged }).slot == :a
+  expect begin(edit bad, both_intact, :a, next) == (:b, 0)
+  expect power_on(edit bad, a_erased).slot is none
+}
+
+test "downloading an image again gives it no more tries" {
+  var flash = updated(:on_trial(4))
+  _ = begin(edit flash, both_intact, none, Firmware { image: new_image, size: 9000 })
+  var unfinished = copy flash
+  expect finish(edit flash, both_intact, new_image) == :download_ready
+  expect power_on(edit flash) == Choice { slot: :b, reason: :last_try }
+
+  _ = power_on(edit unfinished)
+  expect finish_download(unfinished.bytes, both_intact, new_image) fails :image_abandoned
+}
+
+test "downloading the older proven image goes back to it" {
+  var flash = updated(:proven)
+  _ = begin(edit flash, both_intact, :b, Firmware { image: old_image, size: 9000 })
+  expect finish(edit flash, both_intact, old_image) == :download_ready
+  expect power_on(edit flash) == Choice { slot: :a, reason: :proven }
+}

@@ -67,6 +67,7 @@ fn best_slot(state: State, checks: Checks) -> Slot? {
 }
 
 fn why_proven(state: State, slot: Slot) -> Reason {
+  if state.download?.slot == slot.other() { return :download_paused }
   if slot == state.newest { return :proven }
   match state.entry(state.newest)?.standing {
     some(:abandoned(:silent)) => :newer_silent

@@ -3,19 +3,25 @@
 must not panic
 
 // Why the library decided as it did.
-pub table Reason  | text: Str {
-  proven          | "The firmware is proven."
-  trial           | "New firmware is on trial."
-  last_try        | "New firmware is on its last try."
-  unknown_image   | "No known firmware is usable, so an image with no history is on trial."
-  newer_damaged   | "The newer firmware is damaged or was replaced, so the proven one is in use."
-  newer_silent    | "The newer firmware used up its tries without a report, and was abandoned."
-  newer_unhealthy | "The newer firmware reported a fault, and was abandoned."
-  journal_failed  | "The journal can't be written, so only proven firmware may start."
-  all_damaged     | "Neither slot has an intact image. Install new firmware."
-  only_abandoned  | "The only intact firmware failed its trial. Install new firmware."
-  passed_trial    | "The new firmware reported that it's healthy, and is now proven."
-  failed_trial    | "The new firmware reported a fault, and is abandoned. Restart the pump."
+pub table Reason   | text: Str {
+  proven           | "The firmware is proven."
+  trial            | "New firmware is on trial."
+  last_try         | "New firmware is on its last try."
+  unknown_image    | "No known firmware is usable, so an image with no history is on trial."
+  newer_damaged    | "The newer firmware is damaged or was replaced, so the proven one is in use."
+  newer_silent     | "The newer firmware used up its tries without a report, and was abandoned."
+  newer_unhealthy  | "The newer firmware reported a fault, and was abandoned."
+  journal_failed   | "The journal can't be written, so only proven firmware may start."
+  all_damaged      | "Neither slot has an intact image. Install new firmware."
+  only_abandoned   | "The only intact firmware failed its trial. Install new firmware."
+  passed_trial     | "The new firmware reported that it's healthy, and is now proven."
+  failed_trial     | "The new firmware reported a fault, and is abandoned. Restart the pump."
+  download_started | "The download starts from its beginning."
+  download_resumed | "The download carries on from where it stopped."
+  progress_noted   | "The download's progress is noted."
+  download_ready   | "The download is intact. Restart the pump to start it."
+  download_damaged | "The download is damaged or is the wrong image, and has to start again."
+  download_paused  | "A download is unfinished, so the proven firmware is in use."
 }
 
 // Why a call was refused. Nothing is to be written then, to the journal or to a slot.
@@ -23,6 +29,11 @@ pub table Refusal  | text: Str {
   bad_journal_size | "The journal has to be two equal sectors, each a multiple of 64 bytes."
   journal_worn_out | "The journal has run out of sequence numbers."
   not_on_trial     | "The report is about firmware that isn't running on trial."
+  only_proven      | "The download would overwrite the only proven firmware."
+  only_fallback    | "No firmware is proven, and the download would overwrite one that may work."
+  image_abandoned  | "That firmware has already failed its trial on this pump."
+  no_such_download | "That firmware isn't being downloaded."
+  past_the_end     | "More bytes were reported than the firmware has."
 }
 
 // Returns a sentence in ASCII, which lasts as long as the program and has no zero byte after it.

@@ -1,0 +1,74 @@
+// Decides where a download may go, and follows it until the image is ready for its trial.
+
+must not panic
+
+import ./reasons { Reason, Refusal }
+import ./slots { Checks, condition }
+import ./state { Download, Entry, ImageId, Slot, State }
+
+// The firmware to download. Its size is in bytes.
+pub data Firmware { image: ImageId, size: u32 }
+
+// Starts the download, or takes it up where it stopped, and returns it.
+pub fn begin(edit state: State, checks: Checks, running: Slot?, firmware: Firmware) -> Download {
+  // Otherwise an updater could go on fetching the firmware that has just failed.
+  if has_failed(state, :a, firmware.image) or has_failed(state, :b, firmware.image) {
+    fail Refusal.image_abandoned
+  }
+
+  slot = if running is some(in_use) { in_use.other() } else { idle_target(state, checks) }
+  if not can_spare(state, checks, slot) {
+    is_proven = condition(state, checks, slot) == :proven
+    fail if is_proven { Refusal.only_proven } else { Refusal.only_fallback }
+  }
+
+  fresh = Download { slot, image: firmware.image, size: firmware.size, received: 0 }
+  if state.download is some(earlier) and Download { ..earlier, received: 0 } == fresh {
+    return earlier
+  }
+
+  state.download = fresh
+  fresh
+}
+
+pub fn advance(edit state: State, image: ImageId, received: u32) {
+  download = current(state, image)
+  if received > download.size { fail Refusal.past_the_end }
+  state.download = Download { ..download, received }
+}
+
+pub fn finish(edit state: State, checks: Checks, image: ImageId) -> Reason {
+  slot = current(state, image).slot
+  if has_failed(state, slot, image) { fail Refusal.image_abandoned }
+
+  // There's no telling which part of a bad download is wrong, so its progress goes too.
+  state.download = none
+  if checks.of(slot) != :intact(image) { return :download_damaged }
+
+  // The same image again keeps its standing, so it neither loses its proof nor gains tries.
+  standing = state.standing(slot, image) else :on_trial(0)
+  state.set_entry(slot, Entry { image, standing })
+  state.newest = slot
+  :download_ready
+}
+
+// Until some firmware is proven, any image that could still be started may be the only good one.
+fn can_spare(state: State, checks: Checks, slot: Slot) -> Bool {
+  condition(state, checks, slot) is :damaged | :spent
+    or condition(state, checks, slot.other()) == :proven
+}
+
+// With no firmware running, prefers the slot of an unfinished download, and then the older one.
+fn idle_target(state: State, checks: Checks) -> Slot {
+  preferred = state.download?.slot else state.newest.other()
+  if can_spare(state, checks, preferred) { preferred } else { preferred.other() }
+}
+
+fn has_failed(state: State, slot: Slot, image: ImageId) -> Bool {
+  state.standing(slot, image) is some(standing) and standing.is_spent()
+}
+
+fn current(state: State, image: ImageId) -> Download {
+  if state.download is some(download) and download.image == image { return download }
+  fail Refusal.no_such_download
+}
