@@ -11,7 +11,7 @@ pub table Reason   | text: Str {
   newer_damaged    | "The newer firmware is damaged or was replaced, so the proven one is in use."
   newer_silent     | "The newer firmware used up its tries without a report, and was abandoned."
   newer_unhealthy  | "The newer firmware reported a fault, and was abandoned."
-  journal_failed   | "The journal can't be written, so only proven firmware may start."
+  journal_failed   | "The journal can't be written, so no update or trial is possible."
   all_damaged      | "Neither slot has an intact image. Install new firmware."
   only_abandoned   | "The only intact firmware failed its trial. Install new firmware."
   passed_trial     | "The new firmware reported that it's healthy, and is now proven."
@@ -21,7 +21,7 @@ pub table Reason   | text: Str {
   progress_noted   | "The download's progress is noted."
   download_ready   | "The download is intact. Restart the pump to start it."
   download_damaged | "The download is damaged or is the wrong image, and has to start again."
-  download_paused  | "A download is unfinished, so the proven firmware is in use."
+  download_paused  | "The firmware is proven, and a download is unfinished."
 }
 
 // Why a call was refused. Nothing is to be written then, to the journal or to a slot.

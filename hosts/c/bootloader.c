@@ -1,0 +1,90 @@
+#include "bootloader.h"
+
+#include <string.h>
+
+static pump_Bytes journal(void) { return (pump_Bytes){board_flash(), JOURNAL_SIZE}; }
+
+static pump_Checks check_slots(void) {
+  return (pump_Checks){.a = board_check(pump_Slot_a), .b = board_check(pump_Slot_b)};
+}
+
+// Worn flash can fail without saying so, so a record only counts once it reads back.
+static bool save(const pump_Write *write) {
+  if (write->erase_first) board_erase(write->offset);
+  board_program(write->offset, write->bytes.data, pump_record_size);
+  return memcmp(board_flash() + write->offset, write->bytes.data, pump_record_size) == 0;
+}
+
+// Returns whether a report was accepted and has taken effect.
+static bool carry_out(pump_OutcomeOrRefusal answer) {
+  if (answer.kind == pump_OutcomeOrRefusal_failed) {
+    board_log(pump_Refusal_explain(answer.failed));
+    return false;
+  }
+
+  if (answer.ok.write.is_some && !save(&answer.ok.write.value)) {
+    board_log(pump_Reason_explain(pump_Reason_journal_failed));
+    return false;
+  }
+
+  board_log(pump_Reason_explain(answer.ok.reason));
+  return true;
+}
+
+pump_SlotOrNone bootloader_choose(void) {
+  pump_Checks checks = check_slots();
+  pump_BootOrRefusal answer = pump_choose_boot(journal(), &checks);
+  if (answer.kind == pump_BootOrRefusal_failed) {
+    board_log(pump_Refusal_explain(answer.failed));
+    return (pump_SlotOrNone){.is_some = false};
+  }
+
+  bool is_saved = !answer.ok.write.is_some || save(&answer.ok.write.value);
+  pump_Choice choice = is_saved ? answer.ok.choice : answer.ok.if_write_fails;
+  board_log(pump_Reason_explain(choice.reason));
+  return choice.slot;
+}
+
+bool bootloader_report(pump_Slot running, uint64_t image, pump_Health health) {
+  return carry_out(pump_report_health(journal(), running, image, health));
+}
+
+// Each sector is erased just before it's written, since a power cut may have left part of it done.
+static bool fetch_rest(const pump_Offer *offer, pump_Firmware firmware) {
+  for (uint32_t done = offer->resume_at; done < firmware.size;) {
+    uint8_t chunk[SECTOR_SIZE];
+    uint32_t size = firmware.size - done < SECTOR_SIZE ? firmware.size - done : SECTOR_SIZE;
+    board_fetch(firmware.image, done, chunk, size);
+    board_erase(slot_address(offer->slot) + done);
+    board_program(slot_address(offer->slot) + done, chunk, size);
+    done += size;
+    if (!carry_out(pump_report_progress(journal(), firmware.image, done))) return false;
+  }
+
+  return true;
+}
+
+UpdateResult bootloader_update(pump_SlotOrNone running, pump_Firmware firmware) {
+  // The library doesn't know how large a slot is.
+  if (firmware.size > SLOT_SIZE) return UPDATE_REFUSED;
+
+  pump_Checks checks = check_slots();
+  pump_OfferOrRefusal offer = pump_begin_download(journal(), &checks, running, &firmware);
+  if (offer.kind == pump_OfferOrRefusal_failed) {
+    board_log(pump_Refusal_explain(offer.failed));
+    return UPDATE_REFUSED;
+  }
+
+  if (!save(&offer.ok.write)) {
+    board_log(pump_Reason_explain(pump_Reason_journal_failed));
+    return UPDATE_FAILED;
+  }
+
+  board_log(pump_Reason_explain(offer.ok.reason));
+  if (!fetch_rest(&offer.ok, firmware)) return UPDATE_FAILED;
+
+  checks = check_slots();
+  pump_OutcomeOrRefusal end = pump_finish_download(journal(), &checks, firmware.image);
+  bool is_ready = carry_out(end) && end.ok.reason == pump_Reason_download_ready;
+  return is_ready ? UPDATE_READY : UPDATE_FAILED;
+}

@@ -1,0 +1,19 @@
+// A small caller of the library. Each function logs the library's reason.
+#ifndef BOOTLOADER_H
+#define BOOTLOADER_H
+
+#include "board.h"
+
+// Returns the slot to jump to, or none if the pump needs new firmware.
+pump_SlotOrNone bootloader_choose(void);
+
+// Returns whether the report is on record.
+bool bootloader_report(pump_Slot running, uint64_t image, pump_Health health);
+
+typedef enum { UPDATE_READY, UPDATE_REFUSED, UPDATE_FAILED } UpdateResult;
+
+// Downloads firmware, or the rest of it. Restart the pump if it's ready, and try again later if it
+// failed.
+UpdateResult bootloader_update(pump_SlotOrNone running, pump_Firmware firmware);
+
+#endif

@@ -1,0 +1,184 @@
+#include "simulator.h"
+
+#include <setjmp.h>
+#include <stdio.h>
+#include <stdlib.h>
+#include <string.h>
+
+World world;
+bool sim_prints;
+
+static const char *const names[VERSION_COUNT] = {
+    "nothing", "v1", "v2", "v3", "firmware that crashes", "firmware with a fault"};
+
+static Cut planned_cut;
+static int writes;
+static jmp_buf power_failure;
+
+#define SAY(...) (sim_prints ? (void)printf(__VA_ARGS__) : (void)0)
+
+static void expect(bool holds, const char *rule) {
+  if (holds) return;
+  fprintf(stderr, "broken at write %d: %s\n", writes, rule);
+  abort();
+}
+
+static uint64_t next_random(uint64_t *state) {
+  *state = *state * 6364136223846793005u + 1442695040888963407u;
+  return *state >> 32;
+}
+
+uint32_t sim_random_below(uint32_t limit) { return next_random(&world.random) % limit; }
+
+// ---- Images ----
+
+// An image ends with a hash of the rest, which is also its id. A real one would be signed.
+enum { IMAGE_SIZE = SLOT_SIZE - 96, HASH_AT = IMAGE_SIZE - 8 };
+
+static uint8_t images[VERSION_COUNT][IMAGE_SIZE];
+
+static uint64_t word_at(const uint8_t *bytes) {
+  uint64_t word;
+  memcpy(&word, bytes, sizeof word);
+  return word;
+}
+
+static uint64_t hash(const uint8_t *image) {
+  uint64_t sum = 1;
+  for (size_t at = 0; at < HASH_AT; at += 8) {
+    sum = (sum ^ word_at(image + at)) * 0x9e3779b97f4a7c15u;
+    sum ^= sum >> 29;
+  }
+
+  return sum;
+}
+
+static uint64_t id_of(Version version) { return word_at(images[version] + HASH_AT); }
+
+static void build_images(void) {
+  for (Version version = V1; version < VERSION_COUNT; version++) {
+    uint64_t seed = version;
+    for (size_t at = 0; at < HASH_AT; at++) images[version][at] = next_random(&seed);
+    uint64_t sum = hash(images[version]);
+    memcpy(images[version] + HASH_AT, &sum, sizeof sum);
+  }
+}
+
+// What a slot really holds, which doesn't rely on the hash.
+static Version version_in(pump_Slot slot) {
+  for (Version version = V1; version < VERSION_COUNT; version++) {
+    if (memcmp(world.flash + slot_address(slot), images[version], IMAGE_SIZE) == 0) return version;
+  }
+
+  return NO_FIRMWARE;
+}
+
+// ---- The board ----
+
+static void tear(uint8_t *flash, const uint8_t *wanted, size_t size) {
+  size_t last_change = size - 1;
+  while (last_change > 0 && flash[last_change] == wanted[last_change]) last_change--;
+
+  for (size_t at = 0; at < size; at++) {
+    uint8_t changes = flash[at] ^ wanted[at];
+    switch (planned_cut.tear) {
+      case NO_BITS: changes = 0; break;
+      case FIRST_HALF: changes = at < size / 2 ? changes : 0; break;
+      case RANDOM_BITS: changes &= sim_random_below(256); break;
+      case ALL_BUT_ONE_BIT: changes &= at == last_change ? changes - 1 : 0xff; break;
+      default: break;
+    }
+
+    flash[at] ^= changes;
+  }
+}
+
+static bool is_dead(size_t address) { return world.is_journal_dead && address < JOURNAL_SIZE; }
+
+static void change_flash(size_t address, const uint8_t *wanted, size_t size) {
+  if (++writes == planned_cut.write) {
+    if (!is_dead(address)) tear(world.flash + address, wanted, size);
+    SAY("* The power fails while %s is written.\n",
+        address < JOURNAL_SIZE ? "the journal" : "a slot");
+    longjmp(power_failure, 1);
+  }
+
+  if (!is_dead(address)) memcpy(world.flash + address, wanted, size);
+}
+
+const uint8_t *board_flash(void) { return world.flash; }
+
+void board_erase(size_t address) {
+  expect(address % SECTOR_SIZE == 0 && address < FLASH_SIZE, "an erase is of one whole sector");
+  uint8_t blank[SECTOR_SIZE];
+  memset(blank, 0xff, sizeof blank);
+  change_flash(address, blank, sizeof blank);
+}
+
+void board_program(size_t address, const uint8_t *bytes, size_t size) {
+  expect(address < FLASH_SIZE && address % SECTOR_SIZE + size <= SECTOR_SIZE,
+         "a write is within one sector");
+  for (size_t at = address; at < address + size; at++) {
+    expect(world.flash[at] == 0xff || is_dead(at), "a write goes to blank flash");
+  }
+
+  change_flash(address, bytes, size);
+}
+
+pump_Check board_check(pump_Slot slot) {
+  const uint8_t *image = world.flash + slot_address(slot);
+  uint64_t id = word_at(image + HASH_AT);
+  if (hash(image) != id) return (pump_Check){.kind = pump_Check_damaged};
+  return (pump_Check){.kind = pump_Check_intact, .intact = id};
+}
+
+void board_fetch(uint64_t image, uint32_t offset, uint8_t *into, size_t size) {
+  expect(image == id_of(world.published) && offset + size <= IMAGE_SIZE, "the server has that");
+  memcpy(into, images[world.published] + offset, size);
+  if (world.garbles_next_fetch && offset == SECTOR_SIZE) {
+    world.garbles_next_fetch = false;
+    into[7] ^= 0x10;
+  }
+}
+
+void board_log(pump_Str line) { SAY("    %.*s\n", (int)line.size, line.data); }
+
+// ---- The pump ----
+
+void sim_new_pump(void) {
+  build_images();
+  world = (World){.published = V1, .random = 1};
+  memset(world.flash, 0xff, FLASH_SIZE);
+  memcpy(world.flash + slot_address(pump_Slot_a), images[V1], IMAGE_SIZE);
+}
+
+void sim_decay(pump_Slot slot) { world.flash[slot_address(slot) + 40] ^= 1; }
+
+// Boots once, and runs whatever was chosen. Returns whether the pump then restarts.
+static bool boot_and_run(Version *running) {
+  SAY("  The pump boots.\n");
+  pump_SlotOrNone slot = bootloader_choose();
+  *running = slot.is_some ? version_in(slot.value) : NO_FIRMWARE;
+  if (slot.is_some) {
+    SAY("  Slot %c starts, with %s.\n", "AB"[slot.value], names[*running]);
+    if (*running == CRASHES) return true;
+
+    pump_Health health = *running == UNHEALTHY ? pump_Health_unhealthy : pump_Health_healthy;
+    bootloader_report(slot.value, id_of(*running), health);
+    if (*running == UNHEALTHY) return true;
+  }
+
+  if (*running == world.published) return false;
+  pump_Firmware firmware = {.image = id_of(world.published), .size = IMAGE_SIZE};
+  UpdateResult result = bootloader_update(slot, firmware);
+  if (result == UPDATE_FAILED) result = bootloader_update(slot, firmware);
+  return result == UPDATE_READY;
+}
+
+bool sim_run(Cut cut, Version *running) {
+  planned_cut = cut;
+  writes = 0;
+  if (setjmp(power_failure)) return false;
+  for (int boots = 1; boot_and_run(running); boots++) expect(boots < 50, "the restarts end");
+  return true;
+}
