@@ -13,3 +13,6 @@ link() {
 link demo
 dist/demo > dist/demo.txt
 diff hosts/c/demo.txt dist/demo.txt
+
+link power_cuts
+dist/power_cuts 1

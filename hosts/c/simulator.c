@@ -73,6 +73,61 @@ static Version version_in(pump_Slot slot) {
   return NO_FIRMWARE;
 }
 
+// ---- The rules ----
+
+static pump_SlotOrNone running_slot;
+static bool is_choosing;
+
+static bool is_in_a_slot(Version version) {
+  return version_in(pump_Slot_a) == version || version_in(pump_Slot_b) == version;
+}
+
+static void judge_boot(pump_SlotOrNone slot) {
+  History *history = &world.history;
+  Version started = slot.is_some ? version_in(slot.value) : NO_FIRMWARE;
+  int starts = ++history->starts[started];
+
+  expect(!slot.is_some || started != NO_FIRMWARE, "a damaged image is never started");
+  expect(started < CRASHES || starts <= 5, "bad firmware is started five times at most");
+  expect(!history->is_rejected[started], "firmware that reported a fault isn't started again");
+  expect(slot.is_some || !(history->is_proven[version_in(pump_Slot_a)] ||
+                           history->is_proven[version_in(pump_Slot_b)]),
+         "a pump with proven firmware starts something");
+  if (history->last_proven != NO_FIRMWARE && is_in_a_slot(history->last_proven)) {
+    expect(started == history->last_proven || started == world.published,
+           "a finished update isn't forgotten");
+  }
+}
+
+static void judge_overwrite(pump_Slot slot) {
+  const bool *is_proven = world.history.is_proven;
+  expect(!running_slot.is_some || running_slot.value != slot, "running firmware is left alone");
+  expect(!is_proven[version_in(slot)] || is_proven[version_in(!slot)],
+         "the only proven firmware is never overwritten");
+}
+
+// The bootloader asks for a sector only once those before it are on record.
+static void judge_fetch(uint32_t offset) {
+  History *history = &world.history;
+  if (history->was_garbled && offset == 0) {
+    history->was_garbled = false;
+  } else if (history->fetching == world.published) {
+    expect(offset >= history->fetched, "a download's progress isn't forgotten");
+  }
+
+  history->fetching = world.published;
+  history->fetched = offset;
+}
+
+static void note_report(Version version, pump_Health health) {
+  if (health == pump_Health_healthy) {
+    world.history.is_proven[version] = true;
+    world.history.last_proven = version;
+  } else {
+    world.history.is_rejected[version] = true;
+  }
+}
+
 // ---- The board ----
 
 static void tear(uint8_t *flash, const uint8_t *wanted, size_t size) {
@@ -96,8 +151,13 @@ static void tear(uint8_t *flash, const uint8_t *wanted, size_t size) {
 static bool is_dead(size_t address) { return world.is_journal_dead && address < JOURNAL_SIZE; }
 
 static void change_flash(size_t address, const uint8_t *wanted, size_t size) {
+  if (address >= JOURNAL_SIZE) judge_overwrite((address - JOURNAL_SIZE) / SLOT_SIZE);
   if (++writes == planned_cut.write) {
     if (!is_dead(address)) tear(world.flash + address, wanted, size);
+    if (is_choosing && size == pump_record_size && planned_cut.tear == ALL_BITS) {
+      world.history.lost_tries++;
+    }
+
     SAY("* The power fails while %s is written.\n",
         address < JOURNAL_SIZE ? "the journal" : "a slot");
     longjmp(power_failure, 1);
@@ -134,9 +194,11 @@ pump_Check board_check(pump_Slot slot) {
 
 void board_fetch(uint64_t image, uint32_t offset, uint8_t *into, size_t size) {
   expect(image == id_of(world.published) && offset + size <= IMAGE_SIZE, "the server has that");
+  judge_fetch(offset);
   memcpy(into, images[world.published] + offset, size);
   if (world.garbles_next_fetch && offset == SECTOR_SIZE) {
     world.garbles_next_fetch = false;
+    world.history.was_garbled = true;
     into[7] ^= 0x10;
   }
 }
@@ -152,19 +214,30 @@ void sim_new_pump(void) {
   memcpy(world.flash + slot_address(pump_Slot_a), images[V1], IMAGE_SIZE);
 }
 
-void sim_decay(pump_Slot slot) { world.flash[slot_address(slot) + 40] ^= 1; }
+void sim_decay(pump_Slot slot) {
+  // A new copy of that version has to be fetched, and to prove itself, all over again.
+  Version version = version_in(slot);
+  world.history.is_proven[version] = false;
+  world.history.starts[version] = 0;
+  if (world.history.last_proven == version) world.history.last_proven = NO_FIRMWARE;
+  world.history.fetching = NO_FIRMWARE;
+  world.flash[slot_address(slot) + 40] ^= 1;
+}
 
 // Boots once, and runs whatever was chosen. Returns whether the pump then restarts.
 static bool boot_and_run(Version *running) {
   SAY("  The pump boots.\n");
-  pump_SlotOrNone slot = bootloader_choose();
+  is_choosing = true;
+  pump_SlotOrNone slot = running_slot = bootloader_choose();
+  is_choosing = false;
+  judge_boot(slot);
   *running = slot.is_some ? version_in(slot.value) : NO_FIRMWARE;
   if (slot.is_some) {
     SAY("  Slot %c starts, with %s.\n", "AB"[slot.value], names[*running]);
     if (*running == CRASHES) return true;
 
     pump_Health health = *running == UNHEALTHY ? pump_Health_unhealthy : pump_Health_healthy;
-    bootloader_report(slot.value, id_of(*running), health);
+    if (bootloader_report(slot.value, id_of(*running), health)) note_report(*running, health);
     if (*running == UNHEALTHY) return true;
   }
 

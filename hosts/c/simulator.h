@@ -1,5 +1,6 @@
 // A simulated pump: NOR flash whose power can fail in any erase or write, an update server, and
-// firmware that works, crashes or reports a fault. It runs the real bootloader.c.
+// firmware that works, crashes or reports a fault. It runs the real bootloader.c, and aborts if the
+// pump ever breaks one of its rules.
 #ifndef SIMULATOR_H
 #define SIMULATOR_H
 
@@ -19,6 +20,18 @@ typedef struct {
 
 #define NO_CUT ((Cut){.write = 0})
 
+// What has really happened. The rules are judged by this, and never by the journal.
+typedef struct {
+  int starts[VERSION_COUNT];
+  int lost_tries;  // Boots that were cut just as their record was complete.
+  bool is_proven[VERSION_COUNT];    // A healthy report was accepted.
+  bool is_rejected[VERSION_COUNT];  // An unhealthy one was.
+  Version last_proven;
+  Version fetching;
+  uint32_t fetched;  // How much of `fetching` should never be asked for again.
+  bool was_garbled;  // Then a download has to go back to its start.
+} History;
+
 // Everything that outlasts a power cut. A copy of it is a snapshot.
 typedef struct {
   uint8_t flash[FLASH_SIZE];
@@ -26,6 +39,7 @@ typedef struct {
   bool garbles_next_fetch;  // The next download of an image's second sector goes wrong.
   bool is_journal_dead;     // Erases and writes there do nothing.
   uint64_t random;
+  History history;
 } World;
 
 extern World world;

@@ -1,0 +1,146 @@
+// Cuts the power in every erase and write of each story, in each way, and then in every one of the
+// recovery. The simulator judges the rules as it goes, and this checks how each story ends.
+//
+//     power_cuts [CUTS]    CUTS is how many to make in a row, from 1 to 4, and is 2 if left out.
+#include <stdio.h>
+#include <stdlib.h>
+
+#include "simulator.h"
+
+typedef struct {
+  const char *name;
+  Version earlier[3];  // What was published before, in order.
+  bool decays[2];      // The slots that then go bad.
+  Version published;
+  bool is_garbled;
+  Version ending;  // What has to be running in the end.
+} Story;
+
+static const Story stories[] = {
+    {"the first boot", .published = V1, .ending = V1},
+    {"a first boot with an update waiting", .published = V2, .ending = V2},
+    {"a good update", {V1}, .published = V2, .ending = V2},
+    {"an update over proven firmware", {V2}, .published = V3, .ending = V3},
+    {"a damaged download", {V2}, .published = V3, .is_garbled = true, .ending = V3},
+    {"firmware that crashes", {V2}, .published = CRASHES, .ending = V2},
+    {"firmware with a fault", {V2}, .published = UNHEALTHY, .ending = V2},
+    {"a fix for abandoned firmware", {V1, CRASHES}, .published = V2, .ending = V2},
+    {"the newer firmware decays", {V2}, {[pump_Slot_b] = true}, .published = V2, .ending = V2},
+    {"a crash after a decay", {V2}, {[pump_Slot_b] = true}, .published = CRASHES, .ending = V1},
+    {"both slots decay", {V2}, {true, true}, .published = V3, .ending = V3},
+    {"only abandoned firmware is left", {V1, CRASHES}, {true}, .published = V2, .ending = V2},
+};
+
+enum { JOURNAL_CELLS = JOURNAL_SIZE / pump_record_size };
+
+static const Story *story;
+static long endings;
+
+static void expect(bool holds, const char *what) {
+  if (holds) return;
+  fprintf(stderr, "%s: expected that %s\n", story->name, what);
+  exit(1);
+}
+
+static Version run_to_the_end(void) {
+  Version running;
+  sim_run(NO_CUT, &running);
+  return running;
+}
+
+// `shift` moves the story along the journal, so that each of its records gets to open a sector.
+// Each download that's cut after its first write leaves one more record.
+static void begin_story(int shift) {
+  Version running;
+  sim_new_pump();
+  if (story->earlier[0] != NO_FIRMWARE) {
+    run_to_the_end();
+    world.published = V3;
+    for (int record = 0; record < shift; record++) {
+      bool opens_sector = (record + 2) % (JOURNAL_CELLS / 2) == 0;
+      sim_run((Cut){.write = opens_sector ? 2 : 1, .tear = ALL_BITS}, &running);
+    }
+  }
+
+  for (const Version *version = story->earlier; *version != NO_FIRMWARE; version++) {
+    world.published = *version;
+    run_to_the_end();
+  }
+
+  if (story->decays[pump_Slot_a]) sim_decay(pump_Slot_a);
+  if (story->decays[pump_Slot_b]) sim_decay(pump_Slot_b);
+  world.published = story->published;
+  world.garbles_next_fetch = story->is_garbled;
+}
+
+static void try_every_cut(int cuts, void (*check_ending)(void)) {
+  World start = world;
+  check_ending();
+  endings++;
+  if (cuts == 0) return;
+
+  for (int write = 1;; write++) {
+    for (Tear tear = 0; tear < TEAR_COUNT; tear++) {
+      Version running;
+      world = start;
+      world.random += endings;
+      if (sim_run((Cut){write, tear}, &running)) return;  // There are no more writes to cut.
+      try_every_cut(cuts - 1, check_ending);
+    }
+  }
+}
+
+static void ends_as_told(void) {
+  expect(run_to_the_end() == story->ending, "it ends with the right firmware");
+  expect(world.history.is_proven[story->ending], "that firmware is proven");
+}
+
+// With a dead journal, tries can't be counted, so the simulator would soon see a sixth.
+static void survives_a_dead_journal(void) {
+  world.is_journal_dead = true;
+  expect(run_to_the_end() < CRASHES, "bad firmware doesn't stay running");
+}
+
+// A storm can use up the tries of good firmware, but nothing less than that may stop an update.
+static void survives_a_storm(void) {
+  Version running;
+  for (int cut = 0; cut < 60; cut++) {
+    int write = 1 + sim_random_below(1 + sim_random_below(8));
+    sim_run((Cut){write, sim_random_below(TEAR_COUNT)}, &running);
+  }
+
+  running = run_to_the_end();
+  const History *history = &world.history;
+  bool used_its_tries = !history->is_proven[story->ending] &&
+                        history->starts[story->ending] + history->lost_tries >= 5;
+  expect(running == story->ending || used_its_tries, "a storm ends with the right firmware");
+}
+
+int main(int argc, char **argv) {
+  int cuts = argc > 1 ? atoi(argv[1]) : 2;
+  if (argc > 2 || cuts < 1 || cuts > 4) {
+    fputs("usage: power_cuts [1 to 4]\n", stderr);
+    return 2;
+  }
+
+  for (story = stories; story < stories + sizeof stories / sizeof *stories; story++) {
+    long endings_before = endings;
+    int shifts = story->earlier[0] == NO_FIRMWARE ? 1 : JOURNAL_CELLS;
+    for (int shift = 0; shift < shifts; shift++) {
+      begin_story(shift);
+      World start = world;
+      try_every_cut(cuts, ends_as_told);
+
+      world = start;
+      try_every_cut(1, survives_a_dead_journal);
+
+      for (int storm = 0; storm < 200; storm++, endings++) {
+        world = start;
+        world.random = endings;
+        survives_a_storm();
+      }
+    }
+
+    printf("%8ld runs passed: %s\n", endings - endings_before, story->name);
+  }
+}
