@@ -8,7 +8,8 @@ must not panic
 import ./record { Record, decode, encode, record_size }
 import ./state { State }
 
-pub type Journal { bytes: [u8] } where is_journal_size(bytes.size)
+pub type Journal { bytes: [u8], newest: Found? } where is_journal_size(bytes.size)
+  claim if @newest is some(found) { found.cell < cell_count(@bytes) }
 
 // What the caller has to do to the flash to add a record.
 pub data Write {
@@ -25,28 +26,29 @@ fn is_journal_size(size: Int) -> Bool { size > 0 and size % (2 * record_size) ==
 
 // Returns none if the bytes can't be two sectors of whole cells.
 pub fn Journal.of(bytes: [u8]) -> Journal? {
-  if is_journal_size(bytes.size) { Journal { bytes } } else { none }
+  if is_journal_size(bytes.size) { Journal { bytes, newest: find_newest(bytes) } } else { none }
 }
 
 // Returns what's known, which is nothing if no record can be read.
 pub fn Journal.state(self) -> State {
-  if @newest() is some(found) { found.record.state } else { State {} }
+  if @newest is some(found) { found.record.state } else { State {} }
 }
 
 // Plans the write that makes `state` the journal's. Returns none if the sequence numbers have run
 // out, which takes far more erases than flash survives.
 pub fn Journal.append(self, state: State) -> Write? {
-  newest = @newest() else return write_at(0, true, Record { sequence: 0, state })
+  newest = @newest else return write_at(0, true, Record { sequence: 0, state })
 
-  sector_end = if newest.cell < @sector_cells() { @sector_cells() } else { @cells() }
-  cell = @first_blank(newest.cell + 1, sector_end)
+  cells = cell_count(@bytes)
+  sector_end = if newest.cell < cells / 2 { cells / 2 } else { cells }
+  cell = first_blank(@bytes, newest.cell + 1, sector_end)
 
   // A cell that's skipped uses up a number. It may hold a weakly written record, which mustn't tie
   // with this one if it becomes readable later.
   sequence = try u32.of(Int(newest.record.sequence) + (cell - newest.cell))
 
   // The other sector is erased even if it looks blank, since an erase that was cut short can too.
-  write_at(if cell == @cells() { 0 } else { cell }, cell == sector_end, Record { sequence, state })
+  write_at(if cell == cells { 0 } else { cell }, cell == sector_end, Record { sequence, state })
 }
 
 fn write_at(cell: Size, erase_first: Bool, record: Record) -> Write {
@@ -55,10 +57,10 @@ fn write_at(cell: Size, erase_first: Bool, record: Record) -> Write {
   Write { offset: cell * record_size, erase_first, bytes: encode(record) }
 }
 
-fn Journal.newest(self) -> Found? {
+fn find_newest(bytes: [u8]) -> Found? {
   var newest: Found? = none
-  for cell in 0..@cells() {
-    record = decode(@cell(cell)) else continue
+  for cell in 0..cell_count(bytes) {
+    record = decode(cell_bytes(bytes, cell)) else continue
     if newest is some(found) and found.record.sequence >= record.sequence { continue }
     newest = Found { cell, record }
   }
@@ -67,21 +69,20 @@ fn Journal.newest(self) -> Found? {
 }
 
 // Returns `end` if no cell before it is blank.
-fn Journal.first_blank(self, start: Size, end: Size) -> Size {
-  require start <= end <= @cells()
+fn first_blank(bytes: [u8], start: Size, end: Size) -> Size {
+  require start <= end <= cell_count(bytes)
 
   for cell in start..end {
-    if @cell(cell).all(byte => byte == 0xff) { return cell }
+    if cell_bytes(bytes, cell).all(byte => byte == 0xff) { return cell }
   }
 
   end
 }
 
-fn Journal.cell(self, cell: Size) -> [u8] {
-  require cell < @cells()
+fn cell_bytes(bytes: [u8], cell: Size) -> [u8] {
+  require cell < cell_count(bytes)
 
-  @bytes[cell * record_size..(cell + 1) * record_size]
+  bytes[cell * record_size..(cell + 1) * record_size]
 }
 
-fn Journal.cells(self) -> Size { @bytes.size / record_size }
-fn Journal.sector_cells(self) -> Size { @cells() / 2 }
+fn cell_count(bytes: [u8]) -> Size { bytes.size / record_size }

@@ -7,6 +7,7 @@
 
 must not panic
 
+import arrays
 import ./state { Download, Entry, Slot, Standing, State, Tries }
 
 export const record_size = 64
@@ -90,17 +91,25 @@ fn shortfall(bytes: [u8]) -> Int {
   total
 }
 
-// This is the usual CRC-32. The one in std would add over 30 KB of tables to a bootloader.
+// This is the usual CRC-32. The one in std would add over 30 KB to a bootloader.
 fn crc32(bytes: [u8]) -> u32 {
   var register: u32 = 0xffff_ffff
   for byte in bytes {
-    register ^= u32(byte)
-    for _ in 0..8 {
-      register = if (register & 1) == 1 { (register >> 1) ^ 0xedb8_8320 } else { register >> 1 }
-    }
+    register = (register >> 8) ^ crc_table[u8.wrap(register) ^ byte]
   }
 
   ~register
+}
+
+const crc_table: [u32; 256] = arrays.filled_by(byte => crc_of_byte(u8(byte)))
+
+fn crc_of_byte(byte: u8) -> u32 {
+  var register = u32(byte)
+  for _ in 0..8 {
+    register = if (register & 1) == 1 { (register >> 1) ^ 0xedb8_8320 } else { register >> 1 }
+  }
+
+  register
 }
 
 // The code for a slot that has no entry, or for no download.

@@ -15,4 +15,4 @@ dist/demo > dist/demo.txt
 diff hosts/c/demo.txt dist/demo.txt
 
 link power_cuts
-dist/power_cuts 1
+dist/power_cuts 2
