@@ -7,6 +7,8 @@
 
 must not panic
 
+part proofs/record
+
 import arrays
 import ./state { Download, Entry, Slot, Standing, State, Tries }
 
@@ -20,6 +22,9 @@ const shortfall_at = 62
 pub data Record { sequence: u32, state: State }
 
 pub fn encode(record: Record) -> [u8; record_size] {
+  claim decode(result) == record
+  claim is_tidy(result)
+
   var bytes = [u8(0); record_size]
   state = record.state
   bytes[0] = format
@@ -44,14 +49,18 @@ pub fn encode(record: Record) -> [u8; record_size] {
   }
 
   bytes.store_le32(crc_at, crc32(bytes[..crc_at]))
-  bytes.store_le16(shortfall_at, u16(shortfall(bytes[..shortfall_at])))
+  bytes.store_le16(shortfall_at, u16(shortfall(bytes)))
   bytes
 }
 
 // Returns none for anything but a whole record, such as blank flash or a write that was cut short.
 pub fn decode(bytes: [u8]) -> Record? {
+  claim if result is not none {
+    bytes.size == record_size and shortfall_of(bytes, shortfall_at) == stored_shortfall(bytes)
+  }
+
   if bytes.size != record_size or bytes[0] != format { return none }
-  if bytes.load_le16(shortfall_at) != shortfall(bytes[..shortfall_at]) { return none }
+  if bytes.load_le16(shortfall_at) != shortfall(bytes) { return none }
   if bytes.load_le32(crc_at) != crc32(bytes[..crc_at]) { return none }
 
   var state = State { newest: try slot_of(bytes[1]) }
@@ -73,19 +82,20 @@ pub fn decode(bytes: [u8]) -> Record? {
   Record { sequence: bytes.load_le32(4), state }
 }
 
-// Returns how far the bytes are below 0xff, in total.
+// Returns how far the bytes before the stored shortfall are below 0xff, in total.
 //
 // A write or an erase that's cut short leaves bits at 1 that the record has at 0. That can only
 // lower the shortfall of the bytes, and only raise the one that's stored, so they never agree. The
 // CRC catches other damage, but could pass a torn record by chance.
 fn shortfall(bytes: [u8]) -> Int {
-  require bytes.size <= record_size
+  require bytes.size == record_size
+  claim result == shortfall_of(bytes, shortfall_at)
 
   var total = 0
-  for at, byte in bytes {
-    invariant 0 <= total <= 255 * at
+  for at in 0..shortfall_at {
+    invariant total == shortfall_of(bytes, at)
 
-    total += 255 - byte
+    total += 255 - bytes[at]
   }
 
   total

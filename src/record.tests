@@ -52,7 +52,7 @@ test "a record with good checksums and a meaningless field isn't read" {
   var bytes = encode(sample)
   bytes[at] = u8(value)
   bytes.store_le32(crc_at, crc32(bytes[..crc_at]))
-  bytes.store_le16(shortfall_at, u16(shortfall(bytes[..shortfall_at])))
+  bytes.store_le16(shortfall_at, u16(shortfall(bytes)))
   expect decode(bytes) is none
 }
 
