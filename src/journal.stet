@@ -5,11 +5,15 @@
 
 must not panic
 
-import ./record { Record, decode, encode, record_size }
+part proofs/journal
+
+import ./record {
+  Record, a_torn_cell_is_never_read, decode, encode, is_raised, is_tidy, record_size,
+}
 import ./state { State }
 
 pub type Journal { bytes: [u8], newest: Found? } where is_journal_size(bytes.size)
-  claim if @newest is some(found) { found.cell < cell_count(@bytes) }
+  claim is_newest(@newest, @bytes, @bytes.size / 64)
 
 // What the caller has to do to the flash to add a record.
 pub data Write {
@@ -37,6 +41,11 @@ pub fn Journal.state(self) -> State {
 // Plans the write that makes `state` the journal's. Returns none if the sequence numbers have run
 // out, which takes far more erases than flash survives.
 pub fn Journal.append(self, state: State) -> Write? {
+  claim if result is some(write) { is_safe(write, @bytes, @newest, state) }
+  claim if result is none {
+    @newest is some(found) and found.record.sequence + @bytes.size / 128 > 0xffff_ffff
+  }
+
   newest = @newest else return write_at(0, true, Record { sequence: 0, state })
 
   cells = cell_count(@bytes)
@@ -58,8 +67,12 @@ fn write_at(cell: Size, erase_first: Bool, record: Record) -> Write {
 }
 
 fn find_newest(bytes: [u8]) -> Found? {
+  claim is_newest(result, bytes, bytes.size / 64)
+
   var newest: Found? = none
   for cell in 0..cell_count(bytes) {
+    invariant is_newest(newest, bytes, cell)
+
     record = decode(cell_bytes(bytes, cell)) else continue
     if newest is some(found) and found.record.sequence >= record.sequence { continue }
     newest = Found { cell, record }
@@ -71,6 +84,8 @@ fn find_newest(bytes: [u8]) -> Found? {
 // Returns `end` if no cell before it is blank.
 fn first_blank(bytes: [u8], start: Size, end: Size) -> Size {
   require start <= end <= cell_count(bytes)
+  claim start <= result <= end
+  claim result == end or every byte in cell_of(bytes, result) { byte == 0xff }
 
   for cell in start..end {
     if cell_bytes(bytes, cell).all(byte => byte == 0xff) { return cell }
@@ -81,6 +96,7 @@ fn first_blank(bytes: [u8], start: Size, end: Size) -> Size {
 
 fn cell_bytes(bytes: [u8], cell: Size) -> [u8] {
   require cell < cell_count(bytes)
+  claim result == cell_of(bytes, cell)
 
   bytes[cell * record_size..(cell + 1) * record_size]
 }
