@@ -10,8 +10,13 @@ import ./src/download { Firmware }
 import ./src/health { Health }
 import ./src/journal { Journal, Write }
 import ./src/reasons { Reason, Refusal }
+import ./src/record
+import ./src/rules {
+  check_for, entry_for, holds_proven, holds_usable, is_proven, keeps_standings, proves_nothing_new,
+  tries_left,
+}
 import ./src/slots { Checks }
-import ./src/state { ImageId, Slot, State }
+import ./src/state { Entry, ImageId, Slot, State }
 
 pub data Boot {
   write: Write?,
@@ -30,6 +35,46 @@ pub data Offer { write: Write, slot: Slot, resume_at: u32, reason: Reason }
 
 // Chooses the slot to start. Call it once at each boot.
 export fn choose_boot(journal_bytes: [u8], checks: Checks) -> Boot fails Refusal {
+  spec was = known(journal_bytes)
+
+  claim never allocates
+  claim terminates
+  claim succeeds == (journal_bytes.size > 0 and journal_bytes.size % 128 == 0)
+  claim if succeeds { is_planned(journal_bytes, result.write) }
+
+  // What's started is intact. It's proven, or else the write takes away one of its tries.
+  claim if succeeds and result.choice.slot is some(slot) {
+    check_for(checks, slot) is :intact(image)
+      and (is_proven(was, slot, image)
+        or 0
+          <= tries_left(known_after(journal_bytes, result.write), slot, image)
+          < tries_left(was, slot, image))
+  }
+
+  claim if succeeds and result.if_write_fails.slot is some(slot) { holds_proven(was, checks, slot) }
+
+  // The pump isn't left idle while it has something to start.
+  claim if succeeds and any slot: Slot { holds_proven(was, checks, slot) } {
+    result.choice.slot is not none and result.if_write_fails.slot is not none
+  }
+
+  claim if succeeds and any slot: Slot { holds_usable(was, checks, slot) } {
+    result.choice.slot is not none or is_worn_out(journal_bytes)
+  }
+
+  // New firmware does get its trial.
+  claim if succeeds
+      and holds_usable(was, checks, was.newest)
+      and entry_for(was, was.newest) is some(entry)
+      and check_for(checks, was.newest) == :intact(entry.image) {
+    result.choice.slot == was.newest or is_worn_out(journal_bytes)
+  }
+
+  claim if succeeds {
+    keeps_standings(was, known_after(journal_bytes, result.write), checks)
+      and proves_nothing_new(was, known_after(journal_bytes, result.write))
+  }
+
   log = open(journal_bytes)
   before = log.state()
   if_write_fails = boot.choose_unsaved(before, checks)
@@ -46,6 +91,34 @@ export fn choose_boot(journal_bytes: [u8], checks: Checks) -> Boot fails Refusal
 // `unhealthy` abandons the image at once, so when in doubt, restart without a report.
 export fn report_health(journal_bytes: [u8], slot: Slot, image: ImageId, verdict: Health) -> Outcome
     fails Refusal {
+  spec was = known(journal_bytes)
+
+  claim never allocates
+  claim terminates
+  claim if succeeds { is_planned(journal_bytes, result.write) }
+
+  // Only an image that has been started can pass or fail, and a report changes no other.
+  claim if succeeds and result.write is not none {
+    entry_for(was, slot) is some(entry)
+      and entry.image == image
+      and entry.standing is :on_trial(tries)
+      and tries > 0
+  }
+
+  claim if succeeds {
+    entry_for(known_after(journal_bytes, result.write), slot) == Entry {
+      image,
+      standing: if verdict == :healthy { :proven } else { :abandoned(:unhealthy) },
+    }
+  }
+
+  claim if succeeds {
+    every other: Slot {
+      other == slot
+        or entry_for(known_after(journal_bytes, result.write), other) == entry_for(was, other)
+    }
+  }
+
   log = open(journal_bytes)
   var after = log.state()
   reason = health.report(edit after, slot, image, verdict)
@@ -60,6 +133,29 @@ export fn begin_download(
   running: Slot?,
   firmware: Firmware,
 ) -> Offer fails Refusal {
+  spec was = known(journal_bytes)
+
+  claim never allocates
+  claim terminates
+  claim if succeeds { is_planned(journal_bytes, result.write) }
+  claim if succeeds { keeps_entries(journal_bytes, result.write) }
+  claim if succeeds { running != result.slot }
+
+  // Losing the offered slot costs the pump neither its last proven image nor its last usable one.
+  claim if succeeds and any slot: Slot { holds_proven(was, checks, slot) } {
+    any slot: Slot { slot != result.slot and holds_proven(was, checks, slot) }
+  }
+
+  claim if succeeds and any slot: Slot { holds_usable(was, checks, slot) } {
+    any slot: Slot { slot != result.slot and holds_usable(was, checks, slot) }
+  }
+
+  // Proven firmware can always be updated, and so can a pump that has nothing left to run.
+  claim if fails Refusal.only_proven or fails Refusal.only_fallback {
+    not (running is some(in_use) and holds_proven(was, checks, in_use))
+      and any slot: Slot { holds_usable(was, checks, slot) }
+  }
+
   log = open(journal_bytes)
   var after = log.state()
   begun = download.begin(edit after, checks, running, firmware)
@@ -78,6 +174,11 @@ export fn begin_download(
 // exactly here, so report at the edges of the slot's erase pages.
 export fn report_progress(journal_bytes: [u8], image: ImageId, received: u32) -> Outcome
     fails Refusal {
+  claim never allocates
+  claim terminates
+  claim if succeeds { is_planned(journal_bytes, result.write) }
+  claim if succeeds { keeps_entries(journal_bytes, result.write) }
+
   log = open(journal_bytes)
   var after = log.state()
   download.advance(edit after, image, received)
@@ -87,6 +188,16 @@ export fn report_progress(journal_bytes: [u8], image: ImageId, received: u32) ->
 // Ends the download of `image`, given checks that were made after its last byte was written.
 export fn finish_download(journal_bytes: [u8], checks: Checks, image: ImageId) -> Outcome
     fails Refusal {
+  spec was = known(journal_bytes)
+
+  claim never allocates
+  claim terminates
+  claim if succeeds { is_planned(journal_bytes, result.write) }
+  claim if succeeds {
+    keeps_standings(was, known_after(journal_bytes, result.write), checks)
+      and proves_nothing_new(was, known_after(journal_bytes, result.write))
+  }
+
   log = open(journal_bytes)
   var after = log.state()
   reason = download.finish(edit after, checks, image)
@@ -102,3 +213,28 @@ fn write_if_changed(log: Journal, after: State) -> Write? {
 fn write_of(log: Journal, after: State) -> Write {
   log.append(after) else fail Refusal.journal_worn_out
 }
+
+// What the journal says now.
+spec fn known(bytes: [u8]) -> State {
+  if Journal.of(bytes) is some(log) { log.state() } else { State {} }
+}
+
+// What it says once `write` is made, as `a_cut_loses_nothing` shows for a write that's planned.
+spec fn known_after(bytes: [u8], write: Write?) -> State {
+  if write is some(made) and record.decode(made.bytes) is some(added) {
+    added.state
+  } else {
+    known(bytes)
+  }
+}
+
+spec fn is_planned(bytes: [u8], write: Write?) -> Bool {
+  write is none
+    or (Journal.of(bytes) is some(log) and log.append(known_after(bytes, write)) == write)
+}
+
+spec fn keeps_entries(bytes: [u8], write: Write?) -> Bool {
+  known_after(bytes, write).a == known(bytes).a and known_after(bytes, write).b == known(bytes).b
+}
+
+spec fn is_worn_out(bytes: [u8]) -> Bool { Journal.of(bytes) is some(log) and log.is_worn_out() }

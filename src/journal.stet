@@ -42,9 +42,7 @@ pub fn Journal.state(self) -> State {
 // out, which takes far more erases than flash survives.
 pub fn Journal.append(self, state: State) -> Write? {
   claim if result is some(write) { is_safe(write, @bytes, @newest, state) }
-  claim if result is none {
-    @newest is some(found) and found.record.sequence + @bytes.size / 128 > 0xffff_ffff
-  }
+  claim if result is none { @is_worn_out() }
 
   newest = @newest else return write_at(0, true, Record { sequence: 0, state })
 

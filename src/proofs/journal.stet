@@ -24,6 +24,11 @@ spec fn is_newest(newest: Found?, bytes: [u8], count: Int) -> Bool {
     }
 }
 
+// Whether less than a sector's worth of sequence numbers is left.
+pub spec fn Journal.is_worn_out(self) -> Bool {
+  @newest is some(found) and found.record.sequence + @bytes.size / 128 > 0xffff_ffff
+}
+
 spec fn erases(write: Write, journal_size: Int, cell: Int) -> Bool {
   write.erase_first and write.offset <= cell * 64 < write.offset + journal_size / 2
 }
