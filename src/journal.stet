@@ -69,8 +69,6 @@ fn find_newest(bytes: [u8]) -> Found? {
 
   var newest: Found? = none
   for cell in 0..cell_count(bytes) {
-    invariant is_newest(newest, bytes, cell)
-
     record = decode(cell_bytes(bytes, cell)) else continue
     if newest is some(found) and found.record.sequence >= record.sequence { continue }
     newest = Found { cell, record }

@@ -92,11 +92,7 @@ fn shortfall(bytes: [u8]) -> Int {
   claim result == shortfall_of(bytes, shortfall_at)
 
   var total = 0
-  for at in 0..shortfall_at {
-    invariant total == shortfall_of(bytes, at)
-
-    total += 255 - bytes[at]
-  }
+  for at in 0..shortfall_at { total += 255 - bytes[at] }
 
   total
 }

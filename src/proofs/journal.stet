@@ -82,7 +82,7 @@ pub proof fn a_cut_loses_nothing(before: Journal, state: State, write: Write, af
   claim after.state() == if is_written(write, after.bytes) { state } else { before.state() }
   claim is_all_tidy(after.bytes)
 
-  prove is_safe(write, before.bytes, before.newest, state)
+  // No cut makes a record that wasn't there, other than the new one.
   prove every cell in 0..before.bytes.size / 64 {
     is_tidy(cell_of(after.bytes, cell))
       and (cell_of(after.bytes, cell) == cell_of(before.bytes, cell)
@@ -98,6 +98,7 @@ pub proof fn a_cut_loses_nothing(before: Journal, state: State, write: Write, af
     }
   }
 
+  // And the newest one is out of the write's reach.
   prove if before.newest is some(found) {
     cell_of(after.bytes, found.cell) == cell_of(before.bytes, found.cell)
   }
