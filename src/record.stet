@@ -9,7 +9,6 @@ must not panic
 
 part proofs/record
 
-import arrays
 import ./state { Download, Entry, Slot, Standing, State, Tries }
 
 export const record_size = 64
@@ -107,15 +106,20 @@ fn crc32(bytes: [u8]) -> u32 {
   ~register
 }
 
-const crc_table: [u32; 256] = arrays.filled_by(byte => crc_of_byte(u8(byte)))
+const crc_table = build_crc_table()
 
-fn crc_of_byte(byte: u8) -> u32 {
-  var register = u32(byte)
-  for _ in 0..8 {
-    register = if (register & 1) == 1 { (register >> 1) ^ 0xedb8_8320 } else { register >> 1 }
+fn build_crc_table() -> [u32; 256] {
+  var entries = [u32(0); 256]
+  for byte in 0..256 {
+    var register = u32(byte)
+    for _ in 0..8 {
+      register = if (register & 1) == 1 { (register >> 1) ^ 0xedb8_8320 } else { register >> 1 }
+    }
+
+    entries[byte] = register
   }
 
-  register
+  entries
 }
 
 // The code for a slot that has no entry, or for no download.
