@@ -15,3 +15,18 @@
 4. A power cut during a journal write loses nothing that was known before it.
 5. As long as one slot holds intact, proven firmware, the pump has something to start.
 6. Firmware only counts as proven once that very image was started and reported healthy.
+
+## Other rules
+- An unhealthy report abandons firmware on trial at once. One about proven firmware is refused.
+- Proven firmware stays proven, however often it crashes later.
+- Of two usable slots, the one that last got an image starts.
+- An intact image that the journal doesn't know is only started if nothing known is usable, and then
+  on trial. If the journal is lost, both images are unknown, and A is tried first.
+- Until some intact firmware is proven, a download only goes over an image that's damaged or has
+  failed.
+- The journal remembers one image for each slot. Abandoned firmware can't be downloaded again until
+  another image has been installed over it, so to retry a release, publish it with a new id.
+- An image that's downloaded again into its own slot keeps its standing, and its count of tries.
+- A download resumes only for the same slot, id and size. If it fails its check, it starts again.
+- If the newest record decays, the one before it counts.
+- After about four billion records the journal takes no more, and only proven firmware starts.

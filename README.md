@@ -1,3 +1,72 @@
 # Water pump update supervisor
 
-A library for a C bootloader with two firmware slots. SPEC.md says what it's for.
+A library for a C bootloader with two firmware slots. It follows an update through its download and
+its trial, and picks a slot that works after power cuts, damaged downloads and failed trial boots.
+C keeps the flash and the jump to the firmware. The library gets the journal's bytes and the result
+of checking each image, and returns a record to write, a slot, and a reason that a technician can read.
+
+## Try it
+
+    stet release pump.stet --lib c --freestanding -o dist/c
+    cc -O2 -iquote dist/c hosts/c/demo.c hosts/c/bootloader.c hosts/c/simulator.c \
+      dist/c/pump_rt.c dist/c/libpump.a -o dist/demo
+    dist/demo
+
+That prints [the log of a simulated pump](hosts/c/demo.txt). `test/hosts.sh` also runs the power-cut
+simulator. The library is about 18 KB, needs no heap, and its own frames take under 1 KB of stack.
+Stet only builds for 64-bit processors, so it can't run on a 32-bit microcontroller yet.
+
+## Calling it
+Start from [hosts/c/bootloader.c](hosts/c/bootloader.c), and implement [board.h](hosts/c/board.h).
+The build's dist/c/pump.h documents each type.
+
+| Call | When | It returns |
+|-|-|-|
+| `pump_choose_boot` | Once at each boot | The slot to start, if any, and what to start if the record can't be written |
+| `pump_report_health` | When the firmware has tested itself | A record that proves it or abandons it |
+| `pump_begin_download` | Before a slot is touched, and again after a restart | The slot to overwrite, and the byte to resume at |
+| `pump_report_progress` | After each erase page of the image | A record of how far it got |
+| `pump_finish_download` | After the last byte and a fresh check | Whether the image is ready, or has to be fetched again |
+| `pump_Reason_explain`, `pump_Refusal_explain` | For the log | A sentence |
+
+The rules only hold if C does its part:
+- **Write the record and read it back before acting on an answer.** If that fails, don't download,
+  and boot by `if_write_fails`. Let one call's write finish before making the next call.
+- **Give the journal two erase sectors of NOR flash,** side by side, each a multiple of 64 bytes. They
+  can start blank. Reading two full sectors of 128 KB took 0.6 ms on a desktop processor.
+- **Check each whole image,** and give an intact one an id that changes with its contents, such as 8
+  bytes of its hash. Pass the same id when downloading it and when reporting on it.
+- **Reset the pump if firmware hangs,** with a watchdog. New firmware gets five starts in which to
+  report that it's healthy, and is then abandoned.
+- **Boot a new pump once at the factory,** since its first firmware has a trial too.
+
+Each 64-byte record holds the whole state ([layout](src/record.stet)). Records fill one sector, and
+then the other is erased and takes over, so nothing ever touches the newest. Booting proven firmware
+writes nothing, except once to record that a trial has run out.
+
+## What's proved
+These hold for every journal and every result of the checks. The claims are in [pump.stet](pump.stet)
+and [src/proofs](src/proofs).
+- An image that was checked as damaged is never chosen.
+- If a slot has an intact, proven image, then a slot that isn't offered has one. The running slot is
+  never offered.
+- Firmware that isn't proven is only chosen along with a record that uses up one of its five tries.
+  Firmware that's abandoned or out of tries isn't chosen. No call gives an image a try back, unless
+  another intact image has taken its slot.
+- Only a healthy report about an image that has been tried makes it proven.
+- A pump with intact, proven firmware is always given a slot, even if the journal can't be written.
+- However a write or an erase is cut, and however often, the journal has the new state if the record
+  is whole, and otherwise the old one. That assumes that it began blank, and that a cut only leaves
+  some of the bits unchanged. It doesn't rely on a checksum's luck.
+- No call panics, allocates or loops forever. A call does stop if C passes a value that's not of its
+  type, such as a third slot.
+
+## What's only tested
+- That downloads are accepted, resume and end in a trial, that reports are accepted, and which reason
+  is given.
+- That the CRC catches decayed bits and rubbish in the journal.
+- The C caller, and whole updates. [power_cuts.c](hosts/c/power_cuts.c) takes twelve stories, and cuts
+  every erase and write in five ways, and then every one of each recovery. It adds storms of 60 cuts,
+  and a journal that stops taking writes. It judges by what really happened, and not by the journal.
+
+Nothing has run on real flash.
