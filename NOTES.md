@@ -6,12 +6,15 @@
   no slot, and the bootloader has to fetch new firmware or wait for a technician.
 - **Should a power cut during a trial count as a failed try?** It looks the same as a crash, so it
   counts. Five cuts in a row, each before the health report, abandon firmware that may have been good.
+- **What if an image is proven in one slot, and a copy of it fails in the other?** Rules 3 and 5 pull
+  apart there. The proven one still starts, since it isn't new firmware and may be all that the pump
+  has. Only the copy is abandoned.
 
 ## Rules that must always hold
 1. The pump never starts a damaged image.
 2. The only proven firmware is never offered to be overwritten.
 3. New firmware that keeps failing is abandoned, even if it never reports anything, and isn't started
-   again.
+   again from either slot.
 4. A power cut during a journal write loses nothing that was known before it.
 5. As long as one slot holds intact, proven firmware, the pump has something to start.
 6. Firmware only counts as proven once that very image was started and reported healthy.
@@ -19,14 +22,17 @@
 ## Other rules
 - An unhealthy report abandons firmware on trial at once. One about proven firmware is refused.
 - Proven firmware stays proven, however often it crashes later.
+- An image's five tries are shared between the slots. Its proof isn't, so a copy in the other slot has
+  a trial of its own.
 - Of two usable slots, the one that last got an image starts.
 - An intact image that the journal doesn't know is only started if nothing known is usable, and then
   on trial. If the journal is lost, both images are unknown, and A is tried first.
 - Until some intact firmware is proven, a download only goes over an image that's damaged or has
   failed.
 - The journal remembers one image for each slot. Abandoned firmware can't be downloaded again until
-  another image has been installed over it, so to retry a release, publish it with a new id.
-- An image that's downloaded again into its own slot keeps its standing, and its count of tries.
+  another image has been installed over each copy of it, so to retry a release, publish it with a new
+  id.
+- An image that's downloaded again keeps its count of tries, and in its own slot its proof too.
 - A download resumes only for the same slot, id and size. If it fails its check, it starts again.
 - If the newest record decays, the one before it counts.
 - After about four billion records the journal takes no more, and only proven firmware starts.

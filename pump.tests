@@ -274,3 +274,90 @@ test "downloading the older proven image goes back to it" {
   expect finish(edit flash, both_intact, old_image) == :download_ready
   expect power_on(edit flash) == Choice { slot: :a, reason: :proven }
 }
+
+const twins = Checks { a: :intact(7), b: :intact(7) }
+
+// Returns the slots that are started in ten boots with no report.
+fn starts(edit flash: Flash, checks: Checks) -> List<Slot> {
+  var started = List<Slot>()
+  for _ in 0..10 {
+    if power_on(edit flash, checks).slot is some(slot) { started.push(slot) }
+  }
+
+  started
+}
+
+// Image 7 was started from A, and reported a fault.
+fn failed_in_a() -> Flash {
+  var flash = Flash()
+  _ = power_on(edit flash, twins)
+  _ = report(edit flash, :a, 7, :unhealthy)
+  flash
+}
+
+test "firmware that reported a fault isn't started from the other slot" {
+  var flash = failed_in_a()
+  checks = Checks { ..twins, a: each(Check.intact(7), :damaged) }
+  expect power_on(edit flash, checks) == Choice { slot: none, reason: :only_abandoned }
+}
+
+test "an image in both slots gets five tries in all" {
+  var flash = Flash()
+  expect starts(edit flash, twins) == [:a, :a, :a, :a, :a]
+}
+
+test "a copy carries on with the tries that a decayed image had left" {
+  var flash = Flash()
+  for _ in 0..3 { _ = power_on(edit flash, twins) }
+  expect starts(edit flash, Checks { ..twins, a: :damaged }) == [:b, :b]
+  expect starts(edit flash, twins) == []
+}
+
+test "a copy stays abandoned when a download replaces the one that failed" {
+  var flash = failed_in_a()
+  checks = Checks { ..twins, a: :intact(next.image) }
+  expect begin(edit flash, twins, :b, next) == (:a, 0)
+  expect finish(edit flash, checks, next.image) == :download_ready
+  expect starts(edit flash, checks) == [:a, :a, :a, :a, :a]
+}
+
+test "a copy stays abandoned when a technician replaces the one that failed" {
+  var flash = failed_in_a()
+  expect starts(edit flash, Checks { ..twins, a: :intact(8) }) == [:a, :a, :a, :a, :a]
+}
+
+test "images that swap slots keep their counts" {
+  var flash = Flash()
+  for _ in 0..7 { _ = power_on(edit flash) }
+  expect starts(edit flash, Checks { a: both_intact.b, b: both_intact.a }) == [:a, :a, :a]
+}
+
+test "a download into the other slot gives no more tries, and isn't finished once they're gone" {
+  var flash = Flash()
+  only_a = Checks { ..twins, b: :damaged }
+  for _ in 0..3 { _ = power_on(edit flash, only_a) }
+  expect begin(edit flash, only_a, :a, Firmware { image: 7, size: 9000 }) == (:b, 0)
+  var unfinished = copy flash
+  expect finish(edit flash, twins, 7) == :download_ready
+  expect starts(edit flash, twins) == [:b, :b]
+
+  _ = report(edit unfinished, :a, 7, :unhealthy)
+  expect finish_download(unfinished.bytes, twins, 7) fails :image_abandoned
+}
+
+test "a late report from one slot doesn't bring back what failed in the other" {
+  var flash = Flash()
+  _ = power_on(edit flash, twins)
+  expect power_on(edit flash, Checks { ..twins, a: :damaged }).slot == :b
+  _ = report(edit flash, :b, 7, :unhealthy)
+  expect report_health(flash.bytes, :a, 7, :healthy) fails :not_on_trial
+}
+
+test "a copy of proven firmware has its own trial, and the proven one outlasts its failure" {
+  var flash = Flash()
+  _ = power_on(edit flash, twins)
+  _ = report(edit flash, :a, 7, :healthy)
+  expect begin(edit flash, twins, :a, Firmware { image: 7, size: 9000 }) == (:b, 0)
+  expect finish(edit flash, twins, 7) == :download_ready
+  expect starts(edit flash, twins) == [:b, :b, :b, :b, :b, :a, :a, :a, :a, :a]
+}

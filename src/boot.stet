@@ -3,7 +3,7 @@
 must not panic
 
 import ./reasons { Reason }
-import ./slots { Checks, condition }
+import ./slots { Checks, condition, install }
 import ./state { Entry, Slot, State, max_tries }
 
 // The slot to start, or none if nothing may be started.
@@ -27,13 +27,12 @@ pub fn choose(edit state: State, checks: Checks) -> Choice {
   match state.standing(slot, image) {
     some(:proven) => Choice { slot, reason: why_proven(state, slot) }
     some(:on_trial(tries)) => {
-      state.set_entry(slot, Entry { image, standing: :on_trial(tries + 1) })
+      count_try(edit state, checks, slot, Entry { image, standing: :on_trial(tries + 1) })
       Choice { slot, reason: if tries + 1 == max_tries { :last_try } else { :trial } }
     }
     some(:abandoned(_)) => never
     none => {
-      state.set_entry(slot, Entry { image, standing: :on_trial(1) })
-      state.newest = slot
+      count_try(edit state, checks, slot, Entry { image, standing: :on_trial(1) })
       Choice { slot, reason: :unknown_image }
     }
   }
@@ -45,6 +44,15 @@ pub fn choose_unsaved(state: State, checks: Checks) -> Choice {
   order = [state.newest, state.newest.other()]
   slot = order.first_where(each_slot => condition(state, checks, each_slot) == :proven)
   Choice { slot, reason: :journal_failed }
+}
+
+// An image that wasn't downloaded is installed by its first start from the slot.
+fn count_try(edit state: State, checks: Checks, slot: Slot, entry: Entry) {
+  if state.recorded(slot, entry.image) is none {
+    install(edit state, checks, slot, entry)
+  } else {
+    state.set_entry(slot, entry)
+  }
 }
 
 // The pump is booting again, so a last try that hasn't reported by now never will.

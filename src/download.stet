@@ -3,7 +3,7 @@
 must not panic
 
 import ./reasons { Reason, Refusal }
-import ./slots { Checks, condition }
+import ./slots { Checks, condition, install }
 import ./state { Download, Entry, ImageId, Slot, State }
 
 // The firmware to download. Its size is in bytes.
@@ -12,9 +12,7 @@ pub data Firmware { image: ImageId, size: u32 }
 // Starts the download, or takes it up where it stopped, and returns it.
 pub fn begin(edit state: State, checks: Checks, running: Slot?, firmware: Firmware) -> Download {
   // Otherwise an updater could go on fetching the firmware that has just failed.
-  if has_failed(state, :a, firmware.image) or has_failed(state, :b, firmware.image) {
-    fail Refusal.image_abandoned
-  }
+  if has_failed(state, firmware.image) { fail Refusal.image_abandoned }
 
   slot = if running is some(in_use) { in_use.other() } else { idle_target(state, checks) }
   if not can_spare(state, checks, slot) {
@@ -39,7 +37,7 @@ pub fn advance(edit state: State, image: ImageId, received: u32) {
 
 pub fn finish(edit state: State, checks: Checks, image: ImageId) -> Reason {
   slot = current(state, image).slot
-  if has_failed(state, slot, image) { fail Refusal.image_abandoned }
+  if has_failed(state, image) { fail Refusal.image_abandoned }
 
   // There's no telling which part of a bad download is wrong, so its progress goes too.
   state.download = none
@@ -47,8 +45,7 @@ pub fn finish(edit state: State, checks: Checks, image: ImageId) -> Reason {
 
   // The same image again keeps its standing, so it neither loses its proof nor gains tries.
   standing = state.standing(slot, image) else :on_trial(0)
-  state.set_entry(slot, Entry { image, standing })
-  state.newest = slot
+  install(edit state, checks, slot, Entry { image, standing })
   :download_ready
 }
 
@@ -64,8 +61,8 @@ fn idle_target(state: State, checks: Checks) -> Slot {
   if can_spare(state, checks, preferred) { preferred } else { preferred.other() }
 }
 
-fn has_failed(state: State, slot: Slot, image: ImageId) -> Bool {
-  state.standing(slot, image) is some(standing) and standing.is_spent()
+fn has_failed(state: State, image: ImageId) -> Bool {
+  [Slot.a, :b].any(slot => state.recorded(slot, image) is some(standing) and standing.is_spent())
 }
 
 fn current(state: State, image: ImageId) -> Download {

@@ -8,10 +8,11 @@ import ./state { Entry, ImageId, Slot, State }
 pub type Health = healthy | unhealthy
 
 pub fn report(edit state: State, slot: Slot, image: ImageId, health: Health) -> Reason {
-  match state.standing(slot, image) {
+  match (state.recorded(slot, image), state.standing(slot, image)) {
     // Firmware can report at every start, without knowing whether it's on trial.
-    some(:proven) if health == :healthy => return :proven
-    some(:on_trial(tries)) if tries > 0 => {}
+    (some(:proven), _) if health == :healthy => return :proven
+    // It has been started, and hasn't been abandoned in the other slot since.
+    (some(:on_trial(tries)), some(:on_trial(_))) if tries > 0 => {}
     else => fail Refusal.not_on_trial
   }
 

@@ -2,7 +2,7 @@
 
 must not panic
 
-import ./state { ImageId, Slot, State }
+import ./state { Entry, ImageId, Slot, State }
 
 // The result of checking the whole image in a slot. An empty slot is `damaged`.
 pub type Check = damaged | intact(ImageId)
@@ -13,12 +13,27 @@ pub fn Checks.of(self, slot: Slot) -> Check {
   if slot == :a { @a } else { @b }
 }
 
-// An `unknown` image is intact, but isn't the one that the journal has for its slot. It came from
-// the factory or a technician's cable, or the journal was lost.
+// An `unknown` image is intact, but has no standing in its slot. It came from the factory or a
+// technician's cable, or the journal was lost.
 pub type Condition = damaged | spent | unknown | on_trial | proven
 
 pub fn condition(state: State, checks: Checks, slot: Slot) -> Condition {
   :intact(image) = checks.of(slot) else return :damaged
   standing = state.standing(slot, image) else return :unknown
   if standing.is_spent() { :spent } else if standing == :proven { :proven } else { :on_trial }
+}
+
+// Records that `slot` has got an image. If the one that it replaces has a copy in the other slot,
+// that slot's entry takes over its standing, or else the copy would get a fresh trial.
+pub fn install(edit state: State, checks: Checks, slot: Slot, entry: Entry) {
+  other = slot.other()
+  if state.entry(slot)?.image is some(image)
+      and image != entry.image
+      and (checks.of(other) == :intact(image) or state.entry(other)?.image == image)
+      and state.standing(other, image) is some(standing) {
+    state.set_entry(other, Entry { image, standing })
+  }
+
+  state.set_entry(slot, entry)
+  state.newest = slot
 }

@@ -42,9 +42,20 @@ pub fn State.set_entry(edit self, slot: Slot, entry: Entry) {
 }
 
 // Returns none unless this is the image that was recorded for the slot.
-pub fn State.standing(self, slot: Slot, image: ImageId) -> Standing? {
+pub fn State.recorded(self, slot: Slot, image: ImageId) -> Standing? {
   entry = try @entry(slot)
   if entry.image == image { entry.standing } else { none }
+}
+
+// Returns how the image stands if it's in `slot`. Its tries and its failure count in both slots. A
+// proof only counts where it was earned, since firmware may not work at another address.
+pub fn State.standing(self, slot: Slot, image: ImageId) -> Standing? {
+  (here, there) = (@recorded(slot, image), @recorded(slot.other(), image))
+  match (here, there) {
+    (some(:proven | :abandoned(_)), _) | (_, none | some(:proven)) => here
+    (some(:on_trial(tries)), some(:on_trial(others))) => :on_trial(max(tries, others))
+    else => there
+  }
 }
 
 // Whether the image has no future: it's abandoned, or will be unless its last try reports in.
