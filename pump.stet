@@ -12,8 +12,8 @@ import ./src/journal { Journal, Write }
 import ./src/reasons { Reason, Refusal }
 import ./src/record
 import ./src/rules {
-  check_for, entry_for, holds_proven, holds_usable, is_proven, keeps_standings, proves_nothing_new,
-  tries_left,
+  check_for, entry_for, holds_proven, holds_usable, image_in, is_abandoned, is_proven,
+  keeps_standings, proves_nothing_new, tries_left, wastes_no_tries,
 }
 import ./src/slots { Checks }
 import ./src/state { Entry, ImageId, Slot, State }
@@ -47,8 +47,24 @@ export fn choose_boot(journal_bytes: [u8], checks: Checks) -> Boot fails Refusal
     check_for(checks, slot) is :intact(image)
       and (is_proven(was, slot, image)
         or 0
-          <= tries_left(known_after(journal_bytes, result.write), slot, image)
-          < tries_left(was, slot, image))
+          <= tries_left(known_after(journal_bytes, result.write), image)
+          < tries_left(was, image))
+  }
+
+  // Whichever slot an image failed in, it only starts from one where it's proven.
+  claim if succeeds and result.choice.slot is some(slot) and image_in(checks, slot) is some(image) {
+    is_proven(was, slot, image) or not is_abandoned(was, image)
+  }
+
+  // A last try that didn't report is over.
+  claim if succeeds and not is_worn_out(journal_bytes) {
+    every slot: Slot {
+      if entry_for(known_after(journal_bytes, result.write), slot) is some(entry)
+          and entry.standing != :proven
+          and tries_left(was, entry.image) == 0 {
+        is_abandoned(known_after(journal_bytes, result.write), entry.image)
+      }
+    }
   }
 
   claim if succeeds and result.if_write_fails.slot is some(slot) { holds_proven(was, checks, slot) }
@@ -73,6 +89,11 @@ export fn choose_boot(journal_bytes: [u8], checks: Checks) -> Boot fails Refusal
   claim if succeeds {
     keeps_standings(was, known_after(journal_bytes, result.write), checks)
       and proves_nothing_new(was, known_after(journal_bytes, result.write))
+      and wastes_no_tries(
+        was,
+        known_after(journal_bytes, result.write),
+        image_in(checks, result.choice.slot),
+      )
   }
 
   log = open(journal_bytes)
@@ -97,12 +118,13 @@ export fn report_health(journal_bytes: [u8], slot: Slot, image: ImageId, verdict
   claim terminates
   claim if succeeds { is_planned(journal_bytes, result.write) }
 
-  // Only an image that has been started can pass or fail, and a report changes no other.
+  // Only an image that has been started and isn't abandoned can pass or fail.
   claim if succeeds and result.write is not none {
     entry_for(was, slot) is some(entry)
       and entry.image == image
       and entry.standing is :on_trial(tries)
       and tries > 0
+      and not is_abandoned(was, image)
   }
 
   claim if succeeds {
@@ -112,6 +134,7 @@ export fn report_health(journal_bytes: [u8], slot: Slot, image: ImageId, verdict
     }
   }
 
+  // A report changes no other slot's entry.
   claim if succeeds {
     every other: Slot {
       other == slot
@@ -196,6 +219,7 @@ export fn finish_download(journal_bytes: [u8], checks: Checks, image: ImageId) -
   claim if succeeds {
     keeps_standings(was, known_after(journal_bytes, result.write), checks)
       and proves_nothing_new(was, known_after(journal_bytes, result.write))
+      and wastes_no_tries(was, known_after(journal_bytes, result.write), none)
   }
 
   log = open(journal_bytes)

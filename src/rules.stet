@@ -27,29 +27,63 @@ pub spec fn holds_proven(state: State, checks: Checks, slot: Slot) -> Bool {
   check_for(checks, slot) is :intact(image) and is_proven(state, slot, image)
 }
 
-// How many more times this image may be started from this slot without proving itself.
-pub spec fn tries_left(state: State, slot: Slot, image: ImageId) -> Int {
-  entry = entry_for(state, slot) else return 5
-  if entry.image != image { return 5 }
-  if entry.standing is :on_trial(tries) { 5 - tries } else { 0 }
+// How many more times this image may be started without proving itself, from both slots together.
+pub spec fn tries_left(state: State, image: ImageId) -> Int {
+  5 - max(tries_used(state.a, image), tries_used(state.b, image))
+}
+
+spec fn tries_used(entry: Entry?, image: ImageId) -> Int {
+  if entry?.image != image { return 0 }
+  match entry?.standing {
+    some(:on_trial(tries)) => tries
+    some(:abandoned(_)) => 5
+    else => 0
+  }
+}
+
+pub spec fn is_abandoned(state: State, image: ImageId) -> Bool {
+  (state.a?.image == image and state.a?.standing is some(:abandoned(_)))
+    or (state.b?.image == image and state.b?.standing is some(:abandoned(_)))
 }
 
 pub spec fn holds_usable(state: State, checks: Checks, slot: Slot) -> Bool {
   check_for(checks, slot) is :intact(image)
-    and (is_proven(state, slot, image) or tries_left(state, slot, image) > 0)
+    and (is_proven(state, slot, image) or tries_left(state, image) > 0)
 }
 
-// Whether no image has gained tries, or gained or lost its proof. It leaves out only an image whose
-// slot now has another intact one.
+// Whether the image is intact in the slot, or was recorded there and no intact one has replaced it.
+spec fn may_hold(state: State, checks: Checks, slot: Slot, image: ImageId) -> Bool {
+  check_for(checks, slot) == :intact(image)
+    or (check_for(checks, slot) == :damaged and entry_for(state, slot)?.image == image)
+}
+
+// Whether each image that a slot may hold keeps its proof there, or else stays abandoned and gains
+// no tries. So the journal only forgets what has gone from both slots.
 pub spec fn keeps_standings(before: State, after: State, checks: Checks) -> Bool {
   every slot: Slot {
     every image: ImageId {
-      if check_for(checks, slot) == :damaged or check_for(checks, slot) == :intact(image) {
-        is_proven(after, slot, image) == is_proven(before, slot, image)
-          and tries_left(after, slot, image) <= tries_left(before, slot, image)
+      if may_hold(before, checks, slot, image) {
+        if is_proven(before, slot, image) {
+          is_proven(after, slot, image)
+        } else {
+          tries_left(after, image) <= tries_left(before, image)
+            and (is_abandoned(after, image) or not is_abandoned(before, image))
+        }
       }
     }
   }
+}
+
+// Whether no image has lost a try, except one for the image that's `started`. So good firmware does
+// get all five, and an image that has lost one has been chosen.
+pub spec fn wastes_no_tries(before: State, after: State, started: ImageId?) -> Bool {
+  every image: ImageId {
+    tries_left(after, image) >= tries_left(before, image) - if started == image { 1 } else { 0 }
+  }
+}
+
+pub spec fn image_in(checks: Checks, slot: Slot?) -> ImageId? {
+  if slot is some(chosen) and check_for(checks, chosen) is :intact(image) { image } else { none }
 }
 
 pub spec fn proves_nothing_new(before: State, after: State) -> Bool {
