@@ -12,11 +12,11 @@ import ./src/journal { Journal, Write }
 import ./src/reasons { Reason, Refusal }
 import ./src/record
 import ./src/rules {
-  check_for, entry_for, holds_proven, holds_usable, image_in, is_abandoned, is_proven,
+  check_for, entry_for, holds_proven, holds_usable, image_in, is_abandoned, is_proven, is_spare,
   keeps_standings, proves_nothing_new, tries_left, wastes_no_tries,
 }
 import ./src/slots { Checks }
-import ./src/state { Entry, ImageId, Slot, State }
+import ./src/state { Download, Entry, ImageId, Slot, State }
 
 pub data Boot {
   write: Write?,
@@ -96,6 +96,10 @@ export fn choose_boot(journal_bytes: [u8], checks: Checks) -> Boot fails Refusal
       )
   }
 
+  claim if succeeds {
+    known_after(journal_bytes, result.write).download == was.download
+  }
+
   log = open(journal_bytes)
   before = log.state()
   if_write_fails = boot.choose_unsaved(before, checks)
@@ -142,6 +146,10 @@ export fn report_health(journal_bytes: [u8], slot: Slot, image: ImageId, verdict
     }
   }
 
+  claim if succeeds {
+    known_after(journal_bytes, result.write).download == was.download
+  }
+
   log = open(journal_bytes)
   var after = log.state()
   reason = health.report(edit after, slot, image, verdict)
@@ -179,6 +187,47 @@ export fn begin_download(
       and any slot: Slot { holds_usable(was, checks, slot) }
   }
 
+  // It's accepted just when the firmware hasn't failed, and there's a slot to spare.
+  claim if succeeds {
+    tries_left(was, firmware.image) > 0 and is_spare(was, checks, result.slot)
+  }
+
+  claim if is_writable(journal_bytes)
+      and tries_left(was, firmware.image) > 0
+      and any slot: Slot { running != slot and is_spare(was, checks, slot) } {
+    succeeds
+  }
+
+  // It goes where the unfinished download is, or else over the older image, if that can be spared.
+  claim if succeeds {
+    every slot: Slot {
+      if running != slot
+          and is_spare(was, checks, slot)
+          and if was.download is some(earlier) {
+            slot == earlier.slot
+          } else {
+            slot != was.newest
+          } {
+        result.slot == slot
+      }
+    }
+  }
+
+  // The same download resumes at the byte last reported, and any other starts from its beginning.
+  claim if succeeds {
+    if was.download is some(earlier) and is_download_of(earlier, result.slot, firmware) {
+      result.resume_at == earlier.received
+    } else {
+      result.resume_at == 0
+    }
+  }
+
+  claim if succeeds {
+    known_after(journal_bytes, result.write).download is some(begun)
+      and is_download_of(begun, result.slot, firmware)
+      and begun.received == result.resume_at
+  }
+
   log = open(journal_bytes)
   var after = log.state()
   begun = download.begin(edit after, checks, running, firmware)
@@ -197,10 +246,28 @@ export fn begin_download(
 // exactly here, so report at the edges of the slot's erase pages.
 export fn report_progress(journal_bytes: [u8], image: ImageId, received: u32) -> Outcome
     fails Refusal {
+  spec was = known(journal_bytes)
+
   claim never allocates
   claim terminates
   claim if succeeds { is_planned(journal_bytes, result.write) }
   claim if succeeds { keeps_entries(journal_bytes, result.write) }
+
+  // It's accepted just when it's about the download under way, and changes only how far that got.
+  claim if is_writable(journal_bytes)
+      and was.download is some(earlier)
+      and earlier.image == image
+      and received <= earlier.size {
+    succeeds
+  }
+
+  claim if succeeds {
+    was.download is some(earlier)
+      and known_after(journal_bytes, result.write).download is some(noted)
+      and earlier.image == image
+      and is_download_of(noted, earlier.slot, Firmware { image, size: earlier.size })
+      and noted.received == received
+  }
 
   log = open(journal_bytes)
   var after = log.state()
@@ -221,6 +288,27 @@ export fn finish_download(journal_bytes: [u8], checks: Checks, image: ImageId) -
       and proves_nothing_new(was, known_after(journal_bytes, result.write))
       and wastes_no_tries(was, known_after(journal_bytes, result.write), none)
   }
+
+  // It's accepted just when it's about the download under way, and that firmware hasn't failed.
+  claim if succeeds { was.download?.image == image and tries_left(was, image) > 0 }
+  claim if is_writable(journal_bytes)
+      and was.download?.image == image
+      and tries_left(was, image) > 0 {
+    succeeds
+  }
+
+  // Only an intact image with the right id is made ready. Either way, the download is over.
+  claim if succeeds and was.download?.slot is some(slot) {
+    if check_for(checks, slot) == :intact(image) {
+      result.reason == :download_ready
+        and entry_for(known_after(journal_bytes, result.write), slot)?.image == image
+        and known_after(journal_bytes, result.write).newest == slot
+    } else {
+      result.reason == :download_damaged and keeps_entries(journal_bytes, result.write)
+    }
+  }
+
+  claim if succeeds { known_after(journal_bytes, result.write).download is none }
 
   log = open(journal_bytes)
   var after = log.state()
@@ -257,8 +345,17 @@ spec fn is_planned(bytes: [u8], write: Write?) -> Bool {
     or (Journal.of(bytes) is some(log) and log.append(known_after(bytes, write)) == write)
 }
 
+// Whether the write changes nothing but the download.
 spec fn keeps_entries(bytes: [u8], write: Write?) -> Bool {
-  known_after(bytes, write).a == known(bytes).a and known_after(bytes, write).b == known(bytes).b
+  State { ..known_after(bytes, write), download: none } == State { ..known(bytes), download: none }
+}
+
+spec fn is_download_of(under_way: Download, slot: Slot, firmware: Firmware) -> Bool {
+  under_way.slot == slot and under_way.image == firmware.image and under_way.size == firmware.size
+}
+
+spec fn is_writable(bytes: [u8]) -> Bool {
+  bytes.size > 0 and bytes.size % 128 == 0 and not is_worn_out(bytes)
 }
 
 spec fn is_worn_out(bytes: [u8]) -> Bool { Journal.of(bytes) is some(log) and log.is_worn_out() }

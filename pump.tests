@@ -194,6 +194,13 @@ test "a download resumes after a restart" {
   expect begin(edit flash, a_erased, each(some(Slot.b), none), next) == (:a, 4096)
 }
 
+test "the bootloader resumes a download in the newer slot, even once the older could be spared" {
+  var flash = updated(:on_trial(1))
+  expect begin(edit flash, both_intact, none, next) == (:b, 0)
+  progress(edit flash, next.image, 4096)
+  expect begin(edit flash, Checks { a: :damaged, b: :damaged }, none, next) == (:b, 4096)
+}
+
 test "other firmware, or the other slot, starts from the beginning" {
   var flash = downloading()
   other = each(Firmware { ..next, image: 301 }, Firmware { ..next, size: 9001 })

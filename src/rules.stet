@@ -51,6 +51,12 @@ pub spec fn holds_usable(state: State, checks: Checks, slot: Slot) -> Bool {
     and (is_proven(state, slot, image) or tries_left(state, image) > 0)
 }
 
+// Whether the slot has nothing that could be started, or the other one has proven firmware.
+pub spec fn is_spare(state: State, checks: Checks, slot: Slot) -> Bool {
+  not holds_usable(state, checks, slot)
+    or any other: Slot { other != slot and holds_proven(state, checks, other) }
+}
+
 // Whether the image is intact in the slot, or was recorded there and no intact one has replaced it.
 spec fn may_hold(state: State, checks: Checks, slot: Slot, image: ImageId) -> Bool {
   check_for(checks, slot) == :intact(image)
