@@ -12,8 +12,8 @@ import ./src/journal { Journal, Write }
 import ./src/reasons { Reason, Refusal }
 import ./src/record
 import ./src/rules {
-  check_for, entry_for, holds_proven, holds_usable, image_in, is_abandoned, is_proven, is_spare,
-  keeps_standings, proves_nothing_new, tries_left, wastes_no_tries,
+  check_for, entry_for, holds_known, holds_proven, holds_usable, image_in, is_abandoned, is_proven,
+  is_spare, keeps_standings, proves_nothing_new, tries_left, wastes_no_tries,
 }
 import ./src/slots { Checks }
 import ./src/state { Download, Entry, ImageId, Slot, State }
@@ -78,6 +78,37 @@ export fn choose_boot(journal_bytes: [u8], checks: Checks) -> Boot fails Refusal
     result.choice.slot is not none or is_worn_out(journal_bytes)
   }
 
+  // Of two usable slots, known firmware comes before an unknown image, and then newer before older.
+  claim if succeeds and not is_worn_out(journal_bytes) and result.choice.slot is some(slot) {
+    every other: Slot {
+      if other != slot and holds_usable(was, checks, other) {
+        if holds_known(was, checks, slot) == holds_known(was, checks, other) {
+          slot == was.newest
+        } else {
+          holds_known(was, checks, slot)
+        }
+      }
+    }
+  }
+
+  claim if succeeds and holds_proven(was, checks, was.newest) {
+    result.choice.slot == was.newest and result.if_write_fails.slot == was.newest
+  }
+
+  // A slot becomes the newer one when it starts an image that wasn't recorded for it.
+  claim if succeeds {
+    if result.choice.slot is some(slot) and entry_for(was, slot)?.image != image_in(checks, slot) {
+      known_after(journal_bytes, result.write).newest == slot
+    } else {
+      known_after(journal_bytes, result.write).newest == was.newest
+    }
+  }
+
+  // Starting proven firmware doesn't wear the flash, unless a trial has just run out.
+  claim if succeeds and result.choice.slot is some(slot) and holds_proven(was, checks, slot) {
+    result.write is none or any other: Slot { entry_for(was, other)?.standing == :on_trial(5) }
+  }
+
   // New firmware does get its trial.
   claim if succeeds
       and holds_usable(was, checks, was.newest)
@@ -122,6 +153,16 @@ export fn report_health(journal_bytes: [u8], slot: Slot, image: ImageId, verdict
   claim terminates
   claim if succeeds { is_planned(journal_bytes, result.write) }
 
+  // A report that ends a trial is accepted, even on the last try.
+  claim if is_writable(journal_bytes)
+      and entry_for(was, slot) is some(entry)
+      and entry.image == image
+      and entry.standing is :on_trial(tries)
+      and tries > 0
+      and not is_abandoned(was, image) {
+    succeeds
+  }
+
   // Only an image that has been started and isn't abandoned can pass or fail.
   claim if succeeds and result.write is not none {
     entry_for(was, slot) is some(entry)
@@ -148,6 +189,10 @@ export fn report_health(journal_bytes: [u8], slot: Slot, image: ImageId, verdict
 
   claim if succeeds {
     known_after(journal_bytes, result.write).download == was.download
+  }
+
+  claim if succeeds {
+    known_after(journal_bytes, result.write).newest == was.newest
   }
 
   log = open(journal_bytes)

@@ -37,6 +37,15 @@ test "a new pump tries the image that it has" {
   expect power_on(edit flash, checks) == Choice { slot: :b, reason: :trial }
 }
 
+test "an unknown image that's started becomes the newer one" {
+  var flash = Flash()
+  flash.save(State { a: Entry { image: old_image, standing: :proven } })
+  expect power_on(edit flash, a_erased) == Choice { slot: :b, reason: :unknown_image }
+  _ = report(edit flash, :b, new_image, :healthy)
+  expect power_on(edit flash) == Choice { slot: :b, reason: :proven }
+  expect begin(edit flash, both_intact, none, next) == (:a, 0)
+}
+
 test "proven firmware starts without wearing the flash" {
   decision = choose_boot(updated(:proven).bytes, both_intact)
   expect decision.choice == Choice { slot: :b, reason: :proven }

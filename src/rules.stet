@@ -51,6 +51,15 @@ pub spec fn holds_usable(state: State, checks: Checks, slot: Slot) -> Bool {
     and (is_proven(state, slot, image) or tries_left(state, image) > 0)
 }
 
+// Whether the slot's image is usable, and is recorded for that slot or is on trial in either.
+pub spec fn holds_known(state: State, checks: Checks, slot: Slot) -> Bool {
+  holds_usable(state, checks, slot) and any recorded: Slot {
+    entry_for(state, recorded) is some(entry)
+      and check_for(checks, slot) == :intact(entry.image)
+      and (recorded == slot or entry.standing is :on_trial(_))
+  }
+}
+
 // Whether the slot has nothing that could be started, or the other one has proven firmware.
 pub spec fn is_spare(state: State, checks: Checks, slot: Slot) -> Bool {
   not holds_usable(state, checks, slot)
