@@ -5,10 +5,15 @@
 
 must not panic
 
+part src/proofs/updates
+
 import ./src/boot { Choice }
 import ./src/download { Firmware }
 import ./src/health { Health }
-import ./src/journal { Journal, Write }
+import ./src/journal {
+  Journal, Write, a_cut_loses_nothing, blank_flash_has_no_record, is_all_tidy, is_under_way,
+  is_written,
+}
 import ./src/reasons { Reason, Refusal }
 import ./src/record
 import ./src/rules {
@@ -376,7 +381,7 @@ spec fn known(bytes: [u8]) -> State {
   if Journal.of(bytes) is some(log) { log.state() } else { State {} }
 }
 
-// What it says once `write` is made, as `a_cut_loses_nothing` shows for a write that's planned.
+// What it says once `write` is made, as `a_write_is_all_or_nothing` shows for one that's planned.
 spec fn known_after(bytes: [u8], write: Write?) -> State {
   if write is some(made) and record.decode(made.bytes) is some(added) {
     added.state

@@ -1,0 +1,92 @@
+// What holds from one call to the next, in terms of the bytes in flash.
+
+part of pump
+
+// A new pump meets the assumption of the laws below, and has no proven firmware.
+pub proof fn a_blank_journal_knows_nothing(bytes: [u8]) {
+  require every byte in bytes { byte == 0xff }
+  claim is_all_tidy(bytes)
+  claim known(bytes).a is none and known(bytes).b is none and known(bytes).download is none
+
+  blank_flash_has_no_record(bytes)
+}
+
+// Each call claims that its write is planned, and says what's `known_after` it. This shows that the
+// next call reads just that from flash, or else what was known before, however the write was cut.
+pub proof fn a_write_is_all_or_nothing(before: [u8], write: Write, after: [u8]) {
+  require is_all_tidy(before), is_planned(before, write), is_under_way(write, before, after)
+  claim known(after)
+    == if is_written(write, after) { known_after(before, write) } else { known(before) }
+  claim is_all_tidy(after)
+
+  if Journal.of(before) is some(earlier) and Journal.of(after) is some(later) {
+    a_cut_loses_nothing(earlier, known_after(before, write), write, later)
+  }
+}
+
+// Whether `after` is the flash once `write` is whole, if there is one.
+spec fn is_saved(before: [u8], write: Write?, after: [u8]) -> Bool {
+  made = write else return after == before
+  is_under_way(made, before, after) and is_written(made, after)
+}
+
+// Once a download is ready, the next boot starts it.
+pub proof fn a_ready_download_starts(
+  before: [u8],
+  checks: Checks,
+  image: ImageId,
+  ready: Outcome,
+  after: [u8],
+) {
+  require finish_download(before, checks, image) returns outcome and outcome == ready
+  require ready.reason == :download_ready
+  require is_all_tidy(before), is_saved(before, ready.write, after), not is_worn_out(after)
+  claim image_in(checks, choose_boot(after, checks).choice.slot) == image
+
+  if ready.write is some(write) { a_write_is_all_or_nothing(before, write, after) }
+}
+
+// Once a fault is on record, the next boot doesn't start that image, whatever the slots hold by
+// then, unless it's from a slot where it had been proven.
+pub proof fn a_faulty_image_stays_down(
+  before: [u8],
+  slot: Slot,
+  image: ImageId,
+  failed: Outcome,
+  after: [u8],
+  checks: Checks,
+) {
+  require report_health(before, slot, image, :unhealthy) returns outcome and outcome == failed
+  require is_all_tidy(before), is_saved(before, failed.write, after)
+  claim if choose_boot(after, checks).choice.slot is some(started)
+      and image_in(checks, started) == image {
+    started != slot and is_proven(known(before), started, image)
+  }
+
+  if failed.write is some(write) { a_write_is_all_or_nothing(before, write, after) }
+}
+
+// Once progress is on record, asking for the same download resumes at that byte. Boots and health
+// reports in between make no difference, since each claims to leave the download alone.
+pub proof fn a_download_resumes(
+  before: [u8],
+  firmware: Firmware,
+  received: u32,
+  noted: Outcome,
+  after: [u8],
+  checks: Checks,
+  running: Slot?,
+) {
+  require report_progress(before, firmware.image, received) returns outcome and outcome == noted
+  require is_all_tidy(before), is_saved(before, noted.write, after), not is_worn_out(after)
+  claim if known(before).download is some(earlier)
+      and earlier.size == firmware.size
+      and running != earlier.slot
+      and is_spare(known(before), checks, earlier.slot)
+      and tries_left(known(before), firmware.image) > 0 {
+    begin_download(after, checks, running, firmware).slot == earlier.slot
+      and begin_download(after, checks, running, firmware).resume_at == received
+  }
+
+  if noted.write is some(write) { a_write_is_all_or_nothing(before, write, after) }
+}
