@@ -11,6 +11,7 @@ typedef struct {
   const char *name;
   Version earlier[3];  // What was published before, in order.
   bool decays[2];      // The slots that then go bad.
+  Version cable[2];    // What's then written to each slot by hand.
   Version published;
   bool is_garbled;
   Version ending;  // What has to be running in the end.
@@ -29,6 +30,10 @@ static const Story stories[] = {
     {"a crash after a decay", {V2}, {[pump_Slot_b] = true}, .published = CRASHES, .ending = V1},
     {"both slots decay", {V2}, {true, true}, .published = V3, .ending = V3},
     {"only abandoned firmware is left", {V1, CRASHES}, {true}, .published = V2, .ending = V2},
+    {"both slots start out crashing", .cable = {CRASHES, CRASHES}, .published = V2, .ending = V2},
+    {"both slots start out faulty", .cable = {UNHEALTHY, UNHEALTHY}, .published = V2, .ending = V2},
+    {"abandoned firmware moves to the other slot", {V1, CRASHES}, .cable = {CRASHES, UNHEALTHY},
+     .published = V2, .ending = V2},
 };
 
 enum { JOURNAL_CELLS = JOURNAL_SIZE / pump_record_size };
@@ -67,8 +72,11 @@ static void begin_story(int shift) {
     run_to_the_end();
   }
 
-  if (story->decays[pump_Slot_a]) sim_decay(pump_Slot_a);
-  if (story->decays[pump_Slot_b]) sim_decay(pump_Slot_b);
+  for (pump_Slot slot = pump_Slot_a; slot <= pump_Slot_b; slot++) {
+    if (story->decays[slot]) sim_decay(slot);
+    if (story->cable[slot] != NO_FIRMWARE) sim_write_by_cable(slot, story->cable[slot]);
+  }
+
   world.published = story->published;
   world.garbles_next_fetch = story->is_garbled;
 }

@@ -211,7 +211,11 @@ void sim_new_pump(void) {
   build_images();
   world = (World){.published = V1, .random = 1};
   memset(world.flash, 0xff, FLASH_SIZE);
-  memcpy(world.flash + slot_address(pump_Slot_a), images[V1], IMAGE_SIZE);
+  sim_write_by_cable(pump_Slot_a, V1);
+}
+
+void sim_write_by_cable(pump_Slot slot, Version version) {
+  memcpy(world.flash + slot_address(slot), images[version], IMAGE_SIZE);
 }
 
 void sim_decay(pump_Slot slot) {

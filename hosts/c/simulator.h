@@ -48,6 +48,9 @@ extern bool sim_prints;
 // Starts again with V1 in slot A, and the rest of the flash blank.
 void sim_new_pump(void);
 
+// Writes an image to a slot without telling the library, as the factory or a technician does.
+void sim_write_by_cable(pump_Slot slot, Version version);
+
 // Flips a bit of the image in a slot.
 void sim_decay(pump_Slot slot);
 
