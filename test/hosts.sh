@@ -5,14 +5,20 @@ set -eu
 stet build --lib c --freestanding pump.stet -o dist/c
 cc -O2 -ffreestanding -c dist/c/pump_rt.c -o dist/pump_rt.o
 
+# Takes a program's name, and the board that it runs on unless it has its own.
 link() {
-  cc -O2 -Wall -Wextra -Werror -iquote dist/c "hosts/c/$1.c" \
-    hosts/c/bootloader.c hosts/c/simulator.c dist/pump_rt.o dist/c/libpump.a -o "dist/$1"
+  program=$1
+  shift
+  cc -O2 -Wall -Wextra -Werror -iquote dist/c "hosts/c/$program.c" "$@" \
+    hosts/c/bootloader.c dist/pump_rt.o dist/c/libpump.a -o "dist/$program"
 }
 
-link demo
+link bootloader_test
+dist/bootloader_test
+
+link demo hosts/c/simulator.c
 dist/demo > dist/demo.txt
 diff hosts/c/demo.txt dist/demo.txt
 
-link power_cuts
+link power_cuts hosts/c/simulator.c
 dist/power_cuts 2

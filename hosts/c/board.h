@@ -1,4 +1,4 @@
-// What the bootloader needs from the hardware. simulator.c provides it here.
+// What the bootloader needs from the hardware. simulator.c and bootloader_test.c provide it.
 #ifndef BOARD_H
 #define BOARD_H
 

@@ -1,0 +1,162 @@
+// Tests what bootloader.c has to get right by itself: firmware that doesn't fit, and flash that
+// fails without saying so. The power never fails here, so this has a plainer board of its own.
+#include <stdio.h>
+#include <stdlib.h>
+#include <string.h>
+
+#include "bootloader.h"
+
+#define EXPECT(holds) expect(holds, #holds, __LINE__)
+
+static void expect(bool holds, const char *what, int line) {
+  if (holds) return;
+  fprintf(stderr, "%s:%d: expected %s\n", __FILE__, line, what);
+  exit(1);
+}
+
+// ---- The board ----
+
+// An image fills its slot with one byte, which is also its id.
+enum { OLD = 1, NEW = 2 };
+
+static struct {
+  uint8_t flash[FLASH_SIZE];
+  int changes;       // How many erases and writes there have been.
+  int slot_changes;  // How many of those were in a slot.
+  int records;       // How many were records.
+  int bad_record;    // The record with this number gets a wrong bit, in its byte `bad_byte`.
+  int bad_byte;
+  bool garbles;      // Whether the server sends wrong bytes.
+} board;
+
+static void count_change(size_t address, size_t size) {
+  EXPECT(address + size <= FLASH_SIZE);
+  board.changes++;
+  if (address >= JOURNAL_SIZE) board.slot_changes++;
+}
+
+const uint8_t *board_flash(void) { return board.flash; }
+
+void board_erase(size_t address) {
+  count_change(address, SECTOR_SIZE);
+  memset(board.flash + address, 0xff, SECTOR_SIZE);
+}
+
+void board_program(size_t address, const uint8_t *bytes, size_t size) {
+  count_change(address, size);
+  for (size_t at = 0; at < size; at++) board.flash[address + at] &= bytes[at];
+  if (address < JOURNAL_SIZE && ++board.records == board.bad_record) {
+    board.flash[address + board.bad_byte] ^= 1;
+  }
+}
+
+pump_Check board_check(pump_Slot slot) {
+  const uint8_t *image = board.flash + slot_address(slot);
+  bool is_intact = image[0] != 0xff && memcmp(image, image + 1, SLOT_SIZE - 1) == 0;
+  if (!is_intact) return (pump_Check){.kind = pump_Check_damaged};
+  return (pump_Check){.kind = pump_Check_intact, .intact = image[0]};
+}
+
+void board_fetch(uint64_t image, uint32_t offset, uint8_t *into, size_t size) {
+  memset(into, image, size);
+  if (board.garbles && offset == 0) into[0] ^= 0x10;
+}
+
+void board_log(pump_Str line) { EXPECT(line.size > 0); }
+
+// ---- The tests ----
+
+enum { SLOT_SECTORS = SLOT_SIZE / SECTOR_SIZE };
+
+static const pump_SlotOrNone in_a = {.is_some = true, .value = pump_Slot_a};
+static const pump_SlotOrNone in_b = {.is_some = true, .value = pump_Slot_b};
+static const pump_Firmware new_firmware = {.image = NEW, .size = SLOT_SIZE};
+
+static bool starts(pump_Slot slot) {
+  pump_SlotOrNone chosen = bootloader_choose();
+  return chosen.is_some && chosen.value == slot;
+}
+
+// OLD is proven in A, and B is blank.
+static void new_pump(void) {
+  memset(&board, 0, sizeof board);
+  memset(board.flash, 0xff, FLASH_SIZE);
+  memset(board.flash + slot_address(pump_Slot_a), OLD, SLOT_SIZE);
+  EXPECT(starts(pump_Slot_a) && bootloader_report(pump_Slot_a, OLD, pump_Health_healthy));
+  board.changes = board.records = 0;
+}
+
+static void firmware_that_fills_its_slot_is_installed(void) {
+  new_pump();
+  EXPECT(bootloader_update(in_a, new_firmware) == UPDATE_READY);
+  EXPECT(starts(pump_Slot_b));
+}
+
+// From A, it would run on into the proven firmware in B.
+static void firmware_that_is_too_large_changes_nothing(uint32_t size) {
+  firmware_that_fills_its_slot_is_installed();
+  EXPECT(bootloader_report(pump_Slot_b, NEW, pump_Health_healthy));
+  board.changes = 0;
+  EXPECT(bootloader_update(in_b, (pump_Firmware){.image = 3, .size = size}) == UPDATE_REFUSED);
+  EXPECT(board.changes == 0);
+}
+
+static void a_refusal_changes_nothing(void) {
+  firmware_that_fills_its_slot_is_installed();
+  board.changes = 0;
+  EXPECT(bootloader_update(in_b, (pump_Firmware){.image = 3, .size = 1}) == UPDATE_REFUSED);
+  EXPECT(!bootloader_report(pump_Slot_b, 3, pump_Health_healthy));
+  EXPECT(board.changes == 0);
+}
+
+static void a_damaged_download_is_not_ready(void) {
+  new_pump();
+  board.garbles = true;
+  EXPECT(bootloader_update(in_a, new_firmware) == UPDATE_FAILED);
+  EXPECT(starts(pump_Slot_a));
+}
+
+// An update's records are its offer, one after each sector, and its end.
+static void an_update_stops_at_a_bad_record(int record) {
+  new_pump();
+  board.bad_record = record;
+  EXPECT(bootloader_update(in_a, new_firmware) == UPDATE_FAILED);
+  int sectors = record - 1 < SLOT_SECTORS ? record - 1 : SLOT_SECTORS;
+  EXPECT(board.records == record && board.slot_changes == 2 * sectors);
+  EXPECT(starts(pump_Slot_a));
+  EXPECT(bootloader_update(in_a, new_firmware) == UPDATE_READY);
+}
+
+static void a_try_that_does_not_read_back_is_not_made(int byte) {
+  new_pump();
+  EXPECT(bootloader_update(in_a, new_firmware) == UPDATE_READY);
+  board.bad_record = board.records + 1;
+  board.bad_byte = byte;
+  EXPECT(starts(pump_Slot_a));
+  EXPECT(starts(pump_Slot_b));
+}
+
+static void a_report_that_does_not_read_back_is_not_on_record(void) {
+  firmware_that_fills_its_slot_is_installed();
+  board.bad_record = board.records + 1;
+  EXPECT(!bootloader_report(pump_Slot_b, NEW, pump_Health_healthy));
+  EXPECT(bootloader_report(pump_Slot_b, NEW, pump_Health_healthy));
+}
+
+int main(void) {
+  firmware_that_fills_its_slot_is_installed();
+  firmware_that_is_too_large_changes_nothing(SLOT_SIZE + 1);
+  firmware_that_is_too_large_changes_nothing(UINT32_MAX);
+  a_refusal_changes_nothing();
+  a_damaged_download_is_not_ready();
+  for (int record = 1; record <= SLOT_SECTORS + 2; record++) {
+    an_update_stops_at_a_bad_record(record);
+  }
+
+  for (int byte = 0; byte < pump_record_size; byte++) {
+    a_try_that_does_not_read_back_is_not_made(byte);
+  }
+
+  a_report_that_does_not_read_back_is_not_on_record();
+  puts("The bootloader's tests passed.");
+}
