@@ -82,6 +82,12 @@ test "with a lost journal, each image gets its tries and no more" {
   expect started == [:a, :a, :a, :a, :a, :b, :b, :b, :b, :b, none, none]
 }
 
+test "with a lost journal, the first image's last try can't report once the second has started" {
+  var flash = Flash()
+  for _ in 0..6 { _ = power_on(edit flash) }
+  expect report_health(flash.bytes, :a, old_image, :healthy) fails :not_on_trial
+}
+
 test "damaged or abandoned firmware isn't started, even if there's nothing else" {
   var flash = updated(:abandoned(:unhealthy))
   expect power_on(edit flash, Checks { a: :damaged, b: :damaged })
@@ -203,6 +209,19 @@ test "a download resumes after a restart" {
   expect begin(edit flash, a_erased, each(some(Slot.b), none), next) == (:a, 4096)
 }
 
+test "a download's reasons say whether it starts or resumes" {
+  flash = downloading()
+  expect begin_download(updated(:proven).bytes, both_intact, :b, next).reason == :download_started
+  expect begin_download(flash.bytes, a_erased, :b, next).reason == :download_resumed
+  expect report_progress(flash.bytes, next.image, 8192).reason == :progress_noted
+}
+
+test "a fallback to the slot of a download that erased nothing is put down to the damage" {
+  var flash = downloading()
+  checks = Checks { ..both_intact, b: :damaged }
+  expect power_on(edit flash, checks) == Choice { slot: :a, reason: :newer_damaged }
+}
+
 test "the bootloader resumes a download in the newer slot, even once the older could be spared" {
   var flash = updated(:on_trial(1))
   expect begin(edit flash, both_intact, none, next) == (:b, 0)
@@ -251,6 +270,12 @@ test "proven firmware isn't offered if the other proven one has decayed" {
 test "with a lost journal, no intact image is offered" {
   running = each(none, some(Slot.a), some(Slot.b))
   expect begin_download(Flash().bytes, both_intact, running, next) fails :only_fallback
+}
+
+test "firmware on trial isn't offered while nothing is proven" {
+  flash = updated(:on_trial(1))
+  checks = Checks { ..both_intact, a: :intact(999) }
+  expect begin_download(flash.bytes, checks, :a, next) fails :only_fallback
 }
 
 test "a pump with nothing to start can still download" {
@@ -315,6 +340,7 @@ test "firmware that reported a fault isn't started from the other slot" {
   var flash = failed_in_a()
   checks = Checks { ..twins, a: each(Check.intact(7), :damaged) }
   expect power_on(edit flash, checks) == Choice { slot: none, reason: :only_abandoned }
+  expect power_on(edit flash, Checks { ..twins, b: :damaged }).reason == :only_abandoned
 }
 
 test "an image in both slots gets five tries in all" {
@@ -340,6 +366,22 @@ test "a copy stays abandoned when a download replaces the one that failed" {
 test "a copy stays abandoned when a technician replaces the one that failed" {
   var flash = failed_in_a()
   expect starts(edit flash, Checks { ..twins, a: :intact(8) }) == [:a, :a, :a, :a, :a]
+}
+
+test "a copy that reads as damaged for a while still takes over the count" {
+  var flash = Flash()
+  _ = power_on(edit flash, twins)
+  for _ in 0..3 { _ = power_on(edit flash, Checks { ..twins, a: :damaged }) }
+  expect power_on(edit flash, Checks { a: :damaged, b: :intact(8) }).slot == :b
+  expect starts(edit flash, Checks { ..twins, b: :damaged }) == [:a]
+}
+
+test "replacing an image that has no copy leaves the other slot's standing alone" {
+  var flash = updated(:abandoned(:silent))
+  _ = begin(edit flash, both_intact, :a, next)
+  _ = finish(edit flash, Checks { ..both_intact, b: :intact(next.image) }, next.image)
+  checks = Checks { ..both_intact, b: :damaged }
+  expect power_on(edit flash, checks) == Choice { slot: :a, reason: :newer_damaged }
 }
 
 test "images that swap slots keep their counts" {
