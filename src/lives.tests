@@ -1,0 +1,104 @@
+// Runs a pump through generated lives, and judges it by what really happened. It never reads the
+// journal, so it shares nothing with the claims.
+
+import /pump { begin_download, choose_boot, finish_download, report_health }
+import ./download { Firmware }
+import ./flash { Flash }
+import ./health { Health }
+import ./slots { Check, Checks }
+import ./state { Slot }
+
+// With so few images, the slots often hold the same one.
+type Image = Int where 0 <= it <= 2
+
+// A run of boots is up to six, so that tries do run out.
+type Boots = Int where 1 <= it <= 6
+
+type Event = crashes(Boots) | reports(Health) | download(Image) | cable(Slot, Image) | decay(Slot)
+
+data Past { starts: Int = 0, is_rejected: Bool = false, was_healthy: Bool = false }
+
+type Pump {
+  flash: Flash = Flash(),
+  slots: [Image?; 2] = [0, 0],
+  // Whether the image in each slot has reported from there that it's healthy.
+  is_proven: [Bool; 2] = [false, false],
+  pasts: [Past; 3] = [Past {}; 3],
+  running: Slot? = none,
+}
+
+fn check(image: Image?) -> Check {
+  if image is some(id) { :intact(u64(id)) } else { :damaged }
+}
+
+fn Pump.checks(self) -> Checks { Checks { a: check(@slots[0]), b: check(@slots[1]) } }
+
+fn Pump.put(edit self, slot: Slot, image: Image?) {
+  @slots[Int(slot)] = image
+  @is_proven[Int(slot)] = false
+
+  // The journal may forget an image that has gone from both slots.
+  for id in 0..=2 {
+    if @slots[0] != id and @slots[1] != id {
+      @pasts[id] = Past { was_healthy: @pasts[id].was_healthy }
+    }
+  }
+}
+
+fn Pump.boot(edit self, verdict: Health?) {
+  decision = choose_boot(@flash.bytes, @checks())
+  if decision.write is some(write) { @flash.apply(write) }
+  @running = decision.choice.slot
+  expect @running is not none or not @is_proven.has(true)
+
+  slot = @running else return
+  image = @slots[Int(slot)] else panic("a damaged image was started")
+  edit past = @pasts[image]
+  past.starts += 1
+  expect past.was_healthy or (past.starts <= 5 and not past.is_rejected)
+
+  health = verdict else return
+  outcome = report_health(@flash.bytes, slot, u64(image), health) catch _ {
+    expect past.was_healthy and health == :unhealthy
+    return
+  }
+
+  if outcome.write is some(write) { @flash.apply(write) }
+  if health == :healthy {
+    past.was_healthy = true
+    @is_proven[Int(slot)] = true
+  } else {
+    past.is_rejected = true
+  }
+}
+
+fn Pump.download(edit self, image: Image) {
+  firmware = Firmware { image: u64(image), size: 9000 }
+  offer = begin_download(@flash.bytes, @checks(), @running, firmware) catch _ { return }
+  @flash.apply(offer.write)
+  expect offer.slot != @running
+
+  // An image that was put back by hand may still be proven in the journal, which is fair.
+  kept = @slots[Int(offer.slot.other())]
+  expect not @is_proven[Int(offer.slot)] or (kept is some(id) and @pasts[id].was_healthy)
+
+  @put(offer.slot, image)
+  outcome = finish_download(@flash.bytes, @checks(), firmware.image)
+  expect outcome.reason == :download_ready
+  if outcome.write is some(write) { @flash.apply(write) }
+}
+
+test "failing firmware gets five starts at most, and proven firmware is kept" (
+  events: List<Event>,
+) {
+  var pump = Pump {}
+  for event in events {
+    match event {
+      :crashes(boots) => for _ in 0..boots { pump.boot(none) }
+      :reports(health) => pump.boot(health)
+      :download(image) => pump.download(image)
+      :cable(slot, image) => pump.put(slot, image)
+      :decay(slot) => pump.put(slot, none)
+    }
+  }
+}
