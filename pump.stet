@@ -10,10 +10,7 @@ part src/proofs/updates
 import ./src/boot { Choice }
 import ./src/download { Firmware }
 import ./src/health { Health }
-import ./src/journal {
-  Journal, Write, a_cut_loses_nothing, blank_flash_has_no_record, is_all_tidy, is_under_way,
-  is_written,
-}
+import ./src/journal { Journal, Write, a_cut_loses_nothing, is_all_tidy, is_under_way, is_written }
 import ./src/reasons { Reason, Refusal }
 import ./src/record
 import ./src/rules {

@@ -8,8 +8,7 @@ must not panic
 part proofs/journal
 
 import ./record {
-  Record, a_blank_cell_is_tidy, a_torn_cell_is_never_read, decode, encode, is_raised, is_tidy,
-  record_size,
+  Record, a_torn_cell_is_never_read, decode, encode, is_raised, is_tidy, record_size,
 }
 import ./state { State }
 

@@ -55,18 +55,6 @@ pub spec fn is_all_tidy(bytes: [u8]) -> Bool {
   every cell in 0..bytes.size / 64 { is_tidy(cell_of(bytes, cell)) }
 }
 
-pub proof fn blank_flash_has_no_record(bytes: [u8]) {
-  require every byte in bytes { byte == 0xff }
-  claim is_all_tidy(bytes)
-  claim every cell in 0..bytes.size / 64 { decode(cell_of(bytes, cell)) is none }
-
-  prove every cell in 0..bytes.size / 64 {
-    is_tidy(cell_of(bytes, cell)) and decode(cell_of(bytes, cell)) is none
-  } by {
-    a_blank_cell_is_tidy(cell_of(bytes, cell))
-  }
-}
-
 // Whether `write` adds a record with `state`, in a way that's safe on this flash.
 spec fn is_safe(write: Write, bytes: [u8], newest: Found?, state: State) -> Bool {
   added = decode(write.bytes) else return false
