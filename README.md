@@ -13,7 +13,7 @@ of checking each image, and returns a record to write, a slot, and a reason that
     dist/demo
 
 That prints [the log of a simulated pump](hosts/c/demo.txt). `test/hosts.sh` also runs the power-cut
-simulator. The library is about 18 KB, needs no heap, and its own frames take under 1 KB of stack.
+simulator. The library is about 21 KB, needs no heap, and its own frames take under 1 KB of stack.
 Stet only builds for 64-bit processors, so it can't run on a 32-bit microcontroller yet.
 
 ## Calling it
@@ -34,6 +34,7 @@ The rules only hold if C does its part:
   and boot by `if_write_fails`. Let one call's write finish before making the next call.
 - **Give the journal two erase sectors of NOR flash,** side by side, each a multiple of 64 bytes. They
   can start blank. Reading two full sectors of 128 KB took 0.6 ms on a desktop processor.
+- **Refuse firmware that's larger than a slot,** or it could run on into the other one.
 - **Check each whole image,** and give an intact one an id that changes with its contents, such as 8
   bytes of its hash. Pass the same id when downloading it and when reporting on it.
 - **Reset the pump if firmware hangs,** with a watchdog. New firmware gets five starts in which to
@@ -46,27 +47,59 @@ writes nothing, except once to record that a trial has run out.
 
 ## What's proved
 These hold for every journal and every result of the checks. The claims are in [pump.stet](pump.stet)
-and [src/proofs](src/proofs).
+and [src/proofs](src/proofs), and their terms in [src/rules.stet](src/rules.stet).
+
+**Booting**
 - An image that was checked as damaged is never chosen.
+- A pump with intact, proven firmware is always given a slot, even if the journal can't be written.
+- Of two usable slots, known firmware starts before an unknown image, and then newer before older.
+
+**Trials**
+- Firmware that isn't proven is only chosen along with a record that uses up one of its five tries,
+  which both slots share. A try is only used up by choosing that image, or by an unhealthy report.
+- Firmware that's abandoned or out of tries isn't chosen from either slot, except one where it's proven.
+- No boot or download gives a try back or undoes an abandonment, while the image is intact and unproven
+  in either slot, or is recorded as unproven for a slot that's damaged.
+- A report on a trial that has started is accepted, unless the image is abandoned. Only a healthy one
+  makes an image proven, and only in the slot that it names.
+
+**Downloads**
 - If a slot has an intact, proven image, then a slot that isn't offered has one. The running slot is
   never offered.
-- Firmware that isn't proven is only chosen along with a record that uses up one of its five tries.
-  Firmware that's abandoned or out of tries isn't chosen. No call gives an image a try back, unless
-  another intact image has taken its slot.
-- Only a healthy report about an image that has been tried makes it proven.
-- A pump with intact, proven firmware is always given a slot, even if the journal can't be written.
-- However a write or an erase is cut, and however often, the journal has the new state if the record
-  is whole, and otherwise the old one. That assumes that it began blank, and that a cut only leaves
-  some of the bits unchanged. It doesn't rely on a checksum's luck.
+- A download is accepted just when its firmware hasn't failed and there's a slot to spare.
+- It goes back to the slot of an unfinished download if that can be spared, and the same firmware then
+  resumes at the byte last reported. Boots and health reports in between don't change that byte.
+- It's made ready just when its slot is intact with the right id, and the next boot then starts it.
+  Firmware that has failed in the meantime is refused.
+
+**The journal**
+- However a write or an erase is cut, and however often, the next call reads the new state if the
+  record is whole, and otherwise the old one. It doesn't rely on a checksum's luck.
 - No call panics, allocates or loops forever. A call does stop if C passes a value that's not of its
   type, such as a third slot.
 
+### Where the proofs stop
+- They take C's word for the checks, the ids, the running slot and the reports, and assume that it
+  writes what it's told to.
+- They assume that the journal began blank, and that a cut only leaves some of the bits unchanged. If
+  a record decays later, what it added is lost, even a try or an abandonment.
+- The journal can forget an image that has gone from both slots, and it then gets a new trial if it
+  comes back.
+- Trials, downloads and the order of the slots are only promised while the journal has a sector's
+  worth of sequence numbers left, out of four billion.
+- Most claims are about one call. That five tries mean at most five starts over a pump's life follows
+  from them, but isn't a claim itself.
+
 ## What's only tested
-- That downloads are accepted, resume and end in a trial, that reports are accepted, and which reason
-  is given.
-- That the CRC catches decayed bits and rubbish in the journal.
-- The C caller, and whole updates. [power_cuts.c](hosts/c/power_cuts.c) takes twelve stories, and cuts
-  every erase and write in five ways, and then every one of each recovery. It adds storms of 60 cuts,
-  and a journal that stops taking writes. It judges by what really happened, and not by the journal.
+- Which reason or refusal is given, apart from whether a download is ready.
+- That the CRC catches decayed bits and rubbish in the journal, that a weakly written record doesn't
+  replace a later one, and that a sector is filled before the other is erased.
+- Whole lives. [lives.tests](src/lives.tests) moves three images between the slots by download, cable
+  and decay, and counts the real starts.
+- The C caller. [bootloader_test.c](hosts/c/bootloader_test.c) gives it firmware that doesn't fit its
+  slot, and records that don't read back. The library doesn't know a slot's size, so only C checks that.
+- Whole updates. [power_cuts.c](hosts/c/power_cuts.c) takes fifteen stories, and cuts every erase and
+  write in five ways, and then every one of each recovery. It adds storms of 60 cuts, and a journal
+  that stops taking writes. It judges by what really happened, and not by the journal.
 
 Nothing has run on real flash.
