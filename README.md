@@ -60,8 +60,8 @@ and [src/proofs](src/proofs), and their terms in [src/rules.stet](src/rules.stet
 - Firmware that's abandoned or out of tries isn't chosen from either slot, except one where it's proven.
 - No boot or download gives a try back or undoes an abandonment, while the image is intact and unproven
   in either slot, or is recorded as unproven for a slot that's damaged.
-- A report on a trial that has started is accepted, unless the image is abandoned. Only a healthy one
-  makes an image proven, and only in the slot that it names.
+- A report on a trial that has started is accepted, unless the image is abandoned. Only a healthy one,
+  about an image that has been tried, makes it proven, and only in the slot that it names.
 
 **Downloads**
 - If a slot has an intact, proven image, then a slot that isn't offered has one. The running slot is
@@ -69,8 +69,8 @@ and [src/proofs](src/proofs), and their terms in [src/rules.stet](src/rules.stet
 - A download is accepted just when its firmware hasn't failed and there's a slot to spare.
 - It goes back to the slot of an unfinished download if that can be spared, and the same firmware then
   resumes at the byte last reported. Boots and health reports in between don't change that byte.
-- It's made ready just when its slot is intact with the right id, and the next boot then starts it.
-  Firmware that has failed in the meantime is refused.
+- It's made ready just when its slot is intact with the right id, and the next boot then starts it
+  if the checks are the same. Firmware that has failed in the meantime is refused.
 
 **The journal**
 - However a write or an erase is cut, and however often, the next call reads the new state if the

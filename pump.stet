@@ -58,6 +58,15 @@ export fn choose_boot(journal_bytes: [u8], checks: Checks) -> Boot fails Refusal
     is_proven(was, slot, image) or not is_abandoned(was, image)
   }
 
+  // A try is recorded for the slot that starts, so that its report will be accepted.
+  claim if succeeds and result.choice.slot is some(slot) and not holds_proven(was, checks, slot) {
+    entry_for(known_after(journal_bytes, result.write), slot) is some(entry)
+      and entry.image == image_in(checks, slot)
+      and entry.standing is :on_trial(tries)
+      and tries > 0
+      and not is_abandoned(known_after(journal_bytes, result.write), entry.image)
+  }
+
   // A last try that didn't report is over.
   claim if succeeds and not is_worn_out(journal_bytes) {
     every slot: Slot {
