@@ -70,6 +70,12 @@ test "a damaged or replaced image gives way to the proven one" {
   expect power_on(edit flash, checks) == Choice { slot: :a, reason: :newer_damaged }
 }
 
+test "an image that replaces abandoned firmware isn't blamed for its failure" {
+  var flash = updated(each(Standing.abandoned(:silent), :abandoned(:unhealthy), :on_trial(5)))
+  checks = Checks { ..both_intact, b: :intact(999) }
+  expect power_on(edit flash, checks) == Choice { slot: :a, reason: :newer_damaged }
+}
+
 test "another image doesn't inherit its slot's standing" {
   var flash = updated(each(Standing.proven, :abandoned(:silent)))
   checks = Checks { a: :damaged, b: :intact(999) }
@@ -242,6 +248,14 @@ test "a damaged or wrong download isn't tried, and starts again" {
   expect finish(edit flash, checks, next.image) == :download_damaged
   expect power_on(edit flash, checks).slot == :b
   expect begin(edit flash, checks, :b, next) == (:a, 0)
+}
+
+test "a damaged download isn't blamed for the failure of the firmware that it overwrote" {
+  var flash = updated(each(Standing.abandoned(:silent), :abandoned(:unhealthy)))
+  checks = Checks { ..both_intact, b: :damaged }
+  _ = begin(edit flash, both_intact, :a, next)
+  expect finish(edit flash, checks, next.image) == :download_damaged
+  expect power_on(edit flash, checks) == Choice { slot: :a, reason: :newer_damaged }
 }
 
 test "reports have to match the download" {
