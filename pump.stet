@@ -15,7 +15,7 @@ import ./src/reasons { Reason, Refusal }
 import ./src/record
 import ./src/rules {
   check_for, entry_for, holds_known, holds_proven, holds_usable, image_in, is_abandoned, is_proven,
-  is_spare, keeps_standings, proves_nothing_new, tries_left, wastes_no_tries,
+  is_spare, is_truthful, keeps_standings, proves_nothing_new, tries_left, wastes_no_tries,
 }
 import ./src/slots { Checks }
 import ./src/state { Download, Entry, ImageId, Slot, State }
@@ -140,6 +140,12 @@ export fn choose_boot(journal_bytes: [u8], checks: Checks) -> Boot fails Refusal
 
   claim if succeeds {
     known_after(journal_bytes, result.write).download == was.download
+  }
+
+  // The technician isn't misled.
+  claim if succeeds {
+    is_truthful(result.choice, was, checks)
+      or (result.choice.reason == :journal_failed and is_worn_out(journal_bytes))
   }
 
   log = open(journal_bytes)

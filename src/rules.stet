@@ -1,8 +1,9 @@
 // The terms that the library's claims are written in. They read the fields for themselves, so that
 // they share no mistake with the code that they judge.
 
+import ./boot { Choice }
 import ./slots { Check, Checks }
-import ./state { Entry, ImageId, Slot, State }
+import ./state { Entry, ImageId, Slot, Standing, State }
 
 pub spec fn entry_for(state: State, slot: Slot) -> Entry? {
   match slot {
@@ -107,4 +108,40 @@ pub spec fn proves_nothing_new(before: State, after: State) -> Bool {
       entry_for(before, slot) == entry
     }
   }
+}
+
+// Whether what the choice's reason tells a technician is true of what's in the slots now.
+pub spec fn is_truthful(choice: Choice, state: State, checks: Checks) -> Bool {
+  slot = choice.slot else return match choice.reason {
+    :all_damaged => checks.a == :damaged and checks.b == :damaged
+    :only_abandoned => any intact: Slot { check_for(checks, intact) != :damaged }
+      and every failed: Slot { not holds_usable(state, checks, failed) }
+    else => false
+  }
+
+  image = image_in(checks, slot) else return false
+  if not is_proven(state, slot, image) {
+    return match choice.reason {
+      :trial => holds_known(state, checks, slot) and tries_left(state, image) > 1
+      :last_try => tries_left(state, image) == 1
+      :unknown_image => every known: Slot { not holds_known(state, checks, known) }
+      else => false
+    }
+  }
+
+  newer = standing_in(state, checks, state.newest)
+  match choice.reason {
+    :proven => slot == state.newest
+    :download_paused => state.download is not none
+    :newer_damaged => newer is none
+    :newer_silent => newer == :abandoned(:silent) or newer == :on_trial(5)
+    :newer_unhealthy => newer == :abandoned(:unhealthy)
+    else => false
+  }
+}
+
+// Returns none unless the image that was recorded for the slot is still intact in it.
+spec fn standing_in(state: State, checks: Checks, slot: Slot) -> Standing? {
+  entry = try entry_for(state, slot)
+  if check_for(checks, slot) == :intact(entry.image) { entry.standing } else { none }
 }
