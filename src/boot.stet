@@ -25,7 +25,7 @@ pub fn choose(edit state: State, checks: Checks) -> Choice {
 
   :intact(image) = checks.of(slot) else never
   match state.standing(slot, image) {
-    some(:proven) => Choice { slot, reason: why_proven(state, slot) }
+    some(:proven) => Choice { slot, reason: why_proven(state, checks, slot) }
     some(:on_trial(tries)) => {
       count_try(edit state, checks, slot, Entry { image, standing: :on_trial(tries + 1) })
       Choice { slot, reason: if tries + 1 == max_tries { :last_try } else { :trial } }
@@ -74,10 +74,11 @@ fn best_slot(state: State, checks: Checks) -> Slot? {
   }
 }
 
-fn why_proven(state: State, slot: Slot) -> Reason {
+fn why_proven(state: State, checks: Checks, slot: Slot) -> Reason {
   if state.download?.slot == slot.other() { return :download_paused }
   if slot == state.newest { return :proven }
-  match state.entry(state.newest)?.standing {
+  :intact(newer) = checks.of(state.newest) else return :newer_damaged
+  match state.recorded(state.newest, newer) {
     some(:abandoned(:silent)) => :newer_silent
     some(:abandoned(:unhealthy)) => :newer_unhealthy
     else => :newer_damaged
