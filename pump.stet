@@ -14,8 +14,9 @@ import ./src/journal { Journal, Write, a_cut_loses_nothing, is_all_tidy, is_unde
 import ./src/reasons { Reason, Refusal }
 import ./src/record
 import ./src/rules {
-  check_for, entry_for, holds_known, holds_proven, holds_usable, image_in, is_abandoned, is_proven,
-  is_spare, is_truthful, keeps_standings, proves_nothing_new, tries_left, wastes_no_tries,
+  awaits_report, check_for, entry_for, holds_known, holds_proven, holds_usable, image_in,
+  is_abandoned, is_proven, is_spare, is_truthful, keeps_standings, proves_nothing_new, tries_left,
+  wastes_no_tries,
 }
 import ./src/slots { Checks }
 import ./src/state { Download, Entry, ImageId, Slot, State }
@@ -60,11 +61,8 @@ export fn choose_boot(journal_bytes: [u8], checks: Checks) -> Boot fails Refusal
 
   // A try is recorded for the slot that starts, so that its report will be accepted.
   claim if succeeds and result.choice.slot is some(slot) and not holds_proven(was, checks, slot) {
-    entry_for(known_after(journal_bytes, result.write), slot) is some(entry)
-      and entry.image == image_in(checks, slot)
-      and entry.standing is :on_trial(tries)
-      and tries > 0
-      and not is_abandoned(known_after(journal_bytes, result.write), entry.image)
+    image_in(checks, slot) is some(image)
+      and awaits_report(known_after(journal_bytes, result.write), slot, image)
   }
 
   // A last try that didn't report is over.
@@ -171,23 +169,10 @@ export fn report_health(journal_bytes: [u8], slot: Slot, image: ImageId, verdict
   claim if succeeds { is_planned(journal_bytes, result.write) }
 
   // A report that ends a trial is accepted, even on the last try.
-  claim if is_writable(journal_bytes)
-      and entry_for(was, slot) is some(entry)
-      and entry.image == image
-      and entry.standing is :on_trial(tries)
-      and tries > 0
-      and not is_abandoned(was, image) {
-    succeeds
-  }
+  claim if is_writable(journal_bytes) and awaits_report(was, slot, image) { succeeds }
 
   // Only an image that has been started and isn't abandoned can pass or fail.
-  claim if succeeds and result.write is not none {
-    entry_for(was, slot) is some(entry)
-      and entry.image == image
-      and entry.standing is :on_trial(tries)
-      and tries > 0
-      and not is_abandoned(was, image)
-  }
+  claim if succeeds and result.write is not none { awaits_report(was, slot, image) }
 
   claim if succeeds {
     entry_for(known_after(journal_bytes, result.write), slot) == Entry {
@@ -371,6 +356,17 @@ export fn finish_download(journal_bytes: [u8], checks: Checks, image: ImageId) -
   }
 
   claim if succeeds { known_after(journal_bytes, result.write).download is none }
+
+  // Firmware that made the download during its own trial can still report.
+  claim if succeeds {
+    every slot: Slot {
+      if was.download?.slot != slot
+          and image_in(checks, slot) is some(running)
+          and awaits_report(was, slot, running) {
+        awaits_report(known_after(journal_bytes, result.write), slot, running)
+      }
+    }
+  }
 
   log = open(journal_bytes)
   var after = log.state()

@@ -417,6 +417,16 @@ test "a download into the other slot gives no more tries, and isn't finished onc
   expect finish_download(unfinished.bytes, twins, 7) fails :image_abandoned
 }
 
+test "firmware that downloads during its trial can still report" {
+  (tries, image) = each((1, u64(7)), (1, 8), (5, 8))
+  var flash = Flash()
+  only_a = Checks { ..twins, b: :damaged }
+  for _ in 0..tries { _ = power_on(edit flash, only_a) }
+  expect begin(edit flash, only_a, :a, Firmware { image, size: 9000 }) == (:b, 0)
+  expect finish(edit flash, Checks { ..twins, b: :intact(image) }, image) == :download_ready
+  expect report(edit flash, :a, 7, :healthy) == :passed_trial
+}
+
 test "a late report from one slot doesn't bring back what failed in the other" {
   var flash = Flash()
   _ = power_on(edit flash, twins)

@@ -47,6 +47,15 @@ pub spec fn is_abandoned(state: State, image: ImageId) -> Bool {
     or (state.b?.image == image and state.b?.standing is some(:abandoned(_)))
 }
 
+// Whether the image's trial has started in the slot, and hasn't ended.
+pub spec fn awaits_report(state: State, slot: Slot, image: ImageId) -> Bool {
+  entry_for(state, slot) is some(entry)
+    and entry.image == image
+    and entry.standing is :on_trial(tries)
+    and tries > 0
+    and not is_abandoned(state, image)
+}
+
 pub spec fn holds_usable(state: State, checks: Checks, slot: Slot) -> Bool {
   check_for(checks, slot) is :intact(image)
     and (is_proven(state, slot, image) or tries_left(state, image) > 0)
