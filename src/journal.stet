@@ -44,6 +44,11 @@ pub fn Journal.append(self, state: State) -> Write? {
   claim if result is some(write) { is_safe(write, @bytes, @newest, state) }
   claim if result is none { @is_worn_out() }
 
+  // The numbers start low, and a record uses up a sector's worth at most.
+  claim if result is some(write) and decode(write.bytes) is some(added) {
+    added.sequence <= (@newest?.record.sequence else 0) + @bytes.size / 128
+  }
+
   newest = @newest else return write_at(0, true, Record { sequence: 0, state })
 
   cells = cell_count(@bytes)
