@@ -37,7 +37,17 @@ pub table Refusal  | text: Str {
 }
 
 // Returns a sentence in ASCII, which lasts as long as the program and has no zero byte after it.
-export fn Reason.explain(self) -> Str { @text }
+export fn Reason.explain(self) -> Str {
+  claim never allocates
+  claim terminates
+
+  @text
+}
 
 // Returns a sentence in ASCII, which lasts as long as the program and has no zero byte after it.
-export fn Refusal.explain(self) -> Str { @text }
+export fn Refusal.explain(self) -> Str {
+  claim never allocates
+  claim terminates
+
+  @text
+}
