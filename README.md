@@ -13,8 +13,9 @@ of checking each image, and returns a record to write, a slot, and a reason that
     dist/demo
 
 That prints [the log of a simulated pump](hosts/c/demo.txt). `test/hosts.sh` also runs the power-cut
-simulator. The library is about 21 KB, needs no heap, and its own frames take under 1 KB of stack.
-Stet only builds for 64-bit processors, so it can't run on a 32-bit microcontroller yet.
+simulator. The library is about 21 KB, needs no heap, and its own frames take under 1 KB of stack,
+though the header advises leaving 72 KB if you can. Stet only builds for 64-bit processors, so it
+can't run on a 32-bit microcontroller yet.
 
 ## Calling it
 Start from [hosts/c/bootloader.c](hosts/c/bootloader.c), and implement [board.h](hosts/c/board.h).
@@ -33,7 +34,8 @@ The rules only hold if C does its part:
 - **Write the record and read it back before acting on an answer.** If that fails, don't download,
   and boot by `if_write_fails`. Let one call's write finish before making the next call.
 - **Give the journal two erase sectors of NOR flash,** side by side, each a multiple of 64 bytes. They
-  can start blank. Reading two full sectors of 128 KB took 0.6 ms on a desktop processor.
+  can start blank. The larger they are, the safer (see [where the proofs stop](#where-the-proofs-stop)).
+  Reading two full sectors of 128 KB took 0.6 ms on a desktop processor.
 - **Refuse firmware that's larger than a slot,** or it could run on into the other one.
 - **Check each whole image,** and give an intact one an id that changes with its contents, such as 8
   bytes of its hash. Pass the same id when downloading it and when reporting on it.
@@ -53,6 +55,8 @@ and [src/proofs](src/proofs), and their terms in [src/rules.stet](src/rules.stet
 - An image that was checked as damaged is never chosen.
 - A pump with intact, proven firmware is always given a slot, even if the journal can't be written.
 - Of two usable slots, known firmware starts before an unknown image, and then newer before older.
+- The reason that comes with the choice agrees with the journal and the checks. It never blames an
+  image for the failure of one that it replaced.
 
 **Trials**
 - Firmware that isn't proven is only chosen along with a record that uses up one of its five tries,
@@ -60,8 +64,9 @@ and [src/proofs](src/proofs), and their terms in [src/rules.stet](src/rules.stet
 - Firmware that's abandoned or out of tries isn't chosen from either slot, except one where it's proven.
 - No boot or download gives a try back or undoes an abandonment, while the image is intact and unproven
   in either slot, or is recorded as unproven for a slot that's damaged.
-- A report on a trial that has started is accepted, unless the image is abandoned. Only a healthy one,
-  about an image that has been tried, makes it proven, and only in the slot that it names.
+- A report on a trial that has started is accepted unless the image is abandoned, even if it has made a
+  download since. Only a healthy report, about an image that has been tried, makes it proven, and only
+  in the slot that it names.
 
 **Downloads**
 - If a slot has an intact, proven image, then a slot that isn't offered has one. The running slot is
@@ -81,17 +86,22 @@ and [src/proofs](src/proofs), and their terms in [src/rules.stet](src/rules.stet
 ### Where the proofs stop
 - They take C's word for the checks, the ids, the running slot and the reports, and assume that it
   writes what it's told to.
-- They assume that the journal began blank, and that a cut only leaves some of the bits unchanged. If
-  a record decays later, what it added is lost, even a try or an abandonment.
+- They assume that the journal began blank, that a cut only leaves some of the bits unchanged, and
+  that bits then stay as they are. If the newest record decays, what it added is lost, even a try, an
+  abandonment or a proof.
+- Everything is lost if the only readable record decays. The first record is alone, and so is one
+  whose sector's other writes were all cut, along with the write that erased the other sector.
+- They don't promise that an update gets through on worn flash. One stuck bit can stop every update.
 - The journal can forget an image that has gone from both slots, and it then gets a new trial if it
   comes back.
 - Trials, downloads and the order of the slots are only promised while the journal has a sector's
-  worth of sequence numbers left, out of four billion.
+  worth of sequence numbers left. There are four billion, and a record uses a sector's worth at most.
 - Most claims are about one call. That five tries mean at most five starts over a pump's life follows
   from them, but isn't a claim itself.
 
 ## What's only tested
-- Which reason or refusal is given, apart from whether a download is ready.
+- Which refusal is given, and the reasons that come with `if_write_fails`, a report or a download,
+  apart from whether a download is ready.
 - That the CRC catches decayed bits and rubbish in the journal, that a weakly written record doesn't
   replace a later one, and that a sector is filled before the other is erased.
 - Whole lives. [lives.tests](src/lives.tests) moves three images between the slots by download, cable
