@@ -1,31 +1,7 @@
 # Notes
 
 ## Open questions
-- **Should abandoned firmware be started when nothing else is left?** The spec says that it has to be
-  abandoned, with no exception, so it isn't. If the other slot is damaged or empty, the library names
-  no slot, and the bootloader has to fetch new firmware or wait for a technician.
-- **Should a power cut during a trial count as a failed try?** It looks the same as a crash, so it
-  counts. Five cuts in a row, each before the health report, abandon firmware that may have been good.
-  If it was the only image, the pump stops, and refuses that release until one with a new id is
-  published. Letting a pump with nothing to start fetch it again would bend rule 3.
-- **What if an image is proven in one slot, and a copy of it fails in the other?** Rules 3 and 5 pull
-  apart there. The proven one still starts, since it isn't new firmware and may be all that the pump
-  has. Only the copy is abandoned. But the image can't be downloaded again, even to repair the proven
-  one.
-- **How many abandoned images should be remembered?** One for each slot is. So a server that offers
-  two bad releases in turn gets five more starts of each, every time. A record has room for two more
-  ids, which would only raise that to four releases.
-- **Should the pump work around worn flash?** The spec only names power cuts, so it doesn't. A stuck
-  bit where a journal sector's first record goes stops every update for good. A pump with nothing to
-  start keeps downloading into the older slot even if that always fails, and never tries the other.
-  Both could be mended by recording the failure and moving on.
-- **Can a record that reads back fade later?** It's taken to be rare. If a proof that was earned on
-  the last try fades, that firmware is abandoned. If a half-written record reads back, cuts spoil the
-  rest of its sector and the next write, and it then fades, the whole journal is lost. That takes two
-  cuts in a row with sectors of 64 bytes, and 65 with 4 KB. Writing each record twice would help
-  with the first, and a mark that's written after each record with the second.
-- **Should an intact download with the wrong id ever start?** It's rejected, but stays in its slot as
-  an unknown image, and gets a trial if nothing known is usable. C could erase it instead.
+None.
 
 ## Rules that must always hold
 1. The pump never starts a damaged image.
@@ -37,6 +13,11 @@
 6. Firmware only counts as proven once that very image was started and reported healthy.
 
 ## Other rules
+- Abandoned firmware isn't started, even when nothing else is left. The library then names no slot,
+  and the bootloader has to fetch new firmware or wait for a technician.
+- A restart whose cause the library isn't told uses up a try, even if it was a power cut. So five cuts
+  in a row, each before the health report, abandon firmware that may have been good.
+- An image that's proven in one slot still starts there after its copy fails in the other.
 - An unhealthy report abandons firmware on trial at once. One about proven firmware is refused.
 - Proven firmware stays proven, however often it crashes later.
 - An image's five tries are shared between the slots. Its proof isn't, so a copy in the other slot has

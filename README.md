@@ -39,6 +39,8 @@ The rules only hold if C does its part:
 - **Refuse firmware that's larger than a slot,** or it could run on into the other one.
 - **Check each whole image,** and give an intact one an id that changes with its contents, such as 8
   bytes of its hash. Pass the same id when downloading it and when reporting on it.
+- **Have that check reject firmware that's meant for another model.** An intact download with the
+  wrong id isn't made ready, but it stays in its slot, and may get a trial when nothing known is usable.
 - **Reset the pump if firmware hangs,** with a watchdog. New firmware gets five starts in which to
   report that it's healthy, and is then abandoned.
 - **Boot a new pump once at the factory,** since its first firmware has a trial too.
@@ -88,10 +90,13 @@ and [src/proofs](src/proofs), and their terms in [src/rules.stet](src/rules.stet
   writes what it's told to.
 - They assume that the journal began blank, that a cut only leaves some of the bits unchanged, and
   that bits then stay as they are. If the newest record decays, what it added is lost, even a try, an
-  abandonment or a proof.
+  abandonment or a proof. The pump doesn't work around records that fade after they read back, so
+  firmware whose proof was earned on its last try, and then fades, is abandoned.
 - Everything is lost if the only readable record decays. The first record is alone, and so is one
-  whose sector's other writes were all cut, along with the write that erased the other sector.
-- They don't promise that an update gets through on worn flash. One stuck bit can stop every update.
+  whose sector's other writes were all cut, along with the write that erased the other sector. That
+  takes two cuts in a row with sectors of 64 bytes, and 65 with 4 KB.
+- The pump doesn't work around worn flash. One stuck bit in the journal can stop every update, and a
+  slot whose downloads always fail is still offered.
 - The journal can forget an image that has gone from both slots, and it then gets a new trial if it
   comes back.
 - Trials, downloads and the order of the slots are only promised while the journal has a sector's
