@@ -1,3 +1,4 @@
+import codec
 import ./src/flash { Flash }
 import ./src/record { Record }
 import ./src/slots { Check }
@@ -442,4 +443,38 @@ test "a copy of proven firmware has its own trial, and the proven one outlasts i
   expect begin(edit flash, twins, :a, Firmware { image: 7, size: 9000 }) == (:b, 0)
   expect finish(edit flash, twins, 7) == :download_ready
   expect starts(edit flash, twins) == [:b, :b, :b, :b, :b, :a, :a, :a, :a, :a]
+}
+
+fn release(version: Int) -> Firmware { Firmware { image: u64(version), size: 1024 } }
+
+// Version 1 is in A, and this one is in B.
+fn v1_and(version: Int) -> Checks { Checks { a: :intact(1), b: :intact(u64(version)) } }
+
+// The library wrote this before it remembered anything but the slots. Version 1 was proven in A,
+// and version 2 was downloaded into B, started, and reported a fault.
+fn field_journal() -> Flash {
+  hex = concat([
+    "0102011104000000010000000000000002000000000000000000000000000000",
+    "0000000000000000000000000000000000000000000000000000f7e2d7d4223a",
+    "0102010305000000010000000000000002000000000000000000000000000000",
+    "0000000000000000000000000000000000000000000000000000a216dddc423b",
+    "0101010002000000010000000000000000000000000000000200000000000000",
+    "0004000000000000020000000000000000000000000000000000b56531b9b03b",
+    "0102011003000000010000000000000002000000000000000000000000000000",
+    "0000000000000000000000000000000000000000000000000000e50dacf2183b",
+  ])
+
+  Flash { bytes: codec.from_hex(hex) else panic("not hex") }
+}
+
+test "a journal from the field opens, and loses nothing" {
+  var flash = field_journal()
+  expect flash.journal().state() == State {
+    a: Entry { image: 1, standing: :proven },
+    b: Entry { image: 2, standing: :abandoned(:unhealthy) },
+    newest: :b,
+  }
+
+  expect power_on(edit flash, v1_and(2)) == Choice { slot: :a, reason: :newer_unhealthy }
+  expect begin_download(flash.bytes, v1_and(2), :a, release(2)) fails :image_abandoned
 }
