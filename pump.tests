@@ -478,3 +478,82 @@ test "a journal from the field opens, and loses nothing" {
   expect power_on(edit flash, v1_and(2)) == Choice { slot: :a, reason: :newer_unhealthy }
   expect begin_download(flash.bytes, v1_and(2), :a, release(2)) fails :image_abandoned
 }
+
+const only_v1 = Checks { a: :intact(1), b: :damaged }
+
+// Version 1 is proven in A, and B is empty.
+fn v1_proven() -> Flash {
+  var flash = Flash()
+  _ = power_on(edit flash, only_v1)
+  _ = report(edit flash, :a, 1, :healthy)
+  flash
+}
+
+// Has version 1 download a release into B.
+fn fetch(edit flash: Flash, version: Int) {
+  expect begin(edit flash, only_v1, :a, release(version)) == (:b, 0)
+  expect finish(edit flash, v1_and(version), u64(version)) == :download_ready
+}
+
+// Fetches a release, and restarts with no report until A starts.
+fn fetch_silent(edit flash: Flash, version: Int) {
+  fetch(edit flash, version)
+  for _ in 0..5 { expect power_on(edit flash, v1_and(version)).slot == :b }
+  expect power_on(edit flash, v1_and(version)).slot == :a
+}
+
+fn fetch_faulty(edit flash: Flash, version: Int) {
+  fetch(edit flash, version)
+  expect power_on(edit flash, v1_and(version)).slot == :b
+  expect report(edit flash, :b, u64(version), :unhealthy) == :failed_trial
+}
+
+// Returns which of the versions from 2 to 9 are refused as already failed.
+fn refused(flash: Flash) -> List<Int> {
+  var versions = List<Int>()
+  for version in 2..=9 {
+    _ = begin_download(flash.bytes, only_v1, :a, release(version)) catch refusal {
+      expect refusal == :image_abandoned
+      versions.push(version)
+      continue
+    }
+  }
+
+  versions
+}
+
+test "two bad releases that are offered in turn get one trial each" {
+  var flash = v1_proven(), accepted = List<Int>()
+  for offer in 0..20 {
+    version = 2 + offer % 2
+    if refused(flash).has(version) { continue }
+    accepted.push(offer)
+    fetch_silent(edit flash, version)
+  }
+
+  expect accepted == [0, 1]
+}
+
+test "two failed releases are remembered besides the slots, and a third pushes out the oldest" {
+  var flash = v1_proven()
+  for version in 2..=4 { fetch_faulty(edit flash, version) }
+  expect refused(flash) == [2, 3, 4]
+  fetch_faulty(edit flash, 5)
+  expect refused(flash) == [3, 4, 5]
+}
+
+test "a remembered release isn't started if it arrives by cable, and its slot can be spared" {
+  var flash = v1_proven()
+  for version in 2..=3 { fetch_silent(edit flash, version) }
+  expect power_on(edit flash, v1_and(2)).slot == :a
+
+  only_v2 = Checks { ..v1_and(2), a: :damaged }
+  expect power_on(edit flash, only_v2) == Choice { slot: none, reason: :only_abandoned }
+  expect begin_download(flash.bytes, only_v2, :a, release(4)).slot == :b
+}
+
+test "a release that failed in the field is still refused once it's overwritten" {
+  var flash = field_journal()
+  fetch(edit flash, 3)
+  expect refused(flash) == [2]
+}
