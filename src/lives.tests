@@ -8,7 +8,7 @@ import ./health { Health }
 import ./slots { Check, Checks }
 import ./state { Slot }
 
-// With so few images, the slots often hold the same one.
+// With so few images, the slots often hold the same one, and there's room to remember each failure.
 type Image = Int where 0 <= it <= 2
 
 // A run of boots is up to six, so that tries do run out.
@@ -18,16 +18,18 @@ type Event = crashes(Boots) | reports(Health) | download(Image) | cable(Slot, Im
 
 data Past { starts: Int = 0, is_rejected: Bool = false, was_healthy: Bool = false }
 
+fn Past.has_failed(self) -> Bool { @is_rejected or @starts >= 5 }
+
 type Pump {
   flash: Flash = Flash(),
-  slots: [Image?; 2] = [0, 0],
+  slots: [Int?; 2] = [0, 0],
   // Whether the image in each slot has reported from there that it's healthy.
   is_proven: [Bool; 2] = [false, false],
   pasts: [Past; 3] = [Past {}; 3],
   running: Slot? = none,
 }
 
-fn check(image: Image?) -> Check {
+fn check(image: Int?) -> Check {
   if image is some(id) { :intact(u64(id)) } else { :damaged }
 }
 
@@ -37,9 +39,9 @@ fn Pump.put(edit self, slot: Slot, image: Image?) {
   @slots[Int(slot)] = image
   @is_proven[Int(slot)] = false
 
-  // The journal may forget an image that has gone from both slots.
+  // The journal may forget an image that has gone from both slots, unless it failed.
   for id in 0..=2 {
-    if @slots[0] != id and @slots[1] != id {
+    if @slots[0] != id and @slots[1] != id and not @pasts[id].has_failed() {
       @pasts[id] = Past { was_healthy: @pasts[id].was_healthy }
     }
   }
@@ -77,6 +79,7 @@ fn Pump.download(edit self, image: Image) {
   offer = begin_download(@flash.bytes, @checks(), @running, firmware) catch _ { return }
   @flash.apply(offer.write)
   expect offer.slot != @running
+  expect @pasts[image].was_healthy or not @pasts[image].has_failed()
 
   // An image that was put back by hand may still be proven in the journal, which is fair.
   kept = @slots[Int(offer.slot.other())]
@@ -100,5 +103,62 @@ test "failing firmware gets five starts at most, and proven firmware is kept" (
       :cable(slot, image) => pump.put(slot, image)
       :decay(slot) => pump.put(slot, none)
     }
+  }
+}
+
+// These are more than the pump can remember.
+type Release = Int where 0 <= it <= 5
+
+// Downloads a release into `slot`, and boots until its trial is over.
+fn Pump.try_release(edit self, slot: Slot, firmware: Firmware, verdict: Health?) {
+  @flash.apply(begin_download(@flash.bytes, @checks(), slot.other(), firmware).write)
+  @slots[Int(slot)] = Int(firmware.image)
+  outcome = finish_download(@flash.bytes, @checks(), firmware.image)
+  if outcome.write is some(write) { @flash.apply(write) }
+
+  for _ in 0..if verdict is none { 5 } else { 1 } {
+    decision = choose_boot(@flash.bytes, @checks())
+    if decision.write is some(write) { @flash.apply(write) }
+    expect decision.choice.slot == slot
+  }
+
+  health = verdict else return
+  report = report_health(@flash.bytes, slot, firmware.image, health)
+  if report.write is some(write) { @flash.apply(write) }
+}
+
+test "just the failed release in the spare slot and the two before it are refused" (
+  offers: List<(Release, Health?)>,
+) {
+  var pump = Pump { slots: [0, none] }
+  pump.boot(:healthy)
+
+  var running = Slot.a, has_spare_failed = false, remembered = List<Int>()
+  for (release, drawn) in offers {
+    spare = running.other()
+    firmware = Firmware { image: u64(release), size: 9000 }
+    is_in_spare = pump.slots[Int(spare)] == release
+    if remembered.has(release) or (has_spare_failed and is_in_spare) {
+      expect begin_download(
+        pump.flash.bytes,
+        pump.checks(),
+        running,
+        firmware,
+      ) fails :image_abandoned
+      continue
+    }
+
+    if has_spare_failed
+        and pump.slots[Int(spare)] is some(failed)
+        and pump.slots[Int(running)] != failed {
+      remembered.push(failed)
+      if remembered.size > 2 { remembered.remove(0) }
+    }
+
+    // A release that's in the spare slot and hasn't failed is proven there.
+    verdict: Health? = if is_in_spare { :healthy } else { drawn }
+    pump.try_release(spare, firmware, verdict)
+    has_spare_failed = verdict != :healthy
+    if verdict == :healthy { running = spare }
   }
 }
