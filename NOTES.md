@@ -7,8 +7,9 @@ None.
 1. The pump never starts a damaged image.
 2. The only proven firmware is never offered to be overwritten.
 3. New firmware that keeps failing is abandoned, even if it never reports anything, and isn't started
-   again from either slot.
-4. A power cut during a journal write loses nothing that was known before it.
+   again from either slot. Firmware that the pump remembers as failed is never started, except from a
+   slot where it's proven.
+4. A power cut during any write loses nothing that was known before it, including the remembered images.
 5. As long as one slot holds intact, proven firmware, the pump has something to start.
 6. Firmware only counts as proven once that very image was started and reported healthy.
 
@@ -27,9 +28,14 @@ None.
   on trial. If the journal is lost, both images are unknown, and A is tried first.
 - Until some intact firmware is proven, a download only goes over an image that's damaged or has
   failed.
-- The journal remembers one image for each slot. Abandoned firmware can't be downloaded again until
-  another image has been installed over each copy of it, so to retry a release, publish it with a new
-  id.
+- An image has failed if it's abandoned or out of tries. Besides one image for each slot, the pump
+  remembers the last two failed images that it would otherwise have forgotten, and a third pushes out
+  the oldest. An image that's recorded as proven in the other slot isn't added, even if that slot is
+  damaged.
+- A remembered image is abandoned in every way: its download is refused, it isn't started if it arrives
+  by cable, and a slot that holds it can be spared. To retry a release, publish it with a new id.
+- A remembered image that's pushed out while it's intact in a slot stays abandoned, by rule 3. It
+  becomes that slot's image, and the one that was recorded there is remembered if it had failed.
 - An image that's downloaded again keeps its count of tries, and in its own slot its proof too.
 - A download resumes only for the same slot, id and size. If it fails its check, it starts again.
 - A boot only reports the newer firmware's failure while that image is intact in its slot and no

@@ -49,6 +49,10 @@ Each 64-byte record holds the whole state ([layout](src/record.stet)). Records f
 then the other is erased and takes over, so nothing ever touches the newest. Booting proven firmware
 writes nothing, except once to record that a trial has run out.
 
+**The pump remembers one image for each slot, and two more that have failed.** A third pushes out the
+oldest, which can then be downloaded and tried again. So with one slot proven, three bad releases in
+turn are all refused, but four can go round for ever. Take a bad release off the server.
+
 ## What's proved
 These hold for every journal and every result of the checks. The claims are in [pump.stet](pump.stet)
 and [src/proofs](src/proofs), and their terms in [src/rules.stet](src/rules.stet).
@@ -66,6 +70,9 @@ and [src/proofs](src/proofs), and their terms in [src/rules.stet](src/rules.stet
 - Firmware that's abandoned or out of tries isn't chosen from either slot, except one where it's proven.
 - No boot or download gives a try back or undoes an abandonment, while the image is intact and unproven
   in either slot, or is recorded as unproven for a slot that's damaged.
+- A failed image that loses its place in the slots' records is remembered, unless it was proven in the
+  other slot. Nothing else is added, and one only leaves when it's the oldest and another is added.
+  In all of these claims, a remembered image counts as abandoned.
 - A report on a trial that has started is accepted unless the image is abandoned, even if it has made a
   download since. Only a healthy report, about an image that has been tried, makes it proven, and only
   in the slot that it names.
@@ -97,8 +104,8 @@ and [src/proofs](src/proofs), and their terms in [src/rules.stet](src/rules.stet
   takes two cuts in a row with sectors of 64 bytes, and 65 with 4 KB.
 - The pump doesn't work around worn flash. One stuck bit in the journal can stop every update, and a
   slot whose downloads always fail is still offered.
-- The journal can forget an image that has gone from both slots, and it then gets a new trial if it
-  comes back.
+- Once an image has gone from both slots, the journal can forget its proof or an unfinished trial, and
+  its failure too if that's pushed out. It then gets a new trial if it comes back.
 - Trials, downloads and the order of the slots are only promised while the journal has a sector's
   worth of sequence numbers left. There are four billion, and a record uses a sector's worth at most.
 - Most claims are about one call. That five tries mean at most five starts over a pump's life follows
@@ -110,7 +117,8 @@ and [src/proofs](src/proofs), and their terms in [src/rules.stet](src/rules.stet
 - That the CRC catches decayed bits and rubbish in the journal, that a weakly written record doesn't
   replace a later one, and that a sector is filled before the other is erased.
 - Whole lives. [lives.tests](src/lives.tests) moves three images between the slots by download, cable
-  and decay, and counts the real starts.
+  and decay, and counts the real starts. It also offers six releases in any order, and checks
+  just which are refused.
 - The C caller. [bootloader_test.c](hosts/c/bootloader_test.c) gives it firmware that doesn't fit its
   slot, and records that don't read back. The library doesn't know a slot's size, so only C checks that.
 - Whole updates. [power_cuts.c](hosts/c/power_cuts.c) takes fifteen stories, and cuts every erase and

@@ -15,8 +15,8 @@ import ./src/reasons { Reason, Refusal }
 import ./src/record
 import ./src/rules {
   awaits_report, check_for, entry_for, holds_known, holds_proven, holds_usable, image_in,
-  is_abandoned, is_proven, is_spare, is_truthful, keeps_standings, proves_nothing_new, tries_left,
-  wastes_no_tries,
+  is_abandoned, is_proven, is_spare, is_truthful, keeps_standings, proves_nothing_new,
+  remembers_failures, tries_left, wastes_no_tries,
 }
 import ./src/slots { Checks }
 import ./src/state { Download, Entry, ImageId, Slot, State }
@@ -137,6 +137,10 @@ export fn choose_boot(journal_bytes: [u8], checks: Checks) -> Boot fails Refusal
   }
 
   claim if succeeds {
+    remembers_failures(was, known_after(journal_bytes, result.write))
+  }
+
+  claim if succeeds {
     known_after(journal_bytes, result.write).download == was.download
   }
 
@@ -195,6 +199,10 @@ export fn report_health(journal_bytes: [u8], slot: Slot, image: ImageId, verdict
 
   claim if succeeds {
     known_after(journal_bytes, result.write).newest == was.newest
+  }
+
+  claim if succeeds {
+    known_after(journal_bytes, result.write).remembered == was.remembered
   }
 
   log = open(journal_bytes)
@@ -334,6 +342,10 @@ export fn finish_download(journal_bytes: [u8], checks: Checks, image: ImageId) -
     keeps_standings(was, known_after(journal_bytes, result.write), checks)
       and proves_nothing_new(was, known_after(journal_bytes, result.write))
       and wastes_no_tries(was, known_after(journal_bytes, result.write), none)
+  }
+
+  claim if succeeds {
+    remembers_failures(was, known_after(journal_bytes, result.write))
   }
 
   // It's accepted just when it's about the download under way, and that firmware hasn't failed.

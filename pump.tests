@@ -1,5 +1,5 @@
 import codec
-import ./src/flash { Flash }
+import ./src/flash { Cut, Flash }
 import ./src/record { Record }
 import ./src/slots { Check }
 import ./src/state { Entry, Standing }
@@ -556,4 +556,34 @@ test "a release that failed in the field is still refused once it's overwritten"
   var flash = field_journal()
   fetch(edit flash, 3)
   expect refused(flash) == [2]
+}
+
+test "a failed release is still refused when a technician's image takes its slot" {
+  var flash = v1_proven()
+  fetch_faulty(edit flash, 2)
+  expect power_on(edit flash, Checks { ..v1_and(3), a: :damaged }).reason == :unknown_image
+  expect refused(flash) == [2]
+}
+
+test "a failed copy of proven firmware isn't remembered, and pushes nothing out" {
+  var flash = v1_proven()
+  for version in [2, 3, 1] { fetch_faulty(edit flash, version) }
+  fetch(edit flash, 4)
+  expect refused(flash) == [2, 3]
+  expect begin_download(flash.bytes, v1_and(4), :a, release(1)).slot == :b
+}
+
+test "a remembered release stays abandoned if it's pushed out while a slot holds it" {
+  var flash = v1_proven()
+  for version in 2..=4 { fetch_faulty(edit flash, version) }
+  expect starts(edit flash, Checks { a: :intact(2), b: :intact(5) }) == [:b, :b, :b, :b, :b]
+  expect refused(flash) == [2, 3, 4, 5]
+}
+
+test "a cut in the write that remembers a release loses no failure" (cut: Cut) {
+  var flash = v1_proven()
+  for version in 2..=3 { fetch_faulty(edit flash, version) }
+  for _ in 0..each(1, 2) { _ = begin(edit flash, v1_and(3), :a, release(4)) }
+  flash.apply(finish_download(flash.bytes, v1_and(4), 4).write else panic("no write"), cut)
+  expect refused(flash) == [2, 3]
 }

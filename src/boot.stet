@@ -48,6 +48,8 @@ pub fn choose_unsaved(state: State, checks: Checks) -> Choice {
 
 // An image that wasn't downloaded is installed by its first start from the slot.
 fn count_try(edit state: State, checks: Checks, slot: Slot, entry: Entry) {
+  require not state.has_failed_for(slot, entry.image)
+
   if state.recorded(slot, entry.image) is none {
     install(edit state, checks, slot, entry)
   } else {

@@ -62,7 +62,7 @@ fn idle_target(state: State, checks: Checks) -> Slot {
 }
 
 fn has_failed(state: State, image: ImageId) -> Bool {
-  [Slot.a, :b].any(slot => state.recorded(slot, image) is some(standing) and standing.is_spent())
+  [Slot.a, :b].any(slot => state.has_failed_for(slot, image))
 }
 
 fn current(state: State, image: ImageId) -> Download {

@@ -2,14 +2,18 @@
 //
 //    0  format           1  newest slot       2  standing of A     3  standing of B
 //    4  sequence         8  image in A       16  image in B       24  image being downloaded
-//   32  download's size 36  bytes received   40  download's slot  41  zeros
+//   32  download's size 36  bytes received   40  download's slot  41  two failures
+//   42  later remembered image               50  earlier remembered image
 //   58  CRC-32 of bytes 0 to 57              62  shortfall of bytes 0 to 61
+//
+// Byte 41 says why each remembered image failed, with the later one in its low four bits. Records
+// from before images were remembered have zeros from there to byte 57, which means that none is.
 
 must not panic
 
 part proofs/record
 
-import ./state { Download, Entry, Slot, Standing, State, Tries }
+import ./state { Download, Entry, Failure, Remembered, Slot, Standing, State, Tries, are_apart }
 
 export const record_size = 64
 
@@ -47,8 +51,45 @@ pub fn encode(record: Record) -> [u8; record_size] {
     bytes[40] = slot_code(download.slot)
   }
 
+  [later, earlier] = state.remembered
+  bytes[41] = failures_code(later?.failure, earlier?.failure)
+  bytes.store_le64(42, later?.image else 0)
+  bytes.store_le64(50, earlier?.image else 0)
+
   bytes.store_le32(crc_at, crc32(bytes[..crc_at]))
   bytes.store_le16(shortfall_at, u16(shortfall(bytes)))
+
+  prove failures_of(bytes[41]) == (later?.failure, earlier?.failure)
+  prove remembered_at(bytes, 42, later?.failure) == later
+  prove remembered_at(bytes, 50, earlier?.failure) == earlier
+  prove bytes.load_le32(crc_at) == crc32(bytes[..crc_at])
+  prove bytes.load_le16(shortfall_at) == shortfall(bytes)
+  prove bytes.load_le32(4) == record.sequence
+  prove if state.a is some(entry) {
+    bytes.load_le64(8) == entry.image
+      and bytes[2] != absent
+      and standing_of(bytes[2]) == entry.standing
+  } else {
+    bytes[2] == absent
+  }
+
+  prove if state.b is some(entry) {
+    bytes.load_le64(16) == entry.image
+      and bytes[3] != absent
+      and standing_of(bytes[3]) == entry.standing
+  } else {
+    bytes[3] == absent
+  }
+
+  prove if state.download is some(d) {
+    bytes.load_le64(24) == d.image
+      and bytes.load_le32(32) == d.size
+      and bytes.load_le32(36) == d.received
+      and slot_of(bytes[40]) == d.slot
+  } else {
+    bytes[40] == absent
+  }
+
   bytes
 }
 
@@ -77,6 +118,11 @@ pub fn decode(bytes: [u8]) -> Record? {
     slot = try slot_of(bytes[40])
     state.download = Download { slot, image: bytes.load_le64(24), size, received }
   }
+
+  (later, earlier) = try failures_of(bytes[41])
+  remembered = [remembered_at(bytes, 42, later), remembered_at(bytes, 50, earlier)]
+  if not are_apart(state.a, state.b, remembered) { return none }
+  state.remembered = remembered
 
   Record { sequence: bytes.load_le32(4), state }
 }
@@ -153,4 +199,28 @@ fn standing_of(code: u8) -> Standing? {
     3 => :abandoned(:unhealthy)
     else => :on_trial(try Tries.of(Int(code) - untried_code))
   }
+}
+
+fn remembered_at(bytes: [u8], at: Size, failure: Failure?) -> Remembered? {
+  require at + 8 <= bytes.size
+
+  Remembered { image: bytes.load_le64(at), failure: try failure }
+}
+
+fn failures_code(later: Failure?, earlier: Failure?) -> u8 {
+  claim failures_of(result) == (later, earlier)
+
+  failure_code(later) + 16 * failure_code(earlier)
+}
+
+fn failures_of(code: u8) -> (Failure?, Failure?)? {
+  (try failure_codes.get(code % 16), try failure_codes.get(code / 16))
+}
+
+const failure_codes: [Failure?; 3] = [none, :silent, :unhealthy]
+
+table failure_code(failure: Failure?) -> u8 {
+  none             => 0
+  some(:silent)    => 1
+  some(:unhealthy) => 2
 }

@@ -20,6 +20,23 @@ test "a record has the documented layout" {
     == "0090000000100000020000000000000000000000000000000000a09bb0989129"
 }
 
+const remembering = Record {
+  ..sample,
+  state: State {
+    ..sample.state,
+    remembered: [
+      Remembered { image: 0xd1d2_d3d4_d5d6_d7d8, failure: :silent },
+      Remembered { image: 0xe1e2_e3e4_e5e6_e7e8, failure: :unhealthy },
+    ],
+  },
+}
+
+test "remembered images go in the bytes that used to be zeros" {
+  bytes = encode(remembering)
+  expect bytes[..41] == encode(sample)[..41]
+  expect codec.hex(bytes[41..crc_at]) == "21d8d7d6d5d4d3d2d1e8e7e6e5e4e3e2e1"
+}
+
 test "a record reads back as it was written" (record: Record) {
   expect decode(encode(record)) == record
 }
@@ -47,13 +64,25 @@ test "a record with one or two flipped bits isn't read" {
   }
 }
 
-test "a record with good checksums and a meaningless field isn't read" {
-  (at, value) = each((0, 2), (1, 0), (1, 3), (2, 4), (3, 15), (3, 22), (39, 1), (40, 3))
-  var bytes = encode(sample)
-  bytes[at] = u8(value)
+// Returns the record with some bytes changed, and checksums to match.
+fn forged(record: Record, at: Size, changed: [u8]) -> [u8; record_size] {
+  var bytes = encode(record)
+  bytes[at..at + changed.size].copy_from(changed)
   bytes.store_le32(crc_at, crc32(bytes[..crc_at]))
   bytes.store_le16(shortfall_at, u16(shortfall(bytes)))
-  expect decode(bytes) is none
+  bytes
+}
+
+test "a record with good checksums and a meaningless field isn't read" {
+  (at, value) =
+    each((0, 2), (1, 0), (1, 3), (2, 4), (3, 15), (3, 22), (39, 1), (40, 3), (41, 0x03), (41, 0x30))
+
+  expect decode(forged(sample, at, [u8(value)])) is none
+}
+
+test "a record that remembers an image twice, or one that has an entry, isn't read" {
+  (from, to) = each((8, 42), (16, 42), (8, 50), (16, 50), (42, 50))
+  expect decode(forged(remembering, to, encode(remembering)[from..from + 8])) is none
 }
 
 test "the CRC is the standard one" (bytes: [u8]) { expect crc32(bytes) == crc.crc32(0, bytes) }

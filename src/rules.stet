@@ -30,6 +30,7 @@ pub spec fn holds_proven(state: State, checks: Checks, slot: Slot) -> Bool {
 
 // How many more times this image may be started without proving itself, from both slots together.
 pub spec fn tries_left(state: State, image: ImageId) -> Int {
+  if is_remembered(state, image) { return 0 }
   5 - max(tries_used(state.a, image), tries_used(state.b, image))
 }
 
@@ -42,8 +43,13 @@ spec fn tries_used(entry: Entry?, image: ImageId) -> Int {
   }
 }
 
+spec fn is_remembered(state: State, image: ImageId) -> Bool {
+  state.remembered[0]?.image == image or state.remembered[1]?.image == image
+}
+
 pub spec fn is_abandoned(state: State, image: ImageId) -> Bool {
-  (state.a?.image == image and state.a?.standing is some(:abandoned(_)))
+  is_remembered(state, image)
+    or (state.a?.image == image and state.a?.standing is some(:abandoned(_)))
     or (state.b?.image == image and state.b?.standing is some(:abandoned(_)))
 }
 
@@ -97,6 +103,27 @@ pub spec fn keeps_standings(before: State, after: State, checks: Checks) -> Bool
       }
     }
   }
+}
+
+// Whether the image has failed, was proven in neither slot, and has just lost its entry.
+spec fn is_dropped(before: State, after: State, image: ImageId?) -> Bool {
+  image is some(failed)
+    and tries_left(before, failed) == 0
+    and (before.a?.image == failed or before.b?.image == failed)
+    and after.a?.image != failed
+    and after.b?.image != failed
+    and every slot: Slot { not is_proven(before, slot, failed) }
+}
+
+// Whether just the dropped images are added to the remembered ones, and each pushes out the oldest.
+pub spec fn remembers_failures(before: State, after: State) -> Bool {
+  (later, earlier) = (after.remembered[0], after.remembered[1])
+  every image: ImageId {
+    if is_dropped(before, after, image) { is_remembered(after, image) }
+  }
+    and (after.remembered == before.remembered
+      or (is_dropped(before, after, later?.image)
+        and (earlier == before.remembered[0] or is_dropped(before, after, earlier?.image))))
 }
 
 // Whether no image has lost a try, except one for the image that's `started`. So good firmware does

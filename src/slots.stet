@@ -2,7 +2,7 @@
 
 must not panic
 
-import ./state { Entry, ImageId, Slot, State }
+import ./state { Entry, ImageId, Remembered, Slot, State }
 
 // The result of checking the whole image in a slot. An empty slot is `damaged`.
 pub type Check = damaged | intact(ImageId)
@@ -26,14 +26,21 @@ pub fn condition(state: State, checks: Checks, slot: Slot) -> Condition {
 // Records that `slot` has got an image. If the one that it replaces has a copy in the other slot,
 // that slot's entry takes over its standing, or else the copy would get a fresh trial.
 pub fn install(edit state: State, checks: Checks, slot: Slot, entry: Entry) {
+  require not state.has_failed_for(slot, entry.image)
+
   other = slot.other()
   if state.entry(slot)?.image is some(image)
       and image != entry.image
       and (checks.of(other) == :intact(image) or state.entry(other)?.image == image)
       and state.standing(other, image) is some(standing) {
-    state.set_entry(other, Entry { image, standing })
+    _ = state.replace_entry(other, Entry { image, standing })
   }
 
-  state.set_entry(slot, entry)
+  // The same goes for a remembered image that's pushed out while the other slot holds it.
+  if state.replace_entry(slot, entry) is some(Remembered { image, failure })
+      and checks.of(other) == :intact(image) {
+    _ = state.replace_entry(other, Entry { image, standing: :abandoned(failure) })
+  }
+
   state.newest = slot
 }

@@ -29,16 +29,60 @@ pub data Entry { image: ImageId, standing: Standing }
 // An unfinished download, of which the first `received` bytes are safely in the slot.
 pub data Download { slot: Slot, image: ImageId, size: u32, received: u32 } where received <= size
 
-// `newest` is the slot that last got an image. An entry stays while its slot is being overwritten,
-// since the old image may well be whole when the power fails.
-pub data State { a: Entry? = none, b: Entry? = none, newest: Slot = :a, download: Download? = none }
+// An image that failed its trial, and that neither slot has an entry for any more.
+pub data Remembered { image: ImageId, failure: Failure }
+
+// An entry stays while its slot is being overwritten, since the old image may well be whole when
+// the power fails.
+pub data State {
+  a: Entry? = none,
+  b: Entry? = none,
+  // The slot that last got an image.
+  newest: Slot = :a,
+  download: Download? = none,
+  // The last two failed images to lose their entries, the later one first.
+  remembered: [Remembered?; 2] = [none, none],
+} where are_apart(a, b, remembered)
+
+// Whether each remembered image is there only once, and has no entry that could say otherwise.
+pub fn are_apart(a: Entry?, b: Entry?, remembered: [Remembered?; 2]) -> Bool {
+  (later, earlier) = (remembered[0]?.image, remembered[1]?.image)
+  (later is none or (later != a?.image and later != b?.image and later != earlier))
+    and (earlier is none or (earlier != a?.image and earlier != b?.image))
+}
 
 pub fn State.entry(self, slot: Slot) -> Entry? {
   if slot == :a { @a } else { @b }
 }
 
 pub fn State.set_entry(edit self, slot: Slot, entry: Entry) {
+  require @remembered_failure(entry.image) is none
+
   if slot == :a { @a = entry } else { @b = entry }
+}
+
+// Gives the slot an entry that may be for another image. If that leaves a failed image with no
+// entry, it's remembered. Returns the image that it pushes out, if any.
+pub fn State.replace_entry(edit self, slot: Slot, entry: Entry) -> Remembered? {
+  require @remembered_failure(entry.image) is none
+
+  before = @entry(slot)
+  @set_entry(slot, entry)
+
+  replaced = try before
+  failure = try replaced.standing.failure()
+  if @a?.image == replaced.image or @b?.image == replaced.image { return none }
+
+  [later, earlier] = @remembered
+  @remembered = [Remembered { image: replaced.image, failure }, later]
+  earlier
+}
+
+// Returns none unless the image is one of the remembered ones.
+pub fn State.remembered_failure(self, image: ImageId) -> Failure? {
+  [later, earlier] = @remembered
+  if later?.image == image { return later?.failure }
+  if earlier?.image == image { earlier?.failure } else { none }
 }
 
 // Returns none unless this is the image that was recorded for the slot.
@@ -50,6 +94,8 @@ pub fn State.recorded(self, slot: Slot, image: ImageId) -> Standing? {
 // Returns how the image stands if it's in `slot`. Its tries and its failure count in both slots. A
 // proof only counts where it was earned, since firmware may not work at another address.
 pub fn State.standing(self, slot: Slot, image: ImageId) -> Standing? {
+  if @remembered_failure(image) is some(failure) { return :abandoned(failure) }
+
   (here, there) = (@recorded(slot, image), @recorded(slot.other(), image))
   match (here, there) {
     (some(:proven | :abandoned(_)), _) | (_, none | some(:proven)) => here
@@ -58,11 +104,18 @@ pub fn State.standing(self, slot: Slot, image: ImageId) -> Standing? {
   }
 }
 
+// Whether the image couldn't be started from `slot`, because it has failed and isn't proven there.
+pub fn State.has_failed_for(self, slot: Slot, image: ImageId) -> Bool {
+  @standing(slot, image) is some(standing) and standing.is_spent()
+}
+
 // Whether the image has no future: it's abandoned, or will be unless its last try reports in.
-pub fn Standing.is_spent(self) -> Bool {
+pub fn Standing.is_spent(self) -> Bool { @failure() is not none }
+
+fn Standing.failure(self) -> Failure? {
   match self {
-    :on_trial(tries) => tries == max_tries
-    :proven => false
-    :abandoned(_) => true
+    :on_trial(tries) => if tries == max_tries { :silent } else { none }
+    :proven => none
+    :abandoned(failure) => failure
   }
 }

@@ -7,6 +7,7 @@ pub proof fn a_blank_journal_knows_nothing(bytes: [u8]) {
   require every byte in bytes { byte == 0xff }
   claim is_all_tidy(bytes)
   claim known(bytes).a is none and known(bytes).b is none and known(bytes).download is none
+  claim known(bytes).remembered[0] is none and known(bytes).remembered[1] is none
 }
 
 // Each call claims that its write is planned, and says what's `known_after` it. This shows that the
