@@ -121,7 +121,7 @@ and [src/proofs](src/proofs), and their terms in [src/rules.stet](src/rules.stet
   just which are refused.
 - The C caller. [bootloader_test.c](hosts/c/bootloader_test.c) gives it firmware that doesn't fit its
   slot, and records that don't read back. The library doesn't know a slot's size, so only C checks that.
-- Whole updates. [power_cuts.c](hosts/c/power_cuts.c) takes fifteen stories, and cuts every erase and
+- Whole updates. [power_cuts.c](hosts/c/power_cuts.c) takes seventeen stories, and cuts every erase and
   write in five ways, and then every one of each recovery. It adds storms of 60 cuts, and a journal
   that stops taking writes. It judges by what really happened, and not by the journal.
 

@@ -15,6 +15,7 @@ typedef struct {
   Version published;
   bool is_garbled;
   Version ending;  // What has to be running in the end.
+  Version again;   // A bad release that's then published once more, and has to change nothing.
 } Story;
 
 static const Story stories[] = {
@@ -34,6 +35,10 @@ static const Story stories[] = {
     {"both slots start out faulty", .cable = {UNHEALTHY, UNHEALTHY}, .published = V2, .ending = V2},
     {"abandoned firmware moves to the other slot", {V1, CRASHES}, .cable = {CRASHES, UNHEALTHY},
      .published = V2, .ending = V2},
+    {"one bad release after another", {V1, CRASHES}, .published = UNHEALTHY, .ending = V1,
+     .again = CRASHES},
+    {"a fix, and then the bad release again", {V1, UNHEALTHY}, .published = V2, .ending = V2,
+     .again = UNHEALTHY},
 };
 
 enum { JOURNAL_CELLS = JOURNAL_SIZE / pump_record_size };
@@ -101,6 +106,13 @@ static void try_every_cut(int cuts, void (*check_ending)(void)) {
 static void ends_as_told(void) {
   expect(run_to_the_end() == story->ending, "it ends with the right firmware");
   expect(world.history.is_proven[story->ending], "that firmware is proven");
+  if (story->again == NO_FIRMWARE) return;
+
+  // It's refused before the first write, so this cut never comes.
+  Version running;
+  world.published = story->again;
+  expect(sim_run((Cut){.write = 1}, &running) && running == story->ending,
+         "the bad release is still refused");
 }
 
 // With a dead journal, tries can't be counted, so the simulator would soon see a sixth.
