@@ -587,3 +587,54 @@ test "a cut in the write that remembers a release loses no failure" (cut: Cut) {
   flash.apply(finish_download(flash.bytes, v1_and(4), 4).write else panic("no write"), cut)
   expect refused(flash) == [2, 3]
 }
+
+// Version 1 is proven in A, and its copy in B has used up its tries.
+fn copy_failed() -> Flash {
+  var flash = v1_proven()
+  fetch_silent(edit flash, 1)
+  flash
+}
+
+const only_the_copy = Checks { a: :damaged, b: :intact(1) }
+
+test "proven firmware whose copy has failed can be repaired, and keeps its proof" {
+  var flash = copy_failed()
+  expect power_on(edit flash, only_the_copy).slot is none
+  expect begin(edit flash, only_the_copy, none, release(1)) == (:a, 0)
+  progress(edit flash, 1, 256)
+  expect power_on(edit flash, only_the_copy).slot is none
+  expect begin(edit flash, only_the_copy, none, release(1)) == (:a, 256)
+  expect finish(edit flash, v1_and(1), 1) == :download_ready
+  expect power_on(edit flash, v1_and(1)) == Choice { slot: :a, reason: :proven }
+
+  // The copy is still abandoned.
+  expect power_on(edit flash, only_the_copy) == Choice { slot: none, reason: :only_abandoned }
+}
+
+test "a repair goes to the proven slot, even if a download into the other is unfinished" {
+  var flash = copy_failed()
+  expect begin(edit flash, v1_and(1), :a, release(7)) == (:b, 0)
+  checks = Checks { a: :damaged, b: each(Check.intact(1), :damaged) }
+  expect begin(edit flash, checks, none, release(1)) == (:a, 0)
+}
+
+test "a repair that arrives damaged can be made again" {
+  var flash = copy_failed()
+  _ = begin(edit flash, only_the_copy, none, release(1))
+  expect finish(edit flash, only_the_copy, 1) == :download_damaged
+  expect begin(edit flash, only_the_copy, none, release(1)) == (:a, 0)
+}
+
+test "a repair is refused as already failed if its slot is running or can't be spared" {
+  (in_a, running) = each(
+    (Check.intact(1), some(Slot.a)),
+    (:intact(1), some(:b)),
+    (:intact(1), none),
+    (:intact(999), none),
+    (:damaged, some(:a)),
+  )
+
+  flash = copy_failed()
+  checks = Checks { ..only_the_copy, a: in_a }
+  expect begin_download(flash.bytes, checks, running, release(1)) fails :image_abandoned
+}
