@@ -14,9 +14,9 @@ import ./src/journal { Journal, Write, a_cut_loses_nothing, is_all_tidy, is_unde
 import ./src/reasons { Reason, Refusal }
 import ./src/record
 import ./src/rules {
-  awaits_report, check_for, entry_for, holds_known, holds_proven, holds_usable, image_in,
-  is_abandoned, is_proven, is_spare, is_truthful, keeps_standings, proves_nothing_new,
-  remembers_failures, tries_left, wastes_no_tries,
+  awaits_report, can_finish, check_for, entry_for, holds_known, holds_proven, holds_usable,
+  image_in, is_abandoned, is_proven, is_spare, is_truthful, is_usable, keeps_standings,
+  proves_nothing_new, remembers_failures, tries_left, wastes_no_tries,
 }
 import ./src/slots { Checks }
 import ./src/state { Download, Entry, ImageId, Slot, State }
@@ -242,22 +242,36 @@ export fn begin_download(
       and any slot: Slot { holds_usable(was, checks, slot) }
   }
 
-  // It's accepted just when the firmware hasn't failed, and there's a slot to spare.
+  // It's accepted just when there's a slot to spare that the firmware could be started from.
   claim if succeeds {
-    tries_left(was, firmware.image) > 0 and is_spare(was, checks, result.slot)
+    is_usable(was, result.slot, firmware.image) and is_spare(was, checks, result.slot)
   }
 
-  claim if is_writable(journal_bytes)
-      and tries_left(was, firmware.image) > 0
-      and any slot: Slot { running != slot and is_spare(was, checks, slot) } {
+  claim if is_writable(journal_bytes) and any slot: Slot {
+    running != slot and is_spare(was, checks, slot) and is_usable(was, slot, firmware.image)
+  } {
     succeeds
   }
 
-  // It goes where the unfinished download is, or else over the older image, if that can be spared.
+  // A pump with nothing to start can always fetch firmware that's proven on it.
+  claim if is_writable(journal_bytes)
+      and running is none
+      and every slot: Slot { not holds_usable(was, checks, slot) }
+      and any slot: Slot { is_proven(was, slot, firmware.image) } {
+    succeeds
+  }
+
+  // It's refused as already failed just when it has failed.
+  claim if fails and is_writable(journal_bytes) {
+    (fails Refusal.image_abandoned) == (tries_left(was, firmware.image) == 0)
+  }
+
+  // Of those slots, it goes where the unfinished download is, or else over the older image.
   claim if succeeds {
     every slot: Slot {
       if running != slot
           and is_spare(was, checks, slot)
+          and is_usable(was, slot, firmware.image)
           and if was.download is some(earlier) {
             slot == earlier.slot
           } else {
@@ -348,11 +362,9 @@ export fn finish_download(journal_bytes: [u8], checks: Checks, image: ImageId) -
     remembers_failures(was, known_after(journal_bytes, result.write))
   }
 
-  // It's accepted just when it's about the download under way, and that firmware hasn't failed.
-  claim if succeeds { was.download?.image == image and tries_left(was, image) > 0 }
-  claim if is_writable(journal_bytes)
-      and was.download?.image == image
-      and tries_left(was, image) > 0 {
+  // It's accepted just when it's about the download under way, and that can still be finished.
+  claim if succeeds { was.download?.image == image and can_finish(was) }
+  claim if is_writable(journal_bytes) and was.download?.image == image and can_finish(was) {
     succeeds
   }
 

@@ -62,9 +62,18 @@ pub spec fn awaits_report(state: State, slot: Slot, image: ImageId) -> Bool {
     and not is_abandoned(state, image)
 }
 
+// Whether the image could be started, if it were intact in the slot.
+pub spec fn is_usable(state: State, slot: Slot, image: ImageId) -> Bool {
+  is_proven(state, slot, image) or tries_left(state, image) > 0
+}
+
 pub spec fn holds_usable(state: State, checks: Checks, slot: Slot) -> Bool {
-  check_for(checks, slot) is :intact(image)
-    and (is_proven(state, slot, image) or tries_left(state, image) > 0)
+  check_for(checks, slot) is :intact(image) and is_usable(state, slot, image)
+}
+
+// Whether there's a download, and its firmware could be started from its slot.
+pub spec fn can_finish(state: State) -> Bool {
+  state.download is some(download) and is_usable(state, download.slot, download.image)
 }
 
 // Whether the slot's image is usable, and is recorded for that slot or is on trial in either.

@@ -82,7 +82,7 @@ pub proof fn a_download_resumes(
       and earlier.size == firmware.size
       and running != earlier.slot
       and is_spare(known(before), checks, earlier.slot)
-      and tries_left(known(before), firmware.image) > 0 {
+      and can_finish(known(before)) {
     begin_download(after, checks, running, firmware).slot == earlier.slot
       and begin_download(after, checks, running, firmware).resume_at == received
   }
