@@ -5,7 +5,7 @@ None.
 
 ## Rules that must always hold
 1. The pump never starts a damaged image.
-2. The only proven firmware is never offered to be overwritten.
+2. The only proven firmware is never offered to be overwritten, even for a repair.
 3. New firmware that keeps failing is abandoned, even if it never reports anything, and isn't started
    again from either slot. Firmware that the pump remembers as failed is never started, except from a
    slot where it's proven.
@@ -36,6 +36,9 @@ None.
   by cable, and a slot that holds it can be spared. To retry a release, publish it with a new id.
 - A remembered image that's pushed out while it's intact in a slot stays abandoned, by rule 3. It
   becomes that slot's image, and the one that was recorded there is remembered if it had failed.
+- Firmware whose copy has failed can be downloaded into the slot where it's proven, if that slot isn't
+  running and can be spared. It goes there whichever slot would otherwise be offered, resumes as
+  usual, and keeps its proof. In any other case, failed firmware is refused as already failed.
 - An image that's downloaded again keeps its count of tries, and in its own slot its proof too.
 - A download resumes only for the same slot, id and size. If it fails its check, it starts again.
 - A boot only reports the newer firmware's failure while that image is intact in its slot and no

@@ -80,11 +80,14 @@ and [src/proofs](src/proofs), and their terms in [src/rules.stet](src/rules.stet
 **Downloads**
 - If a slot has an intact, proven image, then a slot that isn't offered has one. The running slot is
   never offered.
-- A download is accepted just when its firmware hasn't failed and there's a slot to spare.
-- It goes back to the slot of an unfinished download if that can be spared, and the same firmware then
+- A download is accepted just when there's a slot to spare, and its firmware either hasn't failed or
+  is proven in that slot. So a pump with nothing to start can always fetch firmware that's recorded as
+  proven. A refusal says "already failed" just when the firmware has.
+- It goes back to the slot of an unfinished download if that's such a slot, and the same firmware then
   resumes at the byte last reported. Boots and health reports in between don't change that byte.
 - It's made ready just when its slot is intact with the right id, and the next boot then starts it
-  if the checks are the same. Firmware that has failed in the meantime is refused.
+  if the checks are the same. Firmware that has failed in the meantime is refused, unless it's proven
+  in that slot, where it keeps its proof.
 
 **The journal**
 - However a write or an erase is cut, and however often, the next call reads the new state if the
@@ -112,8 +115,8 @@ and [src/proofs](src/proofs), and their terms in [src/rules.stet](src/rules.stet
   from them, but isn't a claim itself.
 
 ## What's only tested
-- Which refusal is given, and the reasons that come with `if_write_fails`, a report or a download,
-  apart from whether a download is ready.
+- Which refusal is given, apart from "already failed" as a download begins. So are the reasons that
+  come with `if_write_fails`, a report or a download, apart from whether a download is ready.
 - That the CRC catches decayed bits and rubbish in the journal, that a weakly written record doesn't
   replace a later one, and that a sector is filled before the other is erased.
 - Whole lives. [lives.tests](src/lives.tests) moves three images between the slots by download, cable

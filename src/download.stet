@@ -11,10 +11,15 @@ pub data Firmware { image: ImageId, size: u32 }
 
 // Starts the download, or takes it up where it stopped, and returns it.
 pub fn begin(edit state: State, checks: Checks, running: Slot?, firmware: Firmware) -> Download {
-  // Otherwise an updater could go on fetching the firmware that has just failed.
-  if has_failed(state, firmware.image) { fail Refusal.image_abandoned }
+  // Failed firmware is refused unless it's a repair, or an updater could go on fetching it.
+  slot = if has_failed(state, firmware.image) {
+    repair_target(state, checks, running, firmware.image) else fail Refusal.image_abandoned
+  } else if running is some(in_use) {
+    in_use.other()
+  } else {
+    idle_target(state, checks)
+  }
 
-  slot = if running is some(in_use) { in_use.other() } else { idle_target(state, checks) }
   if not can_spare(state, checks, slot) {
     is_proven = condition(state, checks, slot) == :proven
     fail if is_proven { Refusal.only_proven } else { Refusal.only_fallback }
@@ -37,7 +42,7 @@ pub fn advance(edit state: State, image: ImageId, received: u32) {
 
 pub fn finish(edit state: State, checks: Checks, image: ImageId) -> Reason {
   slot = current(state, image).slot
-  if has_failed(state, image) { fail Refusal.image_abandoned }
+  if state.has_failed_for(slot, image) { fail Refusal.image_abandoned }
 
   // There's no telling which part of a bad download is wrong, so its progress goes too.
   state.download = none
@@ -59,6 +64,13 @@ fn can_spare(state: State, checks: Checks, slot: Slot) -> Bool {
 fn idle_target(state: State, checks: Checks) -> Slot {
   preferred = state.download?.slot else state.newest.other()
   if can_spare(state, checks, preferred) { preferred } else { preferred.other() }
+}
+
+// Firmware whose copy has failed can only go back to the slot where it's proven.
+fn repair_target(state: State, checks: Checks, running: Slot?, image: ImageId) -> Slot? {
+  [Slot.a, :b].first_where(slot => {
+    state.recorded(slot, image) == :proven and running != slot and can_spare(state, checks, slot)
+  })
 }
 
 fn has_failed(state: State, image: ImageId) -> Bool {

@@ -143,6 +143,21 @@ static void a_report_that_does_not_read_back_is_not_on_record(void) {
   EXPECT(bootloader_report(pump_Slot_b, NEW, pump_Health_healthy));
 }
 
+static void the_bootloader_repairs_proven_firmware_whose_copy_failed(void) {
+  pump_SlotOrNone in_bootloader = {.is_some = false};
+  pump_Firmware old_firmware = {.image = OLD, .size = SLOT_SIZE};
+  new_pump();
+  EXPECT(bootloader_update(in_a, old_firmware) == UPDATE_READY);
+  EXPECT(starts(pump_Slot_b) && bootloader_report(pump_Slot_b, OLD, pump_Health_unhealthy));
+  EXPECT(bootloader_update(in_bootloader, old_firmware) == UPDATE_REFUSED);
+
+  board.flash[slot_address(pump_Slot_a) + 40] ^= 1;
+  EXPECT(!bootloader_choose().is_some);
+  EXPECT(bootloader_update(in_bootloader, old_firmware) == UPDATE_READY);
+  board.changes = 0;
+  EXPECT(starts(pump_Slot_a) && board.changes == 0);
+}
+
 int main(void) {
   firmware_that_fills_its_slot_is_installed();
   firmware_that_is_too_large_changes_nothing(SLOT_SIZE + 1);
@@ -158,5 +173,6 @@ int main(void) {
   }
 
   a_report_that_does_not_read_back_is_not_on_record();
+  the_bootloader_repairs_proven_firmware_whose_copy_failed();
   puts("The bootloader's tests passed.");
 }
