@@ -638,3 +638,46 @@ test "a repair is refused as already failed if its slot is running or can't be s
   checks = Checks { ..only_the_copy, a: in_a }
   expect begin_download(flash.bytes, checks, running, release(1)) fails :image_abandoned
 }
+
+// Version 2 is ready in B, and its download has been begun again.
+fn asked_again() -> Flash {
+  var flash = v1_proven()
+  fetch(edit flash, 2)
+  _ = begin(edit flash, v1_and(2), :a, release(2))
+  flash
+}
+
+test "a download that can't be finished doesn't hide that its firmware used up its tries" {
+  var flash = asked_again()
+  for _ in 0..5 { expect power_on(edit flash, v1_and(2)).slot == :b }
+  for _ in 0..2 {
+    expect power_on(edit flash, v1_and(2)) == Choice { slot: :a, reason: :newer_silent }
+  }
+
+  _ = begin(edit flash, v1_and(2), :a, release(3))
+  expect power_on(edit flash, v1_and(2)) == Choice { slot: :a, reason: :download_paused }
+}
+
+test "a download that can't be finished doesn't hide a fault, or damage" {
+  var flash = asked_again()
+  _ = power_on(edit flash, v1_and(2))
+  _ = report(edit flash, :b, 2, :unhealthy)
+  expect power_on(edit flash, v1_and(2)) == Choice { slot: :a, reason: :newer_unhealthy }
+  expect power_on(edit flash, only_v1) == Choice { slot: :a, reason: :newer_damaged }
+}
+
+test "a download of a copy that has failed isn't called unfinished, though the image is proven" {
+  var flash = v1_proven()
+  fetch(edit flash, 1)
+  _ = begin(edit flash, v1_and(1), :a, release(1))
+  for _ in 0..5 { _ = power_on(edit flash, v1_and(1)) }
+  expect power_on(edit flash, v1_and(1)) == Choice { slot: :a, reason: :newer_silent }
+}
+
+test "a download of a remembered release isn't called unfinished" {
+  var flash = asked_again()
+  for _ in 0..5 { _ = power_on(edit flash, v1_and(2)) }
+  _ = power_on(edit flash, Checks { ..v1_and(3), a: :damaged })
+  _ = report(edit flash, :b, 3, :unhealthy)
+  expect power_on(edit flash, v1_and(3)) == Choice { slot: :a, reason: :newer_unhealthy }
+}
