@@ -174,10 +174,12 @@ pub spec fn is_truthful(choice: Choice, state: State, checks: Checks) -> Bool {
     }
   }
 
+  // A download is mentioned just when it's waiting to be finished. No other reason depends on it.
+  if can_finish(state) and state.download?.slot != slot { return choice.reason == :download_paused }
+
   newer = standing_in(state, checks, state.newest)
   match choice.reason {
     :proven => slot == state.newest
-    :download_paused => state.download is not none
     :newer_damaged => newer is none
     :newer_silent => newer == :abandoned(:silent) or newer == :on_trial(5)
     :newer_unhealthy => newer == :abandoned(:unhealthy)
