@@ -42,6 +42,8 @@ None.
 - An image that's downloaded again keeps its count of tries, and in its own slot its proof too.
 - A download resumes only for the same slot, id and size. If it fails its check, it starts again.
 - A boot only reports the newer firmware's failure while that image is intact in its slot and no
-  download into it is unfinished.
+  download into it is waiting to be finished.
+- When finishing a download would be refused because its firmware has failed, a boot gives the reason
+  that it would give with no download. The download stays on record until another replaces it.
 - If the newest record decays, the one before it counts.
 - After about four billion records the journal takes no more, and only proven firmware starts.

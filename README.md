@@ -62,7 +62,8 @@ and [src/proofs](src/proofs), and their terms in [src/rules.stet](src/rules.stet
 - A pump with intact, proven firmware is always given a slot, even if the journal can't be written.
 - Of two usable slots, known firmware starts before an unknown image, and then newer before older.
 - The reason that comes with the choice agrees with the journal and the checks. It never blames an
-  image for the failure of one that it replaced.
+  image for the failure of one that it replaced. A boot of proven firmware says that a download is
+  unfinished just when there's one into the other slot that can still be finished.
 
 **Trials**
 - Firmware that isn't proven is only chosen along with a record that uses up one of its five tries,

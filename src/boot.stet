@@ -77,7 +77,13 @@ fn best_slot(state: State, checks: Checks) -> Slot? {
 }
 
 fn why_proven(state: State, checks: Checks, slot: Slot) -> Reason {
-  if state.download?.slot == slot.other() { return :download_paused }
+  // A download whose firmware has failed can't be finished, so it would hide the failure for good.
+  if state.download is some(download)
+      and download.slot != slot
+      and not state.has_failed_for(download.slot, download.image) {
+    return :download_paused
+  }
+
   if slot == state.newest { return :proven }
   :intact(newer) = checks.of(state.newest) else return :newer_damaged
   match state.recorded(state.newest, newer) {
