@@ -27,6 +27,8 @@ static struct {
   int bad_record;    // The record with this number gets a wrong bit, in its byte `bad_byte`.
   int bad_byte;
   bool garbles;      // Whether the server sends wrong bytes.
+  int lines;         // How many lines have been logged.
+  char last_line[128];
 } board;
 
 static void count_change(size_t address, size_t size) {
@@ -62,7 +64,12 @@ void board_fetch(uint64_t image, uint32_t offset, uint8_t *into, size_t size) {
   if (board.garbles && offset == 0) into[0] ^= 0x10;
 }
 
-void board_log(pump_Str line) { EXPECT(line.size > 0); }
+void board_log(pump_Str line) {
+  EXPECT(line.size > 0 && line.size < sizeof board.last_line);
+  memcpy(board.last_line, line.data, line.size);
+  board.last_line[line.size] = 0;
+  board.lines++;
+}
 
 // ---- The tests ----
 
@@ -96,9 +103,10 @@ static void firmware_that_fills_its_slot_is_installed(void) {
 static void firmware_that_is_too_large_changes_nothing(uint32_t size) {
   firmware_that_fills_its_slot_is_installed();
   EXPECT(bootloader_report(pump_Slot_b, NEW, pump_Health_healthy));
-  board.changes = 0;
+  board.changes = board.lines = 0;
   EXPECT(bootloader_update(in_b, (pump_Firmware){.image = 3, .size = size}) == UPDATE_REFUSED);
   EXPECT(board.changes == 0);
+  EXPECT(board.lines == 1 && strstr(board.last_line, "too large"));
 }
 
 static void a_refusal_changes_nothing(void) {
