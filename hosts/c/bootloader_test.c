@@ -77,6 +77,7 @@ enum { SLOT_SECTORS = SLOT_SIZE / SECTOR_SIZE };
 
 static const pump_SlotOrNone in_a = {.is_some = true, .value = pump_Slot_a};
 static const pump_SlotOrNone in_b = {.is_some = true, .value = pump_Slot_b};
+static const pump_SlotOrNone in_bootloader = {.is_some = false};
 static const pump_Firmware new_firmware = {.image = NEW, .size = SLOT_SIZE};
 
 static bool starts(pump_Slot slot) {
@@ -135,6 +136,24 @@ static void an_update_stops_at_a_bad_record(int record) {
   EXPECT(bootloader_update(in_a, new_firmware) == UPDATE_READY);
 }
 
+static bool last_logged(pump_Reason reason) {
+  pump_Str text = pump_Reason_explain(reason);
+  return strlen(board.last_line) == text.size && memcmp(board.last_line, text.data, text.size) == 0;
+}
+
+// However an update ends, the last line that it logs says how.
+static void an_update_never_ends_in_silence(uint32_t size, pump_SlotOrNone running, int record) {
+  new_pump();
+  board.lines = 0;
+  board.bad_record = record;
+  UpdateResult result = bootloader_update(running, (pump_Firmware){.image = NEW, .size = size});
+  EXPECT(board.lines > 0);
+  EXPECT((result == UPDATE_READY) == last_logged(pump_Reason_download_ready));
+  EXPECT((result == UPDATE_FAILED) ==
+         (last_logged(pump_Reason_download_damaged) || last_logged(pump_Reason_journal_failed)));
+  EXPECT(result != UPDATE_REFUSED || (board.lines == 1 && board.changes == 0));
+}
+
 static void a_try_that_does_not_read_back_is_not_made(int byte) {
   new_pump();
   EXPECT(bootloader_update(in_a, new_firmware) == UPDATE_READY);
@@ -152,7 +171,6 @@ static void a_report_that_does_not_read_back_is_not_on_record(void) {
 }
 
 static void the_bootloader_repairs_proven_firmware_whose_copy_failed(void) {
-  pump_SlotOrNone in_bootloader = {.is_some = false};
   pump_Firmware old_firmware = {.image = OLD, .size = SLOT_SIZE};
   new_pump();
   EXPECT(bootloader_update(in_a, old_firmware) == UPDATE_READY);
@@ -174,6 +192,14 @@ int main(void) {
   a_damaged_download_is_not_ready();
   for (int record = 1; record <= SLOT_SECTORS + 2; record++) {
     an_update_stops_at_a_bad_record(record);
+  }
+
+  for (uint32_t size = 0; size <= 2 * SLOT_SIZE; size++) {
+    for (int record = 0; record <= SLOT_SECTORS + 2; record++) {
+      an_update_never_ends_in_silence(size, in_a, record);
+      an_update_never_ends_in_silence(size, in_b, record);
+      an_update_never_ends_in_silence(size, in_bootloader, record);
+    }
   }
 
   for (int byte = 0; byte < pump_record_size; byte++) {
