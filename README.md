@@ -124,7 +124,8 @@ and [src/proofs](src/proofs), and their terms in [src/rules.stet](src/rules.stet
   and decay, and counts the real starts. It also offers six releases in any order, and checks
   just which are refused.
 - The C caller. [bootloader_test.c](hosts/c/bootloader_test.c) gives it firmware that doesn't fit its
-  slot, and records that don't read back. The library doesn't know a slot's size, so only C checks that.
+  slot, and records that don't read back, and checks that each update logs how it ended. The library
+  doesn't know a slot's size, so only C checks that.
 - Whole updates. [power_cuts.c](hosts/c/power_cuts.c) takes seventeen stories, and cuts every erase and
   write in five ways, and then every one of each recovery. It adds storms of 60 cuts, and a journal
   that stops taking writes. It judges by what really happened, and not by the journal.

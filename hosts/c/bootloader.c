@@ -66,7 +66,11 @@ static bool fetch_rest(const pump_Offer *offer, pump_Firmware firmware) {
 
 UpdateResult bootloader_update(pump_SlotOrNone running, pump_Firmware firmware) {
   // The library doesn't know how large a slot is.
-  if (firmware.size > SLOT_SIZE) return UPDATE_REFUSED;
+  if (firmware.size > SLOT_SIZE) {
+    static const char too_large[] = "The firmware is too large for a slot.";
+    board_log((pump_Str){too_large, sizeof too_large - 1});
+    return UPDATE_REFUSED;
+  }
 
   pump_Checks checks = check_slots();
   pump_OfferOrRefusal offer = pump_begin_download(journal(), &checks, running, &firmware);

@@ -1,4 +1,4 @@
-// A small caller of the library. Each function logs the library's reason.
+// A small caller of the library. Each function logs its reason.
 #ifndef BOOTLOADER_H
 #define BOOTLOADER_H
 
