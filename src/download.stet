@@ -3,6 +3,7 @@
 must not panic
 
 import ./reasons { Reason, Refusal }
+import ./rules { keeps_standings }
 import ./slots { Checks, condition, install }
 import ./state { Download, Entry, ImageId, Slot, State }
 
@@ -41,6 +42,8 @@ pub fn advance(edit state: State, image: ImageId, received: u32) {
 }
 
 pub fn finish(edit state: State, checks: Checks, image: ImageId) -> Reason {
+  claim keeps_standings(old state, state, checks)
+
   slot = current(state, image).slot
   if state.has_failed_for(slot, image) { fail Refusal.image_abandoned }
 
