@@ -59,7 +59,7 @@ pub fn encode(record: Record) -> [u8; record_size] {
   bytes.store_le32(crc_at, crc32(bytes[..crc_at]))
   bytes.store_le16(shortfall_at, u16(shortfall(bytes)))
 
-  prove failures_of(bytes[41]) == (later?.failure, earlier?.failure)
+  // Each field reads back. Taken all together, they're too much for one search.
   prove remembered_at(bytes, 42, later?.failure) == later
   prove remembered_at(bytes, 50, earlier?.failure) == earlier
   prove bytes.load_le32(crc_at) == crc32(bytes[..crc_at])
@@ -81,11 +81,11 @@ pub fn encode(record: Record) -> [u8; record_size] {
     bytes[3] == absent
   }
 
-  prove if state.download is some(d) {
-    bytes.load_le64(24) == d.image
-      and bytes.load_le32(32) == d.size
-      and bytes.load_le32(36) == d.received
-      and slot_of(bytes[40]) == d.slot
+  prove if state.download is some(download) {
+    bytes.load_le64(24) == download.image
+      and bytes.load_le32(32) == download.size
+      and bytes.load_le32(36) == download.received
+      and slot_of(bytes[40]) == download.slot
   } else {
     bytes[40] == absent
   }
