@@ -13,7 +13,7 @@ of checking each image, and returns a record to write, a slot, and a reason that
     dist/demo
 
 That prints [the log of a simulated pump](hosts/c/demo.txt). `test/hosts.sh` also runs the power-cut
-simulator. The library is about 21 KB, needs no heap, and its own frames take under 1 KB of stack,
+simulator. The library is about 25 KB, needs no heap, and its own frames take under 1 KB of stack,
 though the header advises leaving 72 KB if you can. Stet only builds for 64-bit processors, so it
 can't run on a 32-bit microcontroller yet.
 
@@ -82,8 +82,8 @@ and [src/proofs](src/proofs), and their terms in [src/rules.stet](src/rules.stet
 - If a slot has an intact, proven image, then a slot that isn't offered has one. The running slot is
   never offered.
 - A download is accepted just when there's a slot to spare, and its firmware either hasn't failed or
-  is proven in that slot. So a pump with nothing to start can always fetch firmware that's recorded as
-  proven. A refusal says "already failed" just when the firmware has.
+  is proven in that slot. So a bootloader with nothing to start can always fetch firmware that's
+  recorded as proven. A refusal to begin says "already failed" just when the firmware has.
 - It goes back to the slot of an unfinished download if that's such a slot, and the same firmware then
   resumes at the byte last reported. Boots and health reports in between don't change that byte.
 - It's made ready just when its slot is intact with the right id, and the next boot then starts it
@@ -92,7 +92,8 @@ and [src/proofs](src/proofs), and their terms in [src/rules.stet](src/rules.stet
 
 **The journal**
 - However a write or an erase is cut, and however often, the next call reads the new state if the
-  record is whole, and otherwise the old one. It doesn't rely on a checksum's luck.
+  record is whole, and otherwise the old one, remembered images included. It doesn't rely on a
+  checksum's luck.
 - No call panics, allocates or loops forever. A call does stop if C passes a value that's not of its
   type, such as a third slot.
 
@@ -120,6 +121,7 @@ and [src/proofs](src/proofs), and their terms in [src/rules.stet](src/rules.stet
   come with `if_write_fails`, a report or a download, apart from whether a download is ready.
 - That the CRC catches decayed bits and rubbish in the journal, that a weakly written record doesn't
   replace a later one, and that a sector is filled before the other is erased.
+- That journals from before images were remembered still open, on one that the library wrote then.
 - Whole lives. [lives.tests](src/lives.tests) moves three images between the slots by download, cable
   and decay, and counts the real starts. It also offers six releases in any order, and checks
   just which are refused.
