@@ -50,8 +50,9 @@ then the other is erased and takes over, so nothing ever touches the newest. Boo
 writes nothing, except once to record that a trial has run out.
 
 **The pump remembers one image for each slot, and two more that have failed.** A third pushes out the
-oldest, which can then be downloaded and tried again. So with one slot proven, three bad releases in
-turn are all refused, but four can go round for ever. Take a bad release off the server.
+oldest, which can then be downloaded and tried again, unless a slot still held it. So with one slot
+proven, three bad releases in turn are all refused, but four can go round for ever. Take a bad release
+off the server.
 
 ## What's proved
 These hold for every journal and every result of the checks. The claims are in [pump.stet](pump.stet)
