@@ -5,29 +5,51 @@ None.
 
 ## Rules that must always hold
 1. The pump never starts a damaged image.
-2. The only proven firmware is never offered to be overwritten, even for a repair.
-3. New firmware that keeps failing is abandoned, even if it never reports anything, and isn't started
-   again from either slot. Firmware that the pump remembers as failed is never started, except from a
-   slot where it's proven.
-4. A power cut during any write loses nothing that was known before it, including the remembered images.
-5. As long as one slot holds intact, proven firmware, the pump has something to start.
+2. The only proven firmware is never offered to be overwritten, even for a repair, and however often
+   it crashes.
+3. New firmware that never reports healthy is abandoned after 25 starts at most, whatever causes the
+   boots are told, and isn't started again from either slot. Firmware that the pump remembers as
+   failed is never started, except from a slot where it's proven.
+4. A power cut during any write loses nothing that was known before it, including the remembered images
+   and every recorded count. No try is given back twice.
+5. As long as one slot holds intact, proven firmware, the pump has something to start, however often
+   that firmware crashes.
 6. Firmware only counts as proven once that very image was started and reported healthy.
 
 ## Other rules
 - Abandoned firmware isn't started, even when nothing else is left. The library then names no slot,
   and the bootloader has to fetch new firmware or wait for a technician.
-- A restart whose cause the library isn't told uses up a try, even if it was a power cut. So five cuts
-  in a row, each before the health report, abandon firmware that may have been good.
+- Each boot is told a cause: a power loss, a crash in a slot, or "other", which neither gives back a
+  try nor counts a crash.
+- A power loss gives back the try of the last recorded boot, if that firmware hasn't reported since,
+  even a last try or one in a slot that's now damaged. No earlier try comes back, and nothing abandoned.
+  A report that's refused, or is about another image, doesn't count as its report.
+- A try goes back to its image, and never to one that has taken its slot. An image gets twenty back at
+  most, and that count is shared and kept as its tries are.
 - An image that's proven in one slot still starts there after its copy fails in the other.
 - An unhealthy report abandons firmware on trial at once. One about proven firmware is refused.
-- Proven firmware stays proven, however often it crashes later.
+- A crash counts against the named slot's firmware if it's intact and proven there, and otherwise acts
+  as "other". From its third, it's unstable in that slot. It's still proven, hasn't failed, and isn't
+  remembered once it's replaced.
+- Only a steady report clears crashes, and only in the slot that it names. It's refused unless that
+  image is proven there, and gives the same reason whether or not it had any to clear. Neither another
+  image nor a copy in the other slot inherits them.
 - An image's five tries are shared between the slots. Its proof isn't, so a copy in the other slot has
   a trial of its own.
-- Of two usable slots, the one that last got an image starts.
-- An intact image that the journal doesn't know is only started if nothing known is usable, and then
-  on trial. If the journal is lost, both images are unknown, and A is tried first.
+- Proven firmware and firmware on trial start first, then an intact image that the journal doesn't
+  know, and last unstable firmware. Of two equals, the slot that last got an image starts. If the
+  record can't be written, that order holds among proven firmware, counting this boot's crash, and the
+  reason is that the journal can't be written.
+- An unknown image starts on trial. If the journal is lost, both are unknown, and A is tried first.
+- A boot of unstable firmware says that it keeps crashing and there's nothing better. A boot of other
+  proven firmware says that the newer firmware keeps crashing, while that's intact and unstable. Both
+  come before "a download is unfinished".
 - Until some intact firmware is proven, a download only goes over an image that's damaged or has
-  failed.
+  failed. Unstable firmware counts as proven for that.
+- Intact, proven firmware that isn't unstable can only be spared if the other slot has such firmware too.
+- Firmware that's intact and unstable in either slot is refused as unstable when its download begins
+  or resumes, unless it's refused as already failed. Finishing its download isn't refused, so a boot
+  can still call that download unfinished.
 - An image has failed if it's abandoned or out of tries. Besides one image for each slot, the pump
   remembers the last two failed images that it would otherwise have forgotten, and a third pushes out
   the oldest. An image that's recorded as proven in the other slot isn't added, even if that slot is
@@ -39,7 +61,8 @@ None.
 - Firmware whose copy has failed can be downloaded into the slot where it's proven, if that slot isn't
   running and can be spared. It goes there whichever slot would otherwise be offered, resumes as
   usual, and keeps its proof. In any other case, failed firmware is refused as already failed.
-- An image that's downloaded again keeps its count of tries, and in its own slot its proof too.
+- An image that's downloaded again keeps its counts of tries, and in its own slot its proof and its
+  crashes too.
 - A download resumes only for the same slot, id and size. If it fails its check, it starts again.
 - A boot only reports the newer firmware's failure while that image is intact in its slot and no
   download into it is waiting to be finished.
