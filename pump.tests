@@ -681,3 +681,27 @@ test "a download of a remembered release isn't called unfinished" {
   _ = report(edit flash, :b, 3, :unhealthy)
   expect power_on(edit flash, v1_and(3)) == Choice { slot: :a, reason: :newer_unhealthy }
 }
+
+// The library wrote this before boots were told a cause. Version 1 was proven in A, and version 2
+// was downloaded into B and started three times, with no report.
+fn mid_trial_journal() -> Flash {
+  hex = concat([
+    "0102011104000000010000000000000002000000000000000000000000000000",
+    "0000000000000000000000000000000000000000000000000000f7e2d7d4223a",
+    "0102011205000000010000000000000002000000000000000000000000000000",
+    "0000000000000000000000000000000000000000000000000000719e76b36c3b",
+    "0102011306000000010000000000000002000000000000000000000000000000",
+    "0000000000000000000000000000000000000000000000000000bbd79b93e23a",
+    "ff".repeat(64),
+  ])
+
+  Flash { bytes: codec.from_hex(hex) else panic("not hex") }
+}
+
+test "a journal from the middle of a trial in the field opens, and loses nothing" {
+  expect mid_trial_journal().journal().state() == State {
+    a: Entry { image: 1, standing: :proven },
+    b: Entry { image: 2, standing: :on_trial(3) },
+    newest: :b,
+  }
+}
