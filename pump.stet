@@ -19,7 +19,7 @@ import ./src/rules {
   proves_nothing_new, remembers_failures, tries_left, wastes_no_tries,
 }
 import ./src/slots { Checks }
-import ./src/state { Download, Entry, ImageId, Slot, State }
+import ./src/state { Download, Entry, ImageId, Slot, State, Trial }
 
 pub data Boot {
   write: Write?,
@@ -115,7 +115,9 @@ export fn choose_boot(journal_bytes: [u8], checks: Checks) -> Boot fails Refusal
 
   // Starting proven firmware doesn't wear the flash, unless a trial has just run out.
   claim if succeeds and result.choice.slot is some(slot) and holds_proven(was, checks, slot) {
-    result.write is none or any other: Slot { entry_for(was, other)?.standing == :on_trial(5) }
+    result.write is none or any other: Slot {
+      entry_for(was, other)?.standing is some(:on_trial(Trial { tries: 5, .. }))
+    }
   }
 
   // New firmware does get its trial.

@@ -2,11 +2,13 @@ import codec
 import ./src/flash { Cut, Flash }
 import ./src/record { Record }
 import ./src/slots { Check }
-import ./src/state { Entry, Standing }
+import ./src/state { Entry, Standing, Tries }
 
 const old_image: u64 = 100
 const new_image: u64 = 200
 const both_intact = Checks { a: :intact(old_image), b: :intact(new_image) }
+
+fn tried(tries: Tries) -> Standing { :on_trial(Trial { tries }) }
 
 // A journal in which A is proven, and B is newer.
 fn updated(standing: Standing) -> Flash {
@@ -54,7 +56,7 @@ test "proven firmware starts without wearing the flash" {
 }
 
 test "firmware that never reports gets five tries" {
-  var flash = updated(:on_trial(0))
+  var flash = updated(tried(0))
   for _ in 0..4 {
     expect power_on(edit flash) == Choice { slot: :b, reason: :trial }
   }
@@ -66,13 +68,13 @@ test "firmware that never reports gets five tries" {
 }
 
 test "a damaged or replaced image gives way to the proven one" {
-  var flash = updated(each(Standing.proven, :on_trial(0), :on_trial(3)))
+  var flash = updated(each(Standing.proven, tried(0), tried(3)))
   checks = Checks { ..both_intact, b: each(Check.damaged, :intact(999)) }
   expect power_on(edit flash, checks) == Choice { slot: :a, reason: :newer_damaged }
 }
 
 test "an image that replaces abandoned firmware isn't blamed for its failure" {
-  var flash = updated(each(Standing.abandoned(:silent), :abandoned(:unhealthy), :on_trial(5)))
+  var flash = updated(each(Standing.abandoned(:silent), :abandoned(:unhealthy), tried(5)))
   checks = Checks { ..both_intact, b: :intact(999) }
   expect power_on(edit flash, checks) == Choice { slot: :a, reason: :newer_damaged }
 }
@@ -104,7 +106,7 @@ test "damaged or abandoned firmware isn't started, even if there's nothing else"
 }
 
 test "a try that can't be counted isn't made" {
-  flash = updated(:on_trial(0))
+  flash = updated(tried(0))
   expect choose_boot(flash.bytes, both_intact).if_write_fails
     == Choice { slot: :a, reason: :journal_failed }
   expect choose_boot(flash.bytes, Checks { ..both_intact, a: :damaged }).if_write_fails.slot is none
@@ -119,7 +121,7 @@ fn worn_out(flash: Flash) -> Flash {
 }
 
 test "a journal that's out of sequence numbers still starts proven firmware" {
-  var flash = worn_out(updated(:on_trial(0)))
+  var flash = worn_out(updated(tried(0)))
   expect power_on(edit flash) == Choice { slot: :a, reason: :journal_failed }
 }
 
@@ -134,7 +136,7 @@ fn report(edit flash: Flash, slot: Slot, image: ImageId, verdict: Health) -> Rea
 }
 
 test "a healthy report on any try proves the firmware" {
-  var flash = updated(:on_trial(0))
+  var flash = updated(tried(0))
   for _ in 0..each(1..=5) { _ = power_on(edit flash) }
   expect report(edit flash, :b, new_image, :healthy) == :passed_trial
   for _ in 0..9 {
@@ -143,7 +145,7 @@ test "a healthy report on any try proves the firmware" {
 }
 
 test "an unhealthy report abandons the firmware at once" {
-  var flash = updated(:on_trial(1))
+  var flash = updated(tried(1))
   expect report(edit flash, :b, new_image, :unhealthy) == :failed_trial
   expect power_on(edit flash) == Choice { slot: :a, reason: :newer_unhealthy }
 }
@@ -157,20 +159,20 @@ test "reports can't change proven firmware" {
 
 test "a report is refused unless that image was started from that slot" {
   verdict = each(Health.all)
-  expect report_health(updated(:on_trial(0)).bytes, :b, new_image, verdict) fails :not_on_trial
-  expect report_health(updated(:on_trial(1)).bytes, :b, old_image, verdict) fails :not_on_trial
-  expect report_health(updated(:on_trial(1)).bytes, :a, new_image, verdict) fails :not_on_trial
+  expect report_health(updated(tried(0)).bytes, :b, new_image, verdict) fails :not_on_trial
+  expect report_health(updated(tried(1)).bytes, :b, old_image, verdict) fails :not_on_trial
+  expect report_health(updated(tried(1)).bytes, :a, new_image, verdict) fails :not_on_trial
   expect report_health(Flash().bytes, :a, old_image, verdict) fails :not_on_trial
 }
 
 test "a late report doesn't bring abandoned firmware back" {
-  var flash = updated(:on_trial(5))
+  var flash = updated(tried(5))
   expect power_on(edit flash).slot == :a
   expect report_health(flash.bytes, :b, new_image, :healthy) fails :not_on_trial
 }
 
 test "a report that can't be recorded is refused" {
-  flash = worn_out(updated(:on_trial(1)))
+  flash = worn_out(updated(tried(1)))
   expect report_health(flash.bytes, :b, new_image, :healthy) fails :journal_worn_out
 }
 
@@ -230,7 +232,7 @@ test "a fallback to the slot of a download that erased nothing is put down to th
 }
 
 test "the bootloader resumes a download in the newer slot, even once the older could be spared" {
-  var flash = updated(:on_trial(1))
+  var flash = updated(tried(1))
   expect begin(edit flash, both_intact, none, next) == (:b, 0)
   progress(edit flash, next.image, 4096)
   expect begin(edit flash, Checks { a: :damaged, b: :damaged }, none, next) == (:b, 4096)
@@ -270,7 +272,7 @@ test "reports have to match the download" {
 }
 
 test "firmware on trial can't overwrite the only proven one" {
-  flash = updated(:on_trial(each(1, 5)))
+  flash = updated(tried(each(1, 5)))
   expect begin_download(flash.bytes, both_intact, :b, next) fails :only_proven
   expect begin_download(flash.bytes, both_intact, none, next).slot == :b
 }
@@ -288,7 +290,7 @@ test "with a lost journal, no intact image is offered" {
 }
 
 test "firmware on trial isn't offered while nothing is proven" {
-  flash = updated(:on_trial(1))
+  flash = updated(tried(1))
   checks = Checks { ..both_intact, a: :intact(999) }
   expect begin_download(flash.bytes, checks, :a, next) fails :only_fallback
 }
@@ -301,7 +303,7 @@ test "a pump with nothing to start can still download" {
 }
 
 test "abandoned firmware isn't downloaded again" {
-  flash = updated(each(Standing.abandoned(:silent), :abandoned(:unhealthy), :on_trial(5)))
+  flash = updated(each(Standing.abandoned(:silent), :abandoned(:unhealthy), tried(5)))
   again = Firmware { image: new_image, size: 9000 }
   expect begin_download(flash.bytes, both_intact, :a, again) fails :image_abandoned
 }
@@ -314,7 +316,7 @@ test "a download that erased nothing leaves the slot's image as it stood" {
 }
 
 test "downloading an image again gives it no more tries" {
-  var flash = updated(:on_trial(4))
+  var flash = updated(tried(4))
   _ = begin(edit flash, both_intact, none, Firmware { image: new_image, size: 9000 })
   var unfinished = copy flash
   expect finish(edit flash, both_intact, new_image) == :download_ready
@@ -701,7 +703,7 @@ fn mid_trial_journal() -> Flash {
 test "a journal from the middle of a trial in the field opens, and loses nothing" {
   expect mid_trial_journal().journal().state() == State {
     a: Entry { image: 1, standing: :proven },
-    b: Entry { image: 2, standing: :on_trial(3) },
+    b: Entry { image: 2, standing: tried(3) },
     newest: :b,
   }
 }

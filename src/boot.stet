@@ -4,7 +4,7 @@ must not panic
 
 import ./reasons { Reason }
 import ./slots { Checks, condition, install }
-import ./state { Entry, Slot, State, max_tries }
+import ./state { Entry, Slot, State, Trial, max_tries }
 
 // The slot to start, or none if nothing may be started.
 pub data Choice { slot: Slot?, reason: Reason }
@@ -26,13 +26,14 @@ pub fn choose(edit state: State, checks: Checks) -> Choice {
   :intact(image) = checks.of(slot) else never
   match state.standing(slot, image) {
     some(:proven) => Choice { slot, reason: why_proven(state, checks, slot) }
-    some(:on_trial(tries)) => {
-      count_try(edit state, checks, slot, Entry { image, standing: :on_trial(tries + 1) })
-      Choice { slot, reason: if tries + 1 == max_tries { :last_try } else { :trial } }
+    some(:on_trial(before)) => {
+      trial = Trial { ..before, tries: before.tries + 1 }
+      count_try(edit state, checks, slot, Entry { image, standing: :on_trial(trial) })
+      Choice { slot, reason: if trial.tries == max_tries { :last_try } else { :trial } }
     }
     some(:abandoned(_)) => never
     none => {
-      count_try(edit state, checks, slot, Entry { image, standing: :on_trial(1) })
+      count_try(edit state, checks, slot, Entry { image, standing: :on_trial(Trial { tries: 1 }) })
       Choice { slot, reason: :unknown_image }
     }
   }
@@ -59,7 +60,9 @@ fn count_try(edit state: State, checks: Checks, slot: Slot, entry: Entry) {
 
 // The pump is booting again, so a last try that hasn't reported by now never will.
 fn abandon_if_silent(edit state: State, slot: Slot) {
-  if state.entry(slot) is some(entry) and entry.standing == :on_trial(max_tries) {
+  if state.entry(slot) is some(entry)
+      and entry.standing is :on_trial(trial)
+      and trial.tries == max_tries {
     state.set_entry(slot, Entry { ..entry, standing: :abandoned(:silent) })
   }
 }

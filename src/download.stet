@@ -5,7 +5,7 @@ must not panic
 import ./reasons { Reason, Refusal }
 import ./rules { keeps_standings }
 import ./slots { Checks, condition, install }
-import ./state { Download, Entry, ImageId, Slot, State }
+import ./state { Download, Entry, ImageId, Slot, State, Trial }
 
 // The firmware to download. Its size is in bytes.
 pub data Firmware { image: ImageId, size: u32 }
@@ -52,7 +52,7 @@ pub fn finish(edit state: State, checks: Checks, image: ImageId) -> Reason {
   if checks.of(slot) != :intact(image) { return :download_damaged }
 
   // The same image again keeps its standing, so it neither loses its proof nor gains tries.
-  standing = state.standing(slot, image) else :on_trial(0)
+  standing = state.standing(slot, image) else :on_trial(Trial {})
   install(edit state, checks, slot, Entry { image, standing })
   :download_ready
 }

@@ -12,7 +12,7 @@ pub fn report(edit state: State, slot: Slot, image: ImageId, health: Health) -> 
     // Firmware can report at every start, without knowing whether it's on trial.
     (some(:proven), _) if health == :healthy => return :proven
     // It has been started, and hasn't been abandoned in the other slot since.
-    (some(:on_trial(tries)), some(:on_trial(_))) if tries > 0 => {}
+    (some(:on_trial(trial)), some(:on_trial(_))) if trial.tries > 0 => {}
     else => fail Refusal.not_on_trial
   }
 

@@ -1,6 +1,6 @@
 // One record of the journal, as 64 bytes. Numbers are little-endian.
 //
-//    0  format           1  newest slot       2  standing of A     3  standing of B
+//    0  format           1  two slots         2  standing of A     3  standing of B
 //    4  sequence         8  image in A       16  image in B       24  image being downloaded
 //   32  download's size 36  bytes received   40  download's slot  41  two failures
 //   42  later remembered image               50  earlier remembered image
@@ -8,12 +8,18 @@
 //
 // Byte 41 says why each remembered image failed, with the later one in its low four bits. Records
 // from before images were remembered have zeros from there to byte 57, which means that none is.
+//
+// Byte 1 has the newest slot in its low four bits, and the unreported one in the others. A trial's
+// standing is 16, plus its tries, plus 8 for each that was given back. Records from before boots
+// were told a cause read as having no unreported slot, and nothing given back.
 
 must not panic
 
 part proofs/record
 
-import ./state { Download, Entry, Failure, Remembered, Slot, Standing, State, Tries, are_apart }
+import ./state {
+  Download, Entry, Failure, GivenBack, Remembered, Slot, Standing, State, Trial, Tries, are_apart,
+}
 
 export const record_size = 64
 
@@ -31,7 +37,7 @@ pub fn encode(record: Record) -> [u8; record_size] {
   var bytes = [u8(0); record_size]
   state = record.state
   bytes[0] = format
-  bytes[1] = slot_code(state.newest)
+  bytes[1] = slots_code(state.newest, state.unreported)
   bytes.store_le32(4, record.sequence)
 
   if state.a is some(entry) {
@@ -103,7 +109,8 @@ pub fn decode(bytes: [u8]) -> Record? {
   if bytes.load_le16(shortfall_at) != shortfall(bytes) { return none }
   if bytes.load_le32(crc_at) != crc32(bytes[..crc_at]) { return none }
 
-  var state = State { newest: try slot_of(bytes[1]) }
+  (newest, unreported) = try slots_of(bytes[1])
+  var state = State { newest, unreported }
   if bytes[2] != absent {
     state.a = Entry { image: bytes.load_le64(8), standing: try standing_of(bytes[2]) }
   }
@@ -168,7 +175,7 @@ fn build_crc_table() -> [u32; 256] {
   entries
 }
 
-// The code for a slot that has no entry, or for no download.
+// The code for a slot that has no entry, for no download, and for no unreported slot.
 const absent = 0
 
 fn slot_code(slot: Slot) -> u8 {
@@ -181,14 +188,27 @@ table slot_of(code: u8) -> Slot? {
   else => none
 }
 
+fn slots_code(newest: Slot, unreported: Slot?) -> u8 {
+  claim slots_of(result) == (newest, unreported)
+
+  slot_code(newest) + 16 * if unreported is some(slot) { slot_code(slot) } else { absent }
+}
+
+fn slots_of(code: u8) -> (Slot, Slot?)? {
+  newest = try slot_of(code % 16)
+  if code / 16 == absent { (newest, none) } else { (newest, try slot_of(code / 16)) }
+}
+
 const untried_code = 16
 
 fn standing_code(standing: Standing) -> u8 {
+  claim result != absent and standing_of(result) == standing
+
   match standing {
     :proven => 1
     :abandoned(:silent) => 2
     :abandoned(:unhealthy) => 3
-    :on_trial(tries) => u8(untried_code + tries)
+    :on_trial(trial) => untried_code + trial.tries + 8 * trial.given_back
   }
 }
 
@@ -197,7 +217,10 @@ fn standing_of(code: u8) -> Standing? {
     1 => :proven
     2 => :abandoned(:silent)
     3 => :abandoned(:unhealthy)
-    else => :on_trial(try Tries.of(Int(code) - untried_code))
+    else => {
+      counts = try code.checked_sub(untried_code)
+      :on_trial(Trial { tries: try Tries.of(counts % 8), given_back: try GivenBack.of(counts / 8) })
+    }
   }
 }
 

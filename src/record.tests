@@ -5,7 +5,7 @@ const sample = Record {
   sequence: 0x0102_0304,
   state: State {
     a: Entry { image: 0xa1a2_a3a4_a5a6_a7a8, standing: :proven },
-    b: Entry { image: 0xb1b2_b3b4_b5b6_b7b8, standing: :on_trial(2) },
+    b: Entry { image: 0xb1b2_b3b4_b5b6_b7b8, standing: :on_trial(Trial { tries: 2 }) },
     newest: :b,
     download: Download { slot: :b, image: 0xc1c2_c3c4_c5c6_c7c8, size: 0x9000, received: 0x1000 },
   },
@@ -35,6 +35,17 @@ test "remembered images go in the bytes that used to be zeros" {
   bytes = encode(remembering)
   expect bytes[..41] == encode(sample)[..41]
   expect codec.hex(bytes[41..crc_at]) == "21d8d7d6d5d4d3d2d1e8e7e6e5e4e3e2e1"
+}
+
+test "the unreported slot and the tries given back share bytes with older fields" {
+  b = Entry {
+    image: 0xb1b2_b3b4_b5b6_b7b8,
+    standing: :on_trial(Trial { tries: 5, given_back: 20 }),
+  }
+
+  bytes = encode(Record { ..sample, state: State { ..sample.state, b, unreported: :b } })
+  expect codec.hex(bytes[..4]) == "012201b5"
+  expect bytes[4..crc_at] == encode(sample)[4..crc_at]
 }
 
 test "a record reads back as it was written" (record: Record) {
@@ -77,6 +88,11 @@ test "a record with good checksums and a meaningless field isn't read" {
   (at, value) =
     each((0, 2), (1, 0), (1, 3), (2, 4), (3, 15), (3, 22), (39, 1), (40, 3), (41, 0x03), (41, 0x30))
 
+  expect decode(forged(sample, at, [u8(value)])) is none
+}
+
+test "a record with a third unreported slot, or 21 tries given back, isn't read" {
+  (at, value) = each((1, 0x31), (1, 0x10), (3, 16 + 8 * 21))
   expect decode(forged(sample, at, [u8(value)])) is none
 }
 

@@ -3,7 +3,7 @@
 
 import ./boot { Choice }
 import ./slots { Check, Checks }
-import ./state { Entry, ImageId, Slot, Standing, State }
+import ./state { Entry, ImageId, Slot, Standing, State, Trial }
 
 pub spec fn entry_for(state: State, slot: Slot) -> Entry? {
   match slot {
@@ -37,7 +37,7 @@ pub spec fn tries_left(state: State, image: ImageId) -> Int {
 spec fn tries_used(entry: Entry?, image: ImageId) -> Int {
   if entry?.image != image { return 0 }
   match entry?.standing {
-    some(:on_trial(tries)) => tries
+    some(:on_trial(trial)) => trial.tries
     some(:abandoned(_)) => 5
     else => 0
   }
@@ -57,8 +57,8 @@ pub spec fn is_abandoned(state: State, image: ImageId) -> Bool {
 pub spec fn awaits_report(state: State, slot: Slot, image: ImageId) -> Bool {
   entry_for(state, slot) is some(entry)
     and entry.image == image
-    and entry.standing is :on_trial(tries)
-    and tries > 0
+    and entry.standing is :on_trial(trial)
+    and trial.tries > 0
     and not is_abandoned(state, image)
 }
 
@@ -181,7 +181,8 @@ pub spec fn is_truthful(choice: Choice, state: State, checks: Checks) -> Bool {
   match choice.reason {
     :proven => slot == state.newest
     :newer_damaged => newer is none
-    :newer_silent => newer == :abandoned(:silent) or newer == :on_trial(5)
+    :newer_silent =>
+      newer == :abandoned(:silent) or newer is some(:on_trial(Trial { tries: 5, .. }))
     :newer_unhealthy => newer == :abandoned(:unhealthy)
     else => false
   }

@@ -6,7 +6,12 @@ must not panic
 // up a try, so this leaves room for a few.
 export const max_tries = 5
 
-pub type Tries = Int where 0 <= it <= max_tries
+// How many tries an image can get back after power losses. Bad firmware can drag the supply down
+// itself, so there has to be an end to them.
+export const max_given_back = 20
+
+pub type Tries = u8 where it <= max_tries
+pub type GivenBack = u8 where it <= max_given_back
 
 // Tells one firmware image from another, such as the first 8 bytes of its hash.
 pub type ImageId = u64
@@ -20,8 +25,12 @@ pub fn Slot.other(self) -> Slot {
 // Why firmware was abandoned: it used up its tries without a report, or it reported a fault.
 pub type Failure = silent | unhealthy
 
-// How far an image has got. A trial holds the number of times that it has been started.
-pub type Standing = on_trial(Tries) | proven | abandoned(Failure)
+// Each start of an image on trial is counted in `tries`, and moves to `given_back` if it's given
+// back.
+pub data Trial { tries: Tries = 0, given_back: GivenBack = 0 }
+
+// How far an image has got.
+pub type Standing = on_trial(Trial) | proven | abandoned(Failure)
 
 // A standing belongs to an image and not to its slot, so other bytes there never inherit it.
 pub data Entry { image: ImageId, standing: Standing }
@@ -42,6 +51,8 @@ pub data State {
   download: Download? = none,
   // The last two failed images to lose their entries, the later one first.
   remembered: [Remembered?; 2] = [none, none],
+  // The slot whose entry is for the image that the last boot started on trial, until it reports.
+  unreported: Slot? = none,
 } where are_apart(a, b, remembered)
 
 // Whether each remembered image is there only once, and has no entry that could say otherwise.
@@ -99,7 +110,10 @@ pub fn State.standing(self, slot: Slot, image: ImageId) -> Standing? {
   (here, there) = (@recorded(slot, image), @recorded(slot.other(), image))
   match (here, there) {
     (some(:proven | :abandoned(_)), _) | (_, none | some(:proven)) => here
-    (some(:on_trial(tries)), some(:on_trial(others))) => :on_trial(max(tries, others))
+    (some(:on_trial(trial)), some(:on_trial(other))) => :on_trial(Trial {
+      tries: max(trial.tries, other.tries),
+      given_back: max(trial.given_back, other.given_back),
+    })
     else => there
   }
 }
@@ -114,7 +128,7 @@ pub fn Standing.is_spent(self) -> Bool { @failure() is not none }
 
 fn Standing.failure(self) -> Failure? {
   match self {
-    :on_trial(tries) => if tries == max_tries { :silent } else { none }
+    :on_trial(trial) => if trial.tries == max_tries { :silent } else { none }
     :proven => none
     :abandoned(failure) => failure
   }
