@@ -13,6 +13,7 @@ import ./src/health { Health }
 import ./src/journal { Journal, Write, a_cut_loses_nothing, is_all_tidy, is_under_way, is_written }
 import ./src/reasons { Reason, Refusal }
 import ./src/record
+import ./src/restart { Cause, after_restart }
 import ./src/rules {
   awaits_report, can_finish, check_for, entry_for, holds_known, holds_proven, holds_usable,
   image_in, is_abandoned, is_proven, is_spare, is_truthful, is_usable, keeps_standings,
@@ -36,8 +37,8 @@ pub data Outcome { write: Write?, reason: Reason }
 // the download is finished or the pump restarts.
 pub data Offer { write: Write, slot: Slot, resume_at: u32, reason: Reason }
 
-// Chooses the slot to start. Call it once at each boot.
-export fn choose_boot(journal_bytes: [u8], checks: Checks) -> Boot fails Refusal {
+// Chooses the slot to start. Call it once at each boot, with why the pump restarted.
+export fn choose_boot(journal_bytes: [u8], checks: Checks, cause: Cause) -> Boot fails Refusal {
   spec was = known(journal_bytes)
 
   claim never allocates
@@ -154,9 +155,9 @@ export fn choose_boot(journal_bytes: [u8], checks: Checks) -> Boot fails Refusal
 
   log = open(journal_bytes)
   before = log.state()
-  if_write_fails = boot.choose_unsaved(before, checks)
+  var after = after_restart(before, cause)
+  if_write_fails = boot.choose_unsaved(after, checks)
 
-  var after = copy before
   choice = boot.choose(edit after, checks)
   if after == before { return Boot { write: none, choice, if_write_fails } }
 

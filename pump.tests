@@ -22,15 +22,15 @@ fn updated(standing: Standing) -> Flash {
   flash
 }
 
-fn power_on(edit flash: Flash, checks: Checks = both_intact) -> Choice {
-  decision = choose_boot(flash.bytes, checks)
+fn power_on(edit flash: Flash, checks: Checks = both_intact, cause: Cause = :other) -> Choice {
+  decision = choose_boot(flash.bytes, checks, cause)
   if decision.write is some(write) { flash.apply(write) }
   decision.choice
 }
 
 test "a journal of the wrong size is refused" {
   bytes = List.filled(each(0, 64, 127, 192), u8(0xff))
-  expect choose_boot(bytes, both_intact) fails :bad_journal_size
+  expect choose_boot(bytes, both_intact, :other) fails :bad_journal_size
 }
 
 test "a new pump tries the image that it has" {
@@ -50,7 +50,7 @@ test "an unknown image that's started becomes the newer one" {
 }
 
 test "proven firmware starts without wearing the flash" {
-  decision = choose_boot(updated(:proven).bytes, both_intact)
+  decision = choose_boot(updated(:proven).bytes, both_intact, :other)
   expect decision.choice == Choice { slot: :b, reason: :proven }
   expect decision.write is none
 }
@@ -107,9 +107,10 @@ test "damaged or abandoned firmware isn't started, even if there's nothing else"
 
 test "a try that can't be counted isn't made" {
   flash = updated(tried(0))
-  expect choose_boot(flash.bytes, both_intact).if_write_fails
+  expect choose_boot(flash.bytes, both_intact, :other).if_write_fails
     == Choice { slot: :a, reason: :journal_failed }
-  expect choose_boot(flash.bytes, Checks { ..both_intact, a: :damaged }).if_write_fails.slot is none
+  expect choose_boot(flash.bytes, Checks { ..both_intact, a: :damaged }, :other).if_write_fails.slot
+    is none
 }
 
 // The same journal, but with no sequence number left.
@@ -706,4 +707,123 @@ test "a journal from the middle of a trial in the field opens, and loses nothing
     b: Entry { image: 2, standing: tried(3) },
     newest: :b,
   }
+}
+
+const v1_v2 = v1_and(2)
+const b_on_trial = Choice { slot: :b, reason: :trial }
+const b_last_try = Choice { slot: :b, reason: :last_try }
+
+// Version 1 is proven in A, and version 2 is ready in B.
+fn v2_ready() -> Flash {
+  var flash = v1_proven()
+  fetch(edit flash, 2)
+  flash
+}
+
+// Boots until B no longer starts, and returns how often it did.
+fn starts_of_b(edit flash: Flash, checks: Checks, cause: Cause) -> Int {
+  for count in 0..50 {
+    if power_on(edit flash, checks, cause).slot != :b { return count }
+  }
+
+  panic("B is started without end")
+}
+
+test "power losses don't use up the tries of good firmware" {
+  var flash = v2_ready()
+  expect power_on(edit flash, v1_v2) == b_on_trial
+  for _ in 0..10 {
+    expect power_on(edit flash, v1_v2, :power_loss) == b_on_trial
+  }
+
+  expect report(edit flash, :b, 2, :healthy) == :passed_trial
+  for _ in 0..100 {
+    decision = choose_boot(flash.bytes, v1_v2, :power_loss)
+    expect decision.choice == Choice { slot: :b, reason: :proven } and decision.write is none
+  }
+}
+
+test "firmware that always loses power gets 25 starts" {
+  var flash = v2_ready()
+  for _ in 0..24 {
+    expect power_on(edit flash, v1_v2, :power_loss) == b_on_trial
+  }
+
+  expect power_on(edit flash, v1_v2, :power_loss) == b_last_try
+  expect power_on(edit flash, v1_v2, :power_loss) == Choice { slot: :a, reason: :newer_silent }
+}
+
+test "a last try is given back, but nothing abandoned returns" {
+  var flash = v2_ready()
+  _ = power_on(edit flash, v1_v2)
+  for _ in 0..3 { expect power_on(edit flash, v1_v2, :crash(:b)) == b_on_trial }
+  expect power_on(edit flash, v1_v2, :crash(:b)) == b_last_try
+  expect power_on(edit flash, v1_v2, :power_loss) == b_last_try
+  expect power_on(edit flash, v1_v2, :crash(:b)).slot == :a
+  expect power_on(edit flash, v1_v2, :power_loss).slot == :a
+  expect refused(flash) == [2]
+}
+
+test "only the last boot's try is given back, even if its slot is damaged" {
+  (cause, left) = each((Cause.power_loss, 5), (:crash(:b), 4), (:other, 4))
+  var flash = v2_ready()
+  _ = power_on(edit flash, v1_v2)
+  expect power_on(edit flash, only_v1, cause).slot == :a
+  expect power_on(edit flash, only_v1, :power_loss).slot == :a
+  expect choose_boot(flash.bytes, only_v1, :power_loss).write is none
+  fetch(edit flash, 2)
+  expect starts_of_b(edit flash, v1_v2, :crash(:b)) == left
+}
+
+test "a journal from the field has no try to give back" {
+  var flash = mid_trial_journal()
+  expect power_on(edit flash, v1_v2, :power_loss) == b_on_trial
+  expect power_on(edit flash, v1_v2, :crash(:b)) == b_last_try
+  expect power_on(edit flash, v1_v2, :crash(:b)).slot == :a
+}
+
+test "a power loss doesn't undo an unhealthy report" {
+  var flash = v1_proven()
+  fetch_faulty(edit flash, 2)
+  expect power_on(edit flash, v1_v2, :power_loss) == Choice { slot: :a, reason: :newer_unhealthy }
+}
+
+test "a cut in the write that gives back a try doesn't give it twice" (cut: Cut) {
+  var flash = v2_ready()
+  tries = each(2, 3)
+  for _ in 0..tries { _ = power_on(edit flash, v1_v2) }
+  flash.apply(choose_boot(flash.bytes, only_v1, :power_loss).write else panic("no write"), cut)
+  for _ in 0..2 { _ = power_on(edit flash, only_v1, :power_loss) }
+  expect starts_of_b(edit flash, v1_v2, :other) == 5 - tries + 1
+}
+
+test "a copy shares the try that's owed, and the count of those given back" {
+  var flash = Flash()
+  only_a = Checks { ..twins, b: :damaged }
+  for _ in 0..8 { expect power_on(edit flash, only_a, :power_loss).slot == :a }
+  _ = begin(edit flash, only_a, :a, Firmware { image: 7, size: 9000 })
+  _ = finish(edit flash, twins, 7)
+  var crashing = copy flash
+  expect starts_of_b(edit flash, twins, :power_loss) == 25 - 8
+
+  expect power_on(edit crashing, twins, :power_loss).slot == :b
+  expect starts_of_b(edit crashing, twins, :crash(:b)) == 4
+}
+
+test "a try goes back to its image, and not to the one that has taken its slot" {
+  var flash = Flash()
+  for _ in 0..2 { _ = power_on(edit flash, twins) }
+  _ = begin(edit flash, Checks { ..twins, a: :damaged }, none, next)
+  _ = finish(edit flash, Checks { ..twins, a: :intact(next.image) }, next.image)
+  expect power_on(edit flash, Checks { a: :damaged, b: :damaged }, :power_loss).slot is none
+  expect starts(edit flash, Checks { ..twins, a: :intact(next.image) })
+    == [:a, :a, :a, :a, :a, :b, :b, :b, :b]
+}
+
+test "downloading an image again doesn't renew the tries that it can get back" {
+  var flash = v2_ready()
+  for _ in 0..12 { _ = power_on(edit flash, v1_v2, :power_loss) }
+  (version, left) = each((2, 13), (3, 25))
+  fetch(edit flash, version)
+  expect starts_of_b(edit flash, v1_and(version), :power_loss) == left
 }

@@ -56,6 +56,8 @@ fn count_try(edit state: State, checks: Checks, slot: Slot, entry: Entry) {
   } else {
     state.set_entry(slot, entry)
   }
+
+  state.unreported = slot
 }
 
 // The pump is booting again, so a last try that hasn't reported by now never will.

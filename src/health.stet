@@ -16,6 +16,7 @@ pub fn report(edit state: State, slot: Slot, image: ImageId, health: Health) -> 
     else => fail Refusal.not_on_trial
   }
 
+  if state.unreported_image() == image { state.unreported = none }
   if health == :healthy {
     state.set_entry(slot, Entry { image, standing: :proven })
     :passed_trial

@@ -48,7 +48,7 @@ fn Pump.put(edit self, slot: Slot, image: Image?) {
 }
 
 fn Pump.boot(edit self, verdict: Health?) {
-  decision = choose_boot(@flash.bytes, @checks())
+  decision = choose_boot(@flash.bytes, @checks(), :other)
   if decision.write is some(write) { @flash.apply(write) }
   @running = decision.choice.slot
   expect @running is not none or not @is_proven.has(true)
@@ -117,7 +117,7 @@ fn Pump.try_release(edit self, slot: Slot, firmware: Firmware, verdict: Health?)
   if outcome.write is some(write) { @flash.apply(write) }
 
   for _ in 0..if verdict is none { 5 } else { 1 } {
-    decision = choose_boot(@flash.bytes, @checks())
+    decision = choose_boot(@flash.bytes, @checks(), :other)
     if decision.write is some(write) { @flash.apply(write) }
     expect decision.choice.slot == slot
   }

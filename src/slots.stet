@@ -28,6 +28,7 @@ pub fn condition(state: State, checks: Checks, slot: Slot) -> Condition {
 pub fn install(edit state: State, checks: Checks, slot: Slot, entry: Entry) {
   require not state.has_failed_for(slot, entry.image)
 
+  unreported = state.unreported_image()
   other = slot.other()
   if state.entry(slot)?.image is some(image)
       and image != entry.image
@@ -43,4 +44,7 @@ pub fn install(edit state: State, checks: Checks, slot: Slot, entry: Entry) {
   }
 
   state.newest = slot
+
+  // A try is owed to the image that was started, and not to one that takes its slot.
+  state.unreported = if unreported is some(image) { state.trial_slot(image) } else { none }
 }

@@ -2,8 +2,7 @@
 
 must not panic
 
-// How often new firmware is started before it's abandoned. A power cut looks like a crash and uses
-// up a try, so this leaves room for a few.
+// How often new firmware is started before it's abandoned, apart from tries that are given back.
 export const max_tries = 5
 
 // How many tries an image can get back after power losses. Bad firmware can drag the supply down
@@ -100,6 +99,14 @@ pub fn State.remembered_failure(self, image: ImageId) -> Failure? {
 pub fn State.recorded(self, slot: Slot, image: ImageId) -> Standing? {
   entry = try @entry(slot)
   if entry.image == image { entry.standing } else { none }
+}
+
+pub fn State.unreported_image(self) -> ImageId? { @entry(try @unreported)?.image }
+
+// Returns a slot for which the image is recorded as on trial, if there is one.
+pub fn State.trial_slot(self, image: ImageId) -> Slot? {
+  if @recorded(:a, image) is some(:on_trial(_)) { return :a }
+  if @recorded(:b, image) is some(:on_trial(_)) { :b } else { none }
 }
 
 // Returns how the image stands if it's in `slot`. Its tries and its failure count in both slots. A

@@ -31,9 +31,9 @@ static bool carry_out(pump_OutcomeOrRefusal answer) {
   return true;
 }
 
-pump_SlotOrNone bootloader_choose(void) {
+pump_SlotOrNone bootloader_choose(pump_Cause cause) {
   pump_Checks checks = check_slots();
-  pump_BootOrRefusal answer = pump_choose_boot(journal(), &checks);
+  pump_BootOrRefusal answer = pump_choose_boot(journal(), &checks, &cause);
   if (answer.kind == pump_BootOrRefusal_failed) {
     board_log(pump_Refusal_explain(answer.failed));
     return (pump_SlotOrNone){.is_some = false};

@@ -4,8 +4,8 @@
 
 #include "board.h"
 
-// Returns the slot to jump to, or none if the pump needs new firmware.
-pump_SlotOrNone bootloader_choose(void);
+// Takes why the pump restarted. Returns the slot to jump to, or none if the pump needs new firmware.
+pump_SlotOrNone bootloader_choose(pump_Cause cause);
 
 // Returns whether the report is on record.
 bool bootloader_report(pump_Slot running, uint64_t image, pump_Health health);

@@ -80,10 +80,15 @@ static const pump_SlotOrNone in_b = {.is_some = true, .value = pump_Slot_b};
 static const pump_SlotOrNone in_bootloader = {.is_some = false};
 static const pump_Firmware new_firmware = {.image = NEW, .size = SLOT_SIZE};
 
-static bool starts(pump_Slot slot) {
-  pump_SlotOrNone chosen = bootloader_choose();
+static const pump_Cause requested = {.kind = pump_Cause_other};
+static const pump_Cause power_loss = {.kind = pump_Cause_power_loss};
+
+static bool starts_after(pump_Cause cause, pump_Slot slot) {
+  pump_SlotOrNone chosen = bootloader_choose(cause);
   return chosen.is_some && chosen.value == slot;
 }
+
+static bool starts(pump_Slot slot) { return starts_after(requested, slot); }
 
 // OLD is proven in A, and B is blank.
 static void new_pump(void) {
@@ -178,10 +183,16 @@ static void the_bootloader_repairs_proven_firmware_whose_copy_failed(void) {
   EXPECT(bootloader_update(in_bootloader, old_firmware) == UPDATE_REFUSED);
 
   board.flash[slot_address(pump_Slot_a) + 40] ^= 1;
-  EXPECT(!bootloader_choose().is_some);
+  EXPECT(!bootloader_choose(requested).is_some);
   EXPECT(bootloader_update(in_bootloader, old_firmware) == UPDATE_READY);
   board.changes = 0;
   EXPECT(starts(pump_Slot_a) && board.changes == 0);
+}
+
+static void power_losses_give_twenty_tries_back(void) {
+  firmware_that_fills_its_slot_is_installed();
+  for (int start = 2; start <= 25; start++) EXPECT(starts_after(power_loss, pump_Slot_b));
+  EXPECT(starts_after(power_loss, pump_Slot_a));
 }
 
 int main(void) {
@@ -208,5 +219,6 @@ int main(void) {
 
   a_report_that_does_not_read_back_is_not_on_record();
   the_bootloader_repairs_proven_firmware_whose_copy_failed();
+  power_losses_give_twenty_tries_back();
   puts("The bootloader's tests passed.");
 }

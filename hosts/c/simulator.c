@@ -232,7 +232,7 @@ void sim_decay(pump_Slot slot) {
 static bool boot_and_run(Version *running) {
   SAY("  The pump boots.\n");
   is_choosing = true;
-  pump_SlotOrNone slot = running_slot = bootloader_choose();
+  pump_SlotOrNone slot = running_slot = bootloader_choose((pump_Cause){.kind = pump_Cause_other});
   is_choosing = false;
   judge_boot(slot);
   *running = slot.is_some ? version_in(slot.value) : NO_FIRMWARE;

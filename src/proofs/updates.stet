@@ -36,11 +36,12 @@ pub proof fn a_ready_download_starts(
   image: ImageId,
   ready: Outcome,
   after: [u8],
+  cause: Cause,
 ) {
   require finish_download(before, checks, image) returns outcome and outcome == ready
   require ready.reason == :download_ready
   require is_all_tidy(before), is_saved(before, ready.write, after), not is_worn_out(after)
-  claim image_in(checks, choose_boot(after, checks).choice.slot) == image
+  claim image_in(checks, choose_boot(after, checks, cause).choice.slot) == image
 
   if ready.write is some(write) { a_write_is_all_or_nothing(before, write, after) }
 }
@@ -54,10 +55,11 @@ pub proof fn a_faulty_image_stays_down(
   failed: Outcome,
   after: [u8],
   checks: Checks,
+  cause: Cause,
 ) {
   require report_health(before, slot, image, :unhealthy) returns outcome and outcome == failed
   require is_all_tidy(before), is_saved(before, failed.write, after)
-  claim if choose_boot(after, checks).choice.slot is some(started)
+  claim if choose_boot(after, checks, cause).choice.slot is some(started)
       and image_in(checks, started) == image {
     started != slot and is_proven(known(before), started, image)
   }

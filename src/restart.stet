@@ -1,0 +1,37 @@
+// What the cause of a restart changes, before a slot is chosen.
+
+must not panic
+
+import ./state { Entry, ImageId, Slot, State, Trial, max_given_back }
+
+// Why the pump restarted. A crash names the slot that was running, and `other` covers restarts that
+// were requested or can't be explained.
+pub type Cause = other | power_loss | crash(Slot)
+
+// Returns the state that the boot goes by. Whatever the cause, the last boot's try is settled, so
+// that no later boot can give it back.
+pub fn after_restart(before: State, cause: Cause) -> State {
+  var state = State { ..before, unreported: none }
+  if cause == :power_loss and before.unreported_image() is some(image) {
+    give_back_try(edit state, image)
+  }
+
+  state
+}
+
+fn give_back_try(edit state: State, image: ImageId) {
+  slot = state.trial_slot(image) else return
+  some(:on_trial(shared)) = state.standing(slot, image) else return
+  if shared.tries == 0 or shared.given_back == max_given_back { return }
+
+  // The higher of the slots' counts is the one that holds, and a copy may have this try in its own.
+  trial = Trial { tries: shared.tries - 1, given_back: shared.given_back + 1 }
+  lower_count(edit state, :a, image, trial)
+  lower_count(edit state, :b, image, trial)
+}
+
+fn lower_count(edit state: State, slot: Slot, image: ImageId, trial: Trial) {
+  if state.recorded(slot, image) is some(:on_trial(counted)) and counted.tries > trial.tries {
+    state.set_entry(slot, Entry { image, standing: :on_trial(trial) })
+  }
+}
