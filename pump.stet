@@ -15,7 +15,7 @@ import ./src/reasons { Reason, Refusal }
 import ./src/record
 import ./src/restart { Cause, after_restart }
 import ./src/rules {
-  awaits_report, can_finish, check_for, entry_for, holds_known, holds_proven, holds_usable,
+  awaits_report, can_finish, check_for, crashes, entry_for, holds_known, holds_proven, holds_usable,
   image_in, is_abandoned, is_proven, is_spare, is_truthful, is_usable, keeps_standings,
   proves_nothing_new, remembers_failures, tries_left, wastes_no_tries,
 }
@@ -70,7 +70,7 @@ export fn choose_boot(journal_bytes: [u8], checks: Checks, cause: Cause) -> Boot
   claim if succeeds and not is_worn_out(journal_bytes) {
     every slot: Slot {
       if entry_for(known_after(journal_bytes, result.write), slot) is some(entry)
-          and entry.standing != :proven
+          and entry.standing is not :proven(_)
           and tries_left(was, entry.image) == 0 {
         is_abandoned(known_after(journal_bytes, result.write), entry.image)
       }
@@ -155,7 +155,7 @@ export fn choose_boot(journal_bytes: [u8], checks: Checks, cause: Cause) -> Boot
 
   log = open(journal_bytes)
   before = log.state()
-  var after = after_restart(before, cause)
+  var after = after_restart(before, checks, cause)
   if_write_fails = boot.choose_unsaved(after, checks)
 
   choice = boot.choose(edit after, checks)
@@ -184,7 +184,11 @@ export fn report_health(journal_bytes: [u8], slot: Slot, image: ImageId, verdict
   claim if succeeds {
     entry_for(known_after(journal_bytes, result.write), slot) == Entry {
       image,
-      standing: if verdict == :healthy { :proven } else { :abandoned(:unhealthy) },
+      standing: if verdict == :healthy {
+        :proven(crashes(was, slot, image))
+      } else {
+        :abandoned(:unhealthy)
+      },
     }
   }
 

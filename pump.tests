@@ -14,7 +14,7 @@ fn tried(tries: Tries) -> Standing { :on_trial(Trial { tries }) }
 fn updated(standing: Standing) -> Flash {
   var flash = Flash()
   flash.save(State {
-    a: Entry { image: old_image, standing: :proven },
+    a: Entry { image: old_image, standing: :proven(0) },
     b: Entry { image: new_image, standing },
     newest: :b,
   })
@@ -42,7 +42,7 @@ test "a new pump tries the image that it has" {
 
 test "an unknown image that's started becomes the newer one" {
   var flash = Flash()
-  flash.save(State { a: Entry { image: old_image, standing: :proven } })
+  flash.save(State { a: Entry { image: old_image, standing: :proven(0) } })
   expect power_on(edit flash, a_erased) == Choice { slot: :b, reason: :unknown_image }
   _ = report(edit flash, :b, new_image, :healthy)
   expect power_on(edit flash) == Choice { slot: :b, reason: :proven }
@@ -50,7 +50,7 @@ test "an unknown image that's started becomes the newer one" {
 }
 
 test "proven firmware starts without wearing the flash" {
-  decision = choose_boot(updated(:proven).bytes, both_intact, :other)
+  decision = choose_boot(updated(:proven(0)).bytes, both_intact, :other)
   expect decision.choice == Choice { slot: :b, reason: :proven }
   expect decision.write is none
 }
@@ -68,7 +68,7 @@ test "firmware that never reports gets five tries" {
 }
 
 test "a damaged or replaced image gives way to the proven one" {
-  var flash = updated(each(Standing.proven, tried(0), tried(3)))
+  var flash = updated(each(Standing.proven(0), tried(0), tried(3)))
   checks = Checks { ..both_intact, b: each(Check.damaged, :intact(999)) }
   expect power_on(edit flash, checks) == Choice { slot: :a, reason: :newer_damaged }
 }
@@ -80,7 +80,7 @@ test "an image that replaces abandoned firmware isn't blamed for its failure" {
 }
 
 test "another image doesn't inherit its slot's standing" {
-  var flash = updated(each(Standing.proven, :abandoned(:silent)))
+  var flash = updated(each(Standing.proven(0), :abandoned(:silent)))
   checks = Checks { a: :damaged, b: :intact(999) }
   expect power_on(edit flash, checks) == Choice { slot: :b, reason: :unknown_image }
 }
@@ -152,7 +152,7 @@ test "an unhealthy report abandons the firmware at once" {
 }
 
 test "reports can't change proven firmware" {
-  flash = updated(:proven)
+  flash = updated(:proven(0))
   expect report_health(flash.bytes, :b, new_image, :healthy)
     == Outcome { write: none, reason: :proven }
   expect report_health(flash.bytes, :b, new_image, :unhealthy) fails :not_on_trial
@@ -200,14 +200,14 @@ fn finish(edit flash: Flash, checks: Checks, image: ImageId) -> Reason {
 
 // B is proven, and 4096 bytes of `next` are in A.
 fn downloading() -> Flash {
-  var flash = updated(:proven)
+  var flash = updated(:proven(0))
   _ = begin(edit flash, both_intact, :b, next)
   progress(edit flash, next.image, 4096)
   flash
 }
 
 test "a download replaces the older firmware, and then goes on trial" {
-  var flash = updated(:proven)
+  var flash = updated(:proven(0))
   expect begin(edit flash, both_intact, each(some(Slot.b), none), next) == (:a, 0)
   expect finish(edit flash, next_in_a, next.image) == :download_ready
   expect power_on(edit flash, next_in_a) == Choice { slot: :a, reason: :trial }
@@ -221,7 +221,8 @@ test "a download resumes after a restart" {
 
 test "a download's reasons say whether it starts or resumes" {
   flash = downloading()
-  expect begin_download(updated(:proven).bytes, both_intact, :b, next).reason == :download_started
+  expect begin_download(updated(:proven(0)).bytes, both_intact, :b, next).reason
+    == :download_started
   expect begin_download(flash.bytes, a_erased, :b, next).reason == :download_resumed
   expect report_progress(flash.bytes, next.image, 8192).reason == :progress_noted
 }
@@ -269,7 +270,7 @@ test "reports have to match the download" {
   expect report_progress(flash.bytes, next.image, 9001) fails :past_the_end
   expect report_progress(flash.bytes, 301, 1) fails :no_such_download
   expect finish_download(flash.bytes, next_in_a, 301) fails :no_such_download
-  expect finish_download(updated(:proven).bytes, next_in_a, next.image) fails :no_such_download
+  expect finish_download(updated(:proven(0)).bytes, next_in_a, next.image) fails :no_such_download
 }
 
 test "firmware on trial can't overwrite the only proven one" {
@@ -279,7 +280,7 @@ test "firmware on trial can't overwrite the only proven one" {
 }
 
 test "proven firmware isn't offered if the other proven one has decayed" {
-  flash = updated(:proven)
+  flash = updated(:proven(0))
   checks = Checks { ..both_intact, b: each(Check.damaged, :intact(999)) }
   expect begin_download(flash.bytes, checks, :b, next) fails :only_proven
   expect begin_download(flash.bytes, checks, none, next).slot == :b
@@ -328,7 +329,7 @@ test "downloading an image again gives it no more tries" {
 }
 
 test "downloading the older proven image goes back to it" {
-  var flash = updated(:proven)
+  var flash = updated(:proven(0))
   _ = begin(edit flash, both_intact, :b, Firmware { image: old_image, size: 9000 })
   expect finish(edit flash, both_intact, old_image) == :download_ready
   expect power_on(edit flash) == Choice { slot: :a, reason: :proven }
@@ -473,7 +474,7 @@ fn field_journal() -> Flash {
 test "a journal from the field opens, and loses nothing" {
   var flash = field_journal()
   expect flash.journal().state() == State {
-    a: Entry { image: 1, standing: :proven },
+    a: Entry { image: 1, standing: :proven(0) },
     b: Entry { image: 2, standing: :abandoned(:unhealthy) },
     newest: :b,
   }
@@ -703,7 +704,7 @@ fn mid_trial_journal() -> Flash {
 
 test "a journal from the middle of a trial in the field opens, and loses nothing" {
   expect mid_trial_journal().journal().state() == State {
-    a: Entry { image: 1, standing: :proven },
+    a: Entry { image: 1, standing: :proven(0) },
     b: Entry { image: 2, standing: tried(3) },
     newest: :b,
   }
@@ -826,4 +827,93 @@ test "downloading an image again doesn't renew the tries that it can get back" {
   (version, left) = each((2, 13), (3, 25))
   fetch(edit flash, version)
   expect starts_of_b(edit flash, v1_and(version), :power_loss) == left
+}
+
+const b_proven = Choice { slot: :b, reason: :proven }
+const b_unstable = Choice { slot: :b, reason: :only_unstable }
+const back_to_a = Choice { slot: :a, reason: :newer_unstable }
+
+fn v2_proven() -> Flash {
+  var flash = v2_ready()
+  _ = power_on(edit flash, v1_v2)
+  _ = report(edit flash, :b, 2, :healthy)
+  flash
+}
+
+// Returns what the third crash starts.
+fn crash_thrice(edit flash: Flash, checks: Checks, slot: Slot) -> Choice {
+  for _ in 0..2 { _ = power_on(edit flash, checks, :crash(slot)) }
+  power_on(edit flash, checks, :crash(slot))
+}
+
+fn v2_unstable() -> Flash {
+  var flash = v2_proven()
+  _ = crash_thrice(edit flash, v1_v2, :b)
+  flash
+}
+
+test "proven firmware gives way at its third crash, though it reports healthy at every start" {
+  var flash = v2_proven()
+  for _ in 0..2 {
+    expect power_on(edit flash, v1_v2, :crash(:b)) == b_proven
+    expect report_health(flash.bytes, :b, 2, :healthy) == Outcome { write: none, reason: :proven }
+  }
+
+  unsaved = Choice { slot: :a, reason: :journal_failed }
+  expect choose_boot(flash.bytes, v1_v2, :crash(:b)).if_write_fails == unsaved
+  expect choose_boot(worn_out(flash).bytes, v1_v2, :crash(:b)).choice == unsaved
+  expect power_on(edit flash, v1_v2, :crash(:b)) == back_to_a
+
+  decision = choose_boot(flash.bytes, v1_v2, :power_loss)
+  expect decision.choice == back_to_a and decision.write is none
+}
+
+test "of two unstable slots the newer starts, and a download doesn't hide the crashes" {
+  var flash = v2_unstable()
+  expect begin(edit flash, v1_v2, :a, release(3)) == (:b, 0)
+  expect power_on(edit flash, v1_v2) == back_to_a
+  expect power_on(edit flash, only_v1) == Choice { slot: :a, reason: :download_paused }
+  expect crash_thrice(edit flash, v1_v2, :a) == b_unstable
+  expect choose_boot(flash.bytes, v1_v2, :other).if_write_fails.slot == :b
+
+  expect begin(edit flash, v1_v2, :b, release(3)) == (:a, 0)
+  expect power_on(edit flash, v1_v2) == b_unstable
+}
+
+const v2_alone = Checks { ..v1_v2, a: :damaged }
+
+test "unstable firmware starts when there's nothing better, and outlasts a failed update" {
+  var flash = v2_proven()
+  expect crash_thrice(edit flash, v2_alone, :b) == b_unstable
+  fourth = choose_boot(flash.bytes, v2_alone, :crash(:b))
+  expect fourth.choice == b_unstable and fourth.write is none
+
+  v3_v2 = Checks { ..v1_v2, a: :intact(3) }
+  expect begin(edit flash, v2_alone, each(some(Slot.b), none), release(3)) == (:a, 0)
+  expect finish(edit flash, v3_v2, 3) == :download_ready
+  expect power_on(edit flash, v3_v2) == Choice { slot: :a, reason: :trial }
+  expect begin_download(flash.bytes, v3_v2, :a, release(4)) fails :only_proven
+  expect report(edit flash, :a, 3, :unhealthy) == :failed_trial
+  expect power_on(edit flash, v3_v2) == b_unstable
+}
+
+test "an unknown image has its trial before unstable firmware starts" {
+  var flash = v2_unstable()
+  checks = Checks { ..v1_v2, a: :intact(9) }
+  expect choose_boot(flash.bytes, checks, :other).if_write_fails.slot == :b
+  expect starts(edit flash, checks) == [:a, :a, :a, :a, :a, :b, :b, :b, :b, :b]
+}
+
+test "a crash doesn't count unless the slot's firmware is intact and proven" {
+  flash = v2_proven()
+  checks = Checks { ..v1_v2, b: each(Check.damaged, :intact(1), :intact(9)) }
+  expect choose_boot(flash.bytes, checks, :crash(:b)) == choose_boot(flash.bytes, checks, :other)
+}
+
+test "a cut in the write that counts a crash loses no earlier one" (cut: Cut) {
+  var flash = v2_proven()
+  for _ in 0..each(0, 1) { _ = begin(edit flash, v1_v2, :b, release(3)) }
+  for _ in 0..2 { _ = power_on(edit flash, v1_v2, :crash(:b)) }
+  flash.apply(choose_boot(flash.bytes, v1_v2, :crash(:b)).write else panic("no write"), cut)
+  expect power_on(edit flash, v1_v2, :crash(:b)) == back_to_a
 }

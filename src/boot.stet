@@ -25,7 +25,7 @@ pub fn choose(edit state: State, checks: Checks) -> Choice {
 
   :intact(image) = checks.of(slot) else never
   match state.standing(slot, image) {
-    some(:proven) => Choice { slot, reason: why_proven(state, checks, slot) }
+    some(:proven(_)) => Choice { slot, reason: why_proven(state, checks, slot) }
     some(:on_trial(before)) => {
       trial = Trial { ..before, tries: before.tries + 1 }
       count_try(edit state, checks, slot, Entry { image, standing: :on_trial(trial) })
@@ -42,8 +42,15 @@ pub fn choose(edit state: State, checks: Checks) -> Choice {
 // Makes the choice for a boot at which nothing can be saved. A try that isn't counted could repeat
 // forever, so this only takes proven firmware.
 pub fn choose_unsaved(state: State, checks: Checks) -> Choice {
-  order = [state.newest, state.newest.other()]
-  slot = order.first_where(each_slot => condition(state, checks, each_slot) == :proven)
+  (newer, older) = (state.newest, state.newest.other())
+  slot: Slot? = match (condition(state, checks, newer), condition(state, checks, older)) {
+    (:stable, _) => newer
+    (_, :stable) => older
+    (:unstable, _) => newer
+    (_, :unstable) => older
+    else => none
+  }
+
   Choice { slot, reason: :journal_failed }
 }
 
@@ -69,19 +76,25 @@ fn abandon_if_silent(edit state: State, slot: Slot) {
   }
 }
 
-// Firmware that the journal knows comes before an unknown image, and then newer before older.
+// Firmware that the journal knows comes before an unknown image, unless it's unstable, and then
+// newer before older.
 fn best_slot(state: State, checks: Checks) -> Slot? {
   (newer, older) = (state.newest, state.newest.other())
   match (condition(state, checks, newer), condition(state, checks, older)) {
-    (:proven | :on_trial, _) => newer
-    (_, :proven | :on_trial) => older
+    (:stable | :on_trial, _) => newer
+    (_, :stable | :on_trial) => older
     (:unknown, _) => newer
     (_, :unknown) => older
+    (:unstable, _) => newer
+    (_, :unstable) => older
     (:damaged | :spent, :damaged | :spent) => none
   }
 }
 
 fn why_proven(state: State, checks: Checks, slot: Slot) -> Reason {
+  if condition(state, checks, slot) == :unstable { return :only_unstable }
+  if condition(state, checks, state.newest) == :unstable { return :newer_unstable }
+
   // A download whose firmware has failed can't be finished, so it would hide the failure for good.
   if state.download is some(download)
       and download.slot != slot

@@ -22,7 +22,7 @@ pub fn begin(edit state: State, checks: Checks, running: Slot?, firmware: Firmwa
   }
 
   if not can_spare(state, checks, slot) {
-    is_proven = condition(state, checks, slot) == :proven
+    is_proven = condition(state, checks, slot).is_proven()
     fail if is_proven { Refusal.only_proven } else { Refusal.only_fallback }
   }
 
@@ -60,7 +60,7 @@ pub fn finish(edit state: State, checks: Checks, image: ImageId) -> Reason {
 // Until some firmware is proven, any image that could still be started may be the only good one.
 fn can_spare(state: State, checks: Checks, slot: Slot) -> Bool {
   condition(state, checks, slot) is :damaged | :spent
-    or condition(state, checks, slot.other()) == :proven
+    or condition(state, checks, slot.other()).is_proven()
 }
 
 // With no firmware running, prefers the slot of an unfinished download, and then the older one.
@@ -72,7 +72,9 @@ fn idle_target(state: State, checks: Checks) -> Slot {
 // Firmware whose copy has failed can only go back to the slot where it's proven.
 fn repair_target(state: State, checks: Checks, running: Slot?, image: ImageId) -> Slot? {
   [Slot.a, :b].first_where(slot => {
-    state.recorded(slot, image) == :proven and running != slot and can_spare(state, checks, slot)
+    state.recorded(slot, image) is some(:proven(_))
+      and running != slot
+      and can_spare(state, checks, slot)
   })
 }
 

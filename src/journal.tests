@@ -1,7 +1,7 @@
 import ./flash { Cut, Flash }
 import ./state { Entry }
 
-fn numbered(n: Int) -> State { State { a: Entry { image: u64(n), standing: :proven } } }
+fn numbered(n: Int) -> State { State { a: Entry { image: u64(n), standing: :proven(0) } } }
 
 const half_done = [u8(0x0f); record_size]
 

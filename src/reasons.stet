@@ -22,6 +22,8 @@ pub table Reason   | text: Str {
   download_ready   | "The download is intact. Restart the pump to start it."
   download_damaged | "The download is damaged or is the wrong image, and has to start again."
   download_paused  | "The firmware is proven, and a download is unfinished."
+  newer_unstable   | "The newer firmware keeps crashing, so the older one is in use."
+  only_unstable    | "The firmware keeps crashing, and there's nothing better to start."
 }
 
 // Why a call was refused. Nothing is to be written then, to the journal or to a slot.

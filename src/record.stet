@@ -10,15 +10,17 @@
 // from before images were remembered have zeros from there to byte 57, which means that none is.
 //
 // Byte 1 has the newest slot in its low four bits, and the unreported one in the others. A trial's
-// standing is 16, plus its tries, plus 8 for each that was given back. Records from before boots
-// were told a cause read as having no unreported slot, and nothing given back.
+// standing is 16, plus its tries, plus 8 for each that was given back. A proof's is 1, plus 4 for
+// each crash. Records from before boots were told a cause read as having no unreported slot,
+// nothing given back and no crashes.
 
 must not panic
 
 part proofs/record
 
 import ./state {
-  Download, Entry, Failure, GivenBack, Remembered, Slot, Standing, State, Trial, Tries, are_apart,
+  Crashes, Download, Entry, Failure, GivenBack, Remembered, Slot, Standing, State, Trial, Tries,
+  are_apart,
 }
 
 export const record_size = 64
@@ -205,7 +207,7 @@ fn standing_code(standing: Standing) -> u8 {
   claim result != absent and standing_of(result) == standing
 
   match standing {
-    :proven => 1
+    :proven(crashes) => 1 + 4 * crashes
     :abandoned(:silent) => 2
     :abandoned(:unhealthy) => 3
     :on_trial(trial) => untried_code + trial.tries + 8 * trial.given_back
@@ -214,7 +216,7 @@ fn standing_code(standing: Standing) -> u8 {
 
 fn standing_of(code: u8) -> Standing? {
   match code {
-    1 => :proven
+    1 | 5 | 9 | 13 => :proven(code / 4)
     2 => :abandoned(:silent)
     3 => :abandoned(:unhealthy)
     else => {

@@ -4,7 +4,7 @@ import crc
 const sample = Record {
   sequence: 0x0102_0304,
   state: State {
-    a: Entry { image: 0xa1a2_a3a4_a5a6_a7a8, standing: :proven },
+    a: Entry { image: 0xa1a2_a3a4_a5a6_a7a8, standing: :proven(0) },
     b: Entry { image: 0xb1b2_b3b4_b5b6_b7b8, standing: :on_trial(Trial { tries: 2 }) },
     newest: :b,
     download: Download { slot: :b, image: 0xc1c2_c3c4_c5c6_c7c8, size: 0x9000, received: 0x1000 },
@@ -46,6 +46,12 @@ test "the unreported slot and the tries given back share bytes with older fields
   bytes = encode(Record { ..sample, state: State { ..sample.state, b, unreported: :b } })
   expect codec.hex(bytes[..4]) == "012201b5"
   expect bytes[4..crc_at] == encode(sample)[4..crc_at]
+}
+
+test "crashes go in the byte that says that firmware is proven" {
+  (crashes, code) = each((u8(1), 5), (2, 9), (3, 13))
+  state = State { a: Entry { image: 1, standing: :proven(crashes) } }
+  expect encode(Record { sequence: 0, state })[2] == code
 }
 
 test "a record reads back as it was written" (record: Record) {

@@ -2,7 +2,8 @@
 
 must not panic
 
-import ./state { Entry, ImageId, Slot, State, Trial, max_given_back }
+import ./slots { Checks }
+import ./state { Entry, ImageId, Slot, State, Trial, max_crashes, max_given_back }
 
 // Why the pump restarted. A crash names the slot that was running, and `other` covers restarts that
 // were requested or can't be explained.
@@ -10,10 +11,12 @@ pub type Cause = other | power_loss | crash(Slot)
 
 // Returns the state that the boot goes by. Whatever the cause, the last boot's try is settled, so
 // that no later boot can give it back.
-pub fn after_restart(before: State, cause: Cause) -> State {
+pub fn after_restart(before: State, checks: Checks, cause: Cause) -> State {
   var state = State { ..before, unreported: none }
-  if cause == :power_loss and before.unreported_image() is some(image) {
-    give_back_try(edit state, image)
+  match cause {
+    :other => {}
+    :power_loss => if before.unreported_image() is some(image) { give_back_try(edit state, image) }
+    :crash(slot) => count_crash(edit state, checks, slot)
   }
 
   state
@@ -33,5 +36,13 @@ fn give_back_try(edit state: State, image: ImageId) {
 fn lower_count(edit state: State, slot: Slot, image: ImageId, trial: Trial) {
   if state.recorded(slot, image) is some(:on_trial(counted)) and counted.tries > trial.tries {
     state.set_entry(slot, Entry { image, standing: :on_trial(trial) })
+  }
+}
+
+fn count_crash(edit state: State, checks: Checks, slot: Slot) {
+  if checks.of(slot) is :intact(image)
+      and state.recorded(slot, image) is some(:proven(crashes))
+      and crashes < max_crashes {
+    state.set_entry(slot, Entry { image, standing: :proven(crashes + 1) })
   }
 }

@@ -3,7 +3,7 @@
 
 import ./boot { Choice }
 import ./slots { Check, Checks }
-import ./state { Entry, ImageId, Slot, Standing, State, Trial }
+import ./state { Crashes, Entry, ImageId, Slot, Standing, State, Trial }
 
 pub spec fn entry_for(state: State, slot: Slot) -> Entry? {
   match slot {
@@ -20,12 +20,18 @@ pub spec fn check_for(checks: Checks, slot: Slot) -> Check {
 }
 
 pub spec fn is_proven(state: State, slot: Slot, image: ImageId) -> Bool {
-  entry_for(state, slot) == Entry { image, standing: :proven }
+  entry_for(state, slot) is some(entry) and entry.image == image and entry.standing is :proven(_)
 }
 
 // Whether the slot holds an intact image, and that very image is proven.
 pub spec fn holds_proven(state: State, checks: Checks, slot: Slot) -> Bool {
   check_for(checks, slot) is :intact(image) and is_proven(state, slot, image)
+}
+
+// An image only has crashes in a slot where it's proven.
+pub spec fn crashes(state: State, slot: Slot, image: ImageId) -> Crashes {
+  entry = entry_for(state, slot) else return 0
+  if entry.image == image and entry.standing is :proven(count) { count } else { 0 }
 }
 
 // How many more times this image may be started without proving itself, from both slots together.
@@ -149,7 +155,7 @@ pub spec fn image_in(checks: Checks, slot: Slot?) -> ImageId? {
 
 pub spec fn proves_nothing_new(before: State, after: State) -> Bool {
   every slot: Slot {
-    if entry_for(after, slot) is some(entry) and entry.standing == :proven {
+    if entry_for(after, slot) is some(entry) and entry.standing is :proven(_) {
       entry_for(before, slot) == entry
     }
   }

@@ -2,7 +2,7 @@
 
 must not panic
 
-import ./state { Entry, ImageId, Remembered, Slot, State }
+import ./state { Entry, ImageId, Remembered, Slot, State, max_crashes }
 
 // The result of checking the whole image in a slot. An empty slot is `damaged`.
 pub type Check = damaged | intact(ImageId)
@@ -14,13 +14,18 @@ pub fn Checks.of(self, slot: Slot) -> Check {
 }
 
 // An `unknown` image is intact, but has no standing in its slot. It came from the factory or a
-// technician's cable, or the journal was lost.
-pub type Condition = damaged | spent | unknown | on_trial | proven
+// technician's cable, or the journal was lost. Proven firmware is `stable` until its third crash.
+pub type Condition = damaged | spent | unknown | on_trial | stable | unstable
+
+pub fn Condition.is_proven(self) -> Bool { self is :stable | :unstable }
 
 pub fn condition(state: State, checks: Checks, slot: Slot) -> Condition {
   :intact(image) = checks.of(slot) else return :damaged
   standing = state.standing(slot, image) else return :unknown
-  if standing.is_spent() { :spent } else if standing == :proven { :proven } else { :on_trial }
+  match standing {
+    :proven(crashes) => if crashes == max_crashes { :unstable } else { :stable }
+    else => if standing.is_spent() { :spent } else { :on_trial }
+  }
 }
 
 // Records that `slot` has got an image. If the one that it replaces has a copy in the other slot,

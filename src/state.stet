@@ -9,8 +9,12 @@ export const max_tries = 5
 // itself, so there has to be an end to them.
 export const max_given_back = 20
 
+// How many crashes make proven firmware unstable. No more are counted.
+export const max_crashes = 3
+
 pub type Tries = u8 where it <= max_tries
 pub type GivenBack = u8 where it <= max_given_back
+pub type Crashes = u8 where it <= max_crashes
 
 // Tells one firmware image from another, such as the first 8 bytes of its hash.
 pub type ImageId = u64
@@ -28,8 +32,8 @@ pub type Failure = silent | unhealthy
 // back.
 pub data Trial { tries: Tries = 0, given_back: GivenBack = 0 }
 
-// How far an image has got.
-pub type Standing = on_trial(Trial) | proven | abandoned(Failure)
+// How far an image has got. A proof holds the crashes since the last steady report.
+pub type Standing = on_trial(Trial) | proven(Crashes) | abandoned(Failure)
 
 // A standing belongs to an image and not to its slot, so other bytes there never inherit it.
 pub data Entry { image: ImageId, standing: Standing }
@@ -116,7 +120,7 @@ pub fn State.standing(self, slot: Slot, image: ImageId) -> Standing? {
 
   (here, there) = (@recorded(slot, image), @recorded(slot.other(), image))
   match (here, there) {
-    (some(:proven | :abandoned(_)), _) | (_, none | some(:proven)) => here
+    (some(:proven(_) | :abandoned(_)), _) | (_, none | some(:proven(_))) => here
     (some(:on_trial(trial)), some(:on_trial(other))) => :on_trial(Trial {
       tries: max(trial.tries, other.tries),
       given_back: max(trial.given_back, other.given_back),
@@ -136,7 +140,7 @@ pub fn Standing.is_spent(self) -> Bool { @failure() is not none }
 fn Standing.failure(self) -> Failure? {
   match self {
     :on_trial(trial) => if trial.tries == max_tries { :silent } else { none }
-    :proven => none
+    :proven(_) => none
     :abandoned(failure) => failure
   }
 }
