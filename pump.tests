@@ -917,3 +917,54 @@ test "a cut in the write that counts a crash loses no earlier one" (cut: Cut) {
   flash.apply(choose_boot(flash.bytes, v1_v2, :crash(:b)).write else panic("no write"), cut)
   expect power_on(edit flash, v1_v2, :crash(:b)) == back_to_a
 }
+
+test "intact, unstable firmware isn't downloaded again, even where no slot could be spared" {
+  running = each(some(Slot.a), some(Slot.b), none)
+  checks = each(v1_v2, v2_alone)
+  expect begin_download(v2_unstable().bytes, checks, running, release(2)) fails :image_unstable
+}
+
+test "unstable firmware whose copy has failed is refused as already failed" {
+  var flash = copy_failed()
+  expect crash_thrice(edit flash, v1_and(1), :a) == Choice { slot: :a, reason: :only_unstable }
+  running = each(some(Slot.a), some(Slot.b), none)
+  expect begin_download(flash.bytes, v1_and(1), running, release(1)) fails :image_abandoned
+}
+
+test "the unstable slot is offered, and never the firmware that took over from it" {
+  flash = v2_unstable()
+  expect begin_download(flash.bytes, v1_v2, each(some(Slot.a), none), release(3)).slot == :b
+  expect begin_download(flash.bytes, v1_v2, :b, release(3)) fails :only_proven
+}
+
+test "a download over good firmware isn't resumed once the other is unstable" {
+  var flash = v2_proven()
+  expect begin(edit flash, v1_v2, :b, release(3)) == (:a, 0)
+  expect crash_thrice(edit flash, v1_v2, :b) == back_to_a
+  expect begin(edit flash, v1_v2, none, release(3)) == (:b, 0)
+}
+
+test "unstable firmware isn't offered while it's the only proven one" {
+  flash = v2_unstable()
+  checks = Checks { ..v1_v2, a: each(Check.damaged, :intact(9)) }
+  expect begin_download(flash.bytes, checks, :a, release(3)) fails :only_proven
+  expect begin_download(flash.bytes, checks, none, release(3)).slot == :a
+}
+
+test "firmware that's downloaded into its slot again keeps its crashes" {
+  var flash = v2_proven()
+  crashes = each(2, 3)
+  for _ in 0..crashes { _ = power_on(edit flash, v1_v2, :crash(:b)) }
+  fetch(edit flash, 2)
+  expect power_on(edit flash, v1_v2) == if crashes == 2 { b_proven } else { back_to_a }
+  expect power_on(edit flash, v1_v2, :crash(:b)) == back_to_a
+}
+
+test "unstable firmware isn't remembered, and what replaces it has no crashes" {
+  var flash = v2_unstable()
+  fetch(edit flash, 3)
+  expect refused(flash) == []
+  _ = power_on(edit flash, v1_and(3))
+  _ = report(edit flash, :b, 3, :healthy)
+  expect starts_of_b(edit flash, v1_and(3), :crash(:b)) == 2
+}

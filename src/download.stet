@@ -21,6 +21,7 @@ pub fn begin(edit state: State, checks: Checks, running: Slot?, firmware: Firmwa
     idle_target(state, checks)
   }
 
+  if is_unstable(state, checks, firmware.image) { fail Refusal.image_unstable }
   if not can_spare(state, checks, slot) {
     is_proven = condition(state, checks, slot).is_proven()
     fail if is_proven { Refusal.only_proven } else { Refusal.only_fallback }
@@ -58,9 +59,14 @@ pub fn finish(edit state: State, checks: Checks, image: ImageId) -> Reason {
 }
 
 // Until some firmware is proven, any image that could still be started may be the only good one.
+// Firmware that keeps crashing is no stand-in for firmware that doesn't.
 fn can_spare(state: State, checks: Checks, slot: Slot) -> Bool {
-  condition(state, checks, slot) is :damaged | :spent
-    or condition(state, checks, slot.other()).is_proven()
+  kept = condition(state, checks, slot.other())
+  match condition(state, checks, slot) {
+    :damaged | :spent => true
+    :unknown | :on_trial | :unstable => kept.is_proven()
+    :stable => kept == :stable
+  }
 }
 
 // With no firmware running, prefers the slot of an unfinished download, and then the older one.
@@ -80,6 +86,12 @@ fn repair_target(state: State, checks: Checks, running: Slot?, image: ImageId) -
 
 fn has_failed(state: State, image: ImageId) -> Bool {
   [Slot.a, :b].any(slot => state.has_failed_for(slot, image))
+}
+
+fn is_unstable(state: State, checks: Checks, image: ImageId) -> Bool {
+  [Slot.a, :b].any(slot => {
+    checks.of(slot) == :intact(image) and condition(state, checks, slot) == :unstable
+  })
 }
 
 fn current(state: State, image: ImageId) -> Download {

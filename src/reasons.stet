@@ -36,6 +36,7 @@ pub table Refusal  | text: Str {
   image_abandoned  | "That firmware has already failed its trial on this pump."
   no_such_download | "That firmware isn't being downloaded."
   past_the_end     | "More bytes were reported than the firmware has."
+  image_unstable   | "That firmware is already on this pump, and is unstable."
 }
 
 // Returns a sentence in ASCII, which lasts as long as the program and has no zero byte after it.
