@@ -218,6 +218,18 @@ export fn report_health(journal_bytes: [u8], slot: Slot, image: ImageId, verdict
   Outcome { write: write_if_changed(log, after), reason }
 }
 
+// Clears the crashes of proven firmware that has run well for a while. Firmware that reports this
+// before it would have crashed is never found to be unstable, so don't call it as it starts.
+export fn report_steady(journal_bytes: [u8], slot: Slot, image: ImageId) -> Outcome fails Refusal {
+  claim never allocates
+  claim terminates
+
+  log = open(journal_bytes)
+  var after = log.state()
+  health.clear_crashes(edit after, slot, image)
+  Outcome { write: write_if_changed(log, after), reason: :steady }
+}
+
 // Asks for a slot to download into. Call it again after a restart, to resume. `running` is the slot
 // whose firmware is running, or none in the bootloader.
 export fn begin_download(

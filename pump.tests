@@ -136,6 +136,11 @@ fn report(edit flash: Flash, slot: Slot, image: ImageId, verdict: Health) -> Rea
   save(edit flash, outcome)
 }
 
+fn steady(edit flash: Flash, slot: Slot, image: ImageId) -> Reason {
+  outcome = report_steady(flash.bytes, slot, image)
+  save(edit flash, outcome)
+}
+
 test "a healthy report on any try proves the firmware" {
   var flash = updated(tried(0))
   for _ in 0..each(1..=5) { _ = power_on(edit flash) }
@@ -737,10 +742,12 @@ test "power losses don't use up the tries of good firmware" {
     expect power_on(edit flash, v1_v2, :power_loss) == b_on_trial
   }
 
+  expect report_steady(flash.bytes, :b, 2) fails :not_proven
   expect report(edit flash, :b, 2, :healthy) == :passed_trial
   for _ in 0..100 {
     decision = choose_boot(flash.bytes, v1_v2, :power_loss)
     expect decision.choice == Choice { slot: :b, reason: :proven } and decision.write is none
+    expect report_steady(flash.bytes, :b, 2) == Outcome { write: none, reason: :steady }
   }
 }
 
@@ -895,6 +902,8 @@ test "unstable firmware starts when there's nothing better, and outlasts a faile
   expect begin_download(flash.bytes, v3_v2, :a, release(4)) fails :only_proven
   expect report(edit flash, :a, 3, :unhealthy) == :failed_trial
   expect power_on(edit flash, v3_v2) == b_unstable
+  expect steady(edit flash, :b, 2) == :steady
+  expect power_on(edit flash, v3_v2) == Choice { slot: :b, reason: :newer_unhealthy }
 }
 
 test "an unknown image has its trial before unstable firmware starts" {
@@ -967,4 +976,30 @@ test "unstable firmware isn't remembered, and what replaces it has no crashes" {
   _ = power_on(edit flash, v1_and(3))
   _ = report(edit flash, :b, 3, :healthy)
   expect starts_of_b(edit flash, v1_and(3), :crash(:b)) == 2
+}
+
+test "a steady report clears crashes, and a power loss doesn't" {
+  var flash = v2_proven()
+  for _ in 0..2 { expect power_on(edit flash, v1_v2, :crash(:b)) == b_proven }
+  expect steady(edit flash, :b, 2) == :steady
+  for _ in 0..2 { expect power_on(edit flash, v1_v2, :crash(:b)) == b_proven }
+  expect power_on(edit flash, v1_v2, :power_loss) == b_proven
+  expect power_on(edit flash, v1_v2, :crash(:b)) == back_to_a
+}
+
+test "a steady report is refused unless that image is proven in that slot" {
+  (slot, image) = each((Slot.a, u64(2)), (:b, 1), (:b, 9))
+  expect report_steady(v2_unstable().bytes, slot, image) fails :not_proven
+  expect report_steady(copy_failed().bytes, :b, 1) fails :not_proven
+}
+
+test "a steady report leaves the other slot's crashes alone" {
+  var flash = v2_unstable()
+  _ = crash_thrice(edit flash, v1_v2, :a)
+  expect steady(edit flash, :a, 1) == :steady
+  expect power_on(edit flash, v1_v2) == back_to_a
+}
+
+test "a steady report that can't be recorded is refused" {
+  expect report_steady(worn_out(v2_unstable()).bytes, :b, 2) fails :journal_worn_out
 }

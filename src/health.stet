@@ -1,4 +1,4 @@
-// Ends a trial, on the firmware's own report.
+// Ends a trial or clears crashes, on the firmware's own report.
 
 must not panic
 
@@ -24,4 +24,9 @@ pub fn report(edit state: State, slot: Slot, image: ImageId, health: Health) -> 
     state.set_entry(slot, Entry { image, standing: :abandoned(:unhealthy) })
     :failed_trial
   }
+}
+
+pub fn clear_crashes(edit state: State, slot: Slot, image: ImageId) {
+  if state.recorded(slot, image) is not some(:proven(_)) { fail Refusal.not_proven }
+  state.set_entry(slot, Entry { image, standing: :proven(0) })
 }

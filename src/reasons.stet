@@ -24,6 +24,7 @@ pub table Reason   | text: Str {
   download_paused  | "The firmware is proven, and a download is unfinished."
   newer_unstable   | "The newer firmware keeps crashing, so the older one is in use."
   only_unstable    | "The firmware keeps crashing, and there's nothing better to start."
+  steady           | "The firmware is running steadily, so its crashes are cleared."
 }
 
 // Why a call was refused. Nothing is to be written then, to the journal or to a slot.
@@ -37,6 +38,7 @@ pub table Refusal  | text: Str {
   no_such_download | "That firmware isn't being downloaded."
   past_the_end     | "More bytes were reported than the firmware has."
   image_unstable   | "That firmware is already on this pump, and is unstable."
+  not_proven       | "The steady report is about firmware that isn't proven in that slot."
 }
 
 // Returns a sentence in ASCII, which lasts as long as the program and has no zero byte after it.

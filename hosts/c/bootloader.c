@@ -49,6 +49,10 @@ bool bootloader_report(pump_Slot running, uint64_t image, pump_Health health) {
   return carry_out(pump_report_health(journal(), running, image, health));
 }
 
+bool bootloader_report_steady(pump_Slot running, uint64_t image) {
+  return carry_out(pump_report_steady(journal(), running, image));
+}
+
 // Each sector is erased just before it's written, since a power cut may have left part of it done.
 static bool fetch_rest(const pump_Offer *offer, pump_Firmware firmware) {
   for (uint32_t done = offer->resume_at; done < firmware.size;) {

@@ -7,8 +7,9 @@
 // Takes why the pump restarted. Returns the slot to jump to, or none if the pump needs new firmware.
 pump_SlotOrNone bootloader_choose(pump_Cause cause);
 
-// Returns whether the report is on record.
+// Each returns whether the report is on record.
 bool bootloader_report(pump_Slot running, uint64_t image, pump_Health health);
+bool bootloader_report_steady(pump_Slot running, uint64_t image);
 
 typedef enum { UPDATE_READY, UPDATE_REFUSED, UPDATE_FAILED } UpdateResult;
 

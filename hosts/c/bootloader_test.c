@@ -82,6 +82,7 @@ static const pump_Firmware new_firmware = {.image = NEW, .size = SLOT_SIZE};
 
 static const pump_Cause requested = {.kind = pump_Cause_other};
 static const pump_Cause power_loss = {.kind = pump_Cause_power_loss};
+static const pump_Cause crash_in_b = {.kind = pump_Cause_crash, .crash = pump_Slot_b};
 
 static bool starts_after(pump_Cause cause, pump_Slot slot) {
   pump_SlotOrNone chosen = bootloader_choose(cause);
@@ -195,6 +196,28 @@ static void power_losses_give_twenty_tries_back(void) {
   EXPECT(starts_after(power_loss, pump_Slot_a));
 }
 
+// NEW is proven in B, and has crashed twice.
+static void crash_twice(void) {
+  firmware_that_fills_its_slot_is_installed();
+  EXPECT(!bootloader_report_steady(pump_Slot_b, NEW));
+  EXPECT(bootloader_report(pump_Slot_b, NEW, pump_Health_healthy));
+  EXPECT(starts_after(crash_in_b, pump_Slot_b) && starts_after(crash_in_b, pump_Slot_b));
+}
+
+static void a_third_crash_counts_even_if_it_does_not_read_back(void) {
+  crash_twice();
+  board.bad_record = board.records + 1;
+  EXPECT(starts_after(crash_in_b, pump_Slot_a) && last_logged(pump_Reason_journal_failed));
+}
+
+static void a_steady_report_only_counts_if_it_reads_back(bool reads_back) {
+  crash_twice();
+  if (!reads_back) board.bad_record = board.records + 1;
+  EXPECT(bootloader_report_steady(pump_Slot_b, NEW) == reads_back);
+  EXPECT(last_logged(reads_back ? pump_Reason_steady : pump_Reason_journal_failed));
+  EXPECT(starts_after(crash_in_b, reads_back ? pump_Slot_b : pump_Slot_a));
+}
+
 int main(void) {
   firmware_that_fills_its_slot_is_installed();
   firmware_that_is_too_large_changes_nothing(SLOT_SIZE + 1);
@@ -220,5 +243,8 @@ int main(void) {
   a_report_that_does_not_read_back_is_not_on_record();
   the_bootloader_repairs_proven_firmware_whose_copy_failed();
   power_losses_give_twenty_tries_back();
+  a_third_crash_counts_even_if_it_does_not_read_back();
+  a_steady_report_only_counts_if_it_reads_back(true);
+  a_steady_report_only_counts_if_it_reads_back(false);
   puts("The bootloader's tests passed.");
 }
