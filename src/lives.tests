@@ -5,6 +5,7 @@ import /pump { begin_download, choose_boot, finish_download, report_health }
 import ./download { Firmware }
 import ./flash { Flash }
 import ./health { Health }
+import ./restart { Cause }
 import ./slots { Check, Checks }
 import ./state { Slot }
 
@@ -18,9 +19,11 @@ type Event = crashes(Boots) | reports(Health) | download(Image) | cable(Slot, Im
 
 data Past { starts: Int = 0, is_rejected: Bool = false, was_healthy: Bool = false }
 
-fn Past.has_failed(self) -> Bool { @is_rejected or @starts >= 5 }
+fn Past.has_failed(self, max_starts: Int) -> Bool { @is_rejected or @starts >= max_starts }
 
 type Pump {
+  // How often firmware may start without reporting that it's healthy.
+  max_starts: Int = 5,
   flash: Flash = Flash(),
   slots: [Int?; 2] = [0, 0],
   // Whether the image in each slot has reported from there that it's healthy.
@@ -41,14 +44,14 @@ fn Pump.put(edit self, slot: Slot, image: Image?) {
 
   // The journal may forget an image that has gone from both slots, unless it failed.
   for id in 0..=2 {
-    if @slots[0] != id and @slots[1] != id and not @pasts[id].has_failed() {
+    if @slots[0] != id and @slots[1] != id and not @pasts[id].has_failed(@max_starts) {
       @pasts[id] = Past { was_healthy: @pasts[id].was_healthy }
     }
   }
 }
 
-fn Pump.boot(edit self, verdict: Health?) {
-  decision = choose_boot(@flash.bytes, @checks(), :other)
+fn Pump.boot(edit self, verdict: Health?, cause: Cause = :other) {
+  decision = choose_boot(@flash.bytes, @checks(), cause)
   if decision.write is some(write) { @flash.apply(write) }
   @running = decision.choice.slot
   expect @running is not none or not @is_proven.has(true)
@@ -57,7 +60,7 @@ fn Pump.boot(edit self, verdict: Health?) {
   image = @slots[Int(slot)] else panic("a damaged image was started")
   edit past = @pasts[image]
   past.starts += 1
-  expect past.was_healthy or (past.starts <= 5 and not past.is_rejected)
+  expect past.was_healthy or (past.starts <= @max_starts and not past.is_rejected)
 
   health = verdict else return
   outcome = report_health(@flash.bytes, slot, u64(image), health) catch _ {
@@ -79,7 +82,7 @@ fn Pump.download(edit self, image: Image) {
   offer = begin_download(@flash.bytes, @checks(), @running, firmware) catch _ { return }
   @flash.apply(offer.write)
   expect offer.slot != @running
-  expect @pasts[image].was_healthy or not @pasts[image].has_failed()
+  expect @pasts[image].was_healthy or not @pasts[image].has_failed(@max_starts)
 
   // An image that was put back by hand may still be proven in the journal, which is fair.
   kept = @slots[Int(offer.slot.other())]
@@ -91,18 +94,32 @@ fn Pump.download(edit self, image: Image) {
   if outcome.write is some(write) { @flash.apply(write) }
 }
 
+fn Pump.undergo(edit self, event: Event, cause: Cause) {
+  match event {
+    :crashes(boots) => for _ in 0..boots { @boot(none, cause) }
+    :reports(health) => @boot(health, cause)
+    :download(image) => @download(image)
+    :cable(slot, image) => @put(slot, image)
+    :decay(slot) => @put(slot, none)
+  }
+}
+
 test "failing firmware gets five starts at most, and proven firmware is kept" (
   events: List<Event>,
 ) {
   var pump = Pump {}
-  for event in events {
-    match event {
-      :crashes(boots) => for _ in 0..boots { pump.boot(none) }
-      :reports(health) => pump.boot(health)
-      :download(image) => pump.download(image)
-      :cable(slot, image) => pump.put(slot, image)
-      :decay(slot) => pump.put(slot, none)
-    }
+  for event in events { pump.undergo(event, :other) }
+}
+
+type Brownouts = Int where 0 <= it <= 13
+
+test "whatever the causes, failing firmware gets 25 starts at most, and proven firmware is kept" (
+  events: List<(Event, Cause, Brownouts)>,
+) {
+  var pump = Pump { max_starts: 25 }
+  for (event, cause, brownouts) in events {
+    pump.undergo(event, cause)
+    for _ in 0..brownouts { pump.boot(none, :power_loss) }
   }
 }
 
