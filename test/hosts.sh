@@ -21,4 +21,12 @@ dist/demo > dist/demo.txt
 diff hosts/c/demo.txt dist/demo.txt
 
 link power_cuts hosts/c/simulator.c
-dist/power_cuts 2
+jobs=
+for suite in untold updates power_losses crashes; do
+  dist/power_cuts 2 "$suite" &
+  jobs="$jobs $!"
+done
+
+status=0
+for job in $jobs; do wait "$job" || status=1; done
+exit "$status"

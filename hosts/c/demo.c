@@ -1,4 +1,4 @@
-// Takes a simulated pump through three updates, and prints what a technician would read.
+// Takes a simulated pump through four updates, and prints what a technician would read.
 #include <stdio.h>
 
 #include "simulator.h"
@@ -9,6 +9,7 @@ int main(void) {
 
   puts("A new pump is switched on.");
   sim_new_pump();
+  world.tells_causes = true;
   sim_run(NO_CUT, &running);
 
   puts("\nv2 is published, and the power fails twice.");
@@ -24,6 +25,10 @@ int main(void) {
   puts("\nv3 is published, and is damaged on its way.");
   world.published = V3;
   world.garbles_next_fetch = true;
+  sim_run(NO_CUT, &running);
+
+  puts("\nThe next release passes its trial, and then crashes at every start.");
+  world.published = RELAPSES;
   sim_run(NO_CUT, &running);
 
   return running == V3 ? 0 : 1;

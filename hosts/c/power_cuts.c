@@ -1,9 +1,13 @@
 // Cuts the power in every erase and write of each story, in each way, and then in every one of the
 // recovery. The simulator judges the rules as it goes, and this checks how each story ends.
 //
-//     power_cuts [CUTS]    CUTS is how many to make in a row, from 1 to 4, and is 2 if left out.
+//     power_cuts [CUTS [SUITE]]
+//
+// CUTS is how many to make in a row, from 1 to 4, and is 2 if left out. SUITE is the name of one of
+// `suites`, and all of them are run if it's left out.
 #include <stdio.h>
 #include <stdlib.h>
+#include <string.h>
 
 #include "simulator.h"
 
@@ -14,11 +18,13 @@ typedef struct {
   Version cable[2];    // What's then written to each slot by hand.
   Version published;
   bool is_garbled;
+  int brownouts;
+  int glitches;
   Version ending;  // What has to be running in the end.
   Version again;   // A bad release that's then published once more, and has to change nothing.
 } Story;
 
-static const Story stories[] = {
+static const Story update_stories[] = {
     {"the first boot", .published = V1, .ending = V1},
     {"a first boot with an update waiting", .published = V2, .ending = V2},
     {"a good update", {V1}, .published = V2, .ending = V2},
@@ -39,16 +45,47 @@ static const Story stories[] = {
      .again = CRASHES},
     {"a fix, and then the bad release again", {V1, UNHEALTHY}, .published = V2, .ending = V2,
      .again = UNHEALTHY},
+    {NULL},
+};
+
+static const Story power_loss_stories[] = {
+    {"a cloudy morning", {V1}, .published = V2, .brownouts = 8, .ending = V2},
+    {"firmware that drags the supply down", {V1}, .published = DRAINS, .ending = V1,
+     .again = DRAINS},
+    {NULL},
+};
+
+static const Story crash_stories[] = {
+    {"firmware that crashes after its report", {V1}, .published = RELAPSES, .ending = V1,
+     .again = RELAPSES},
+    {"a fix for unstable firmware", {V1, RELAPSES}, .published = V2, .ending = V2},
+    {"only unstable firmware is left", {V1, RELAPSES}, {true}, .published = V2, .ending = V2},
+    {"crashes with steady runs between them", {V2}, .published = V2, .glitches = 6, .ending = V2},
+    {NULL},
+};
+
+typedef struct {
+  const char *name;
+  const Story *stories;
+  bool tells_causes;
+} Suite;
+
+static const Suite suites[] = {
+    {"untold", update_stories, false},
+    {"updates", update_stories, true},
+    {"power_losses", power_loss_stories, true},
+    {"crashes", crash_stories, true},
 };
 
 enum { JOURNAL_CELLS = JOURNAL_SIZE / pump_record_size };
 
+static const Suite *suite;
 static const Story *story;
 static long endings;
 
 static void expect(bool holds, const char *what) {
   if (holds) return;
-  fprintf(stderr, "%s: expected that %s\n", story->name, what);
+  fprintf(stderr, "%s: %s: expected that %s\n", suite->name, story->name, what);
   exit(1);
 }
 
@@ -63,6 +100,7 @@ static Version run_to_the_end(void) {
 static void begin_story(int shift) {
   Version running;
   sim_new_pump();
+  world.tells_causes = suite->tells_causes;
   if (story->earlier[0] != NO_FIRMWARE) {
     run_to_the_end();
     world.published = V3;
@@ -84,6 +122,8 @@ static void begin_story(int shift) {
 
   world.published = story->published;
   world.garbles_next_fetch = story->is_garbled;
+  world.brownouts = story->brownouts;
+  world.glitches = story->glitches;
 }
 
 static void try_every_cut(int cuts, void (*check_ending)(void)) {
@@ -131,19 +171,14 @@ static void survives_a_storm(void) {
 
   running = run_to_the_end();
   const History *history = &world.history;
+  int max_starts = suite->tells_causes ? 25 : 5;
   bool used_its_tries = !history->is_proven[story->ending] &&
-                        history->starts[story->ending] + history->lost_tries >= 5;
+                        history->starts[story->ending] + history->lost_tries >= max_starts;
   expect(running == story->ending || used_its_tries, "a storm ends with the right firmware");
 }
 
-int main(int argc, char **argv) {
-  int cuts = argc > 1 ? atoi(argv[1]) : 2;
-  if (argc > 2 || cuts < 1 || cuts > 4) {
-    fputs("usage: power_cuts [1 to 4]\n", stderr);
-    return 2;
-  }
-
-  for (story = stories; story < stories + sizeof stories / sizeof *stories; story++) {
+static void run_suite(int cuts) {
+  for (story = suite->stories; story->name; story++) {
     long endings_before = endings;
     int shifts = story->earlier[0] == NO_FIRMWARE ? 1 : JOURNAL_CELLS;
     for (int shift = 0; shift < shifts; shift++) {
@@ -161,6 +196,22 @@ int main(int argc, char **argv) {
       }
     }
 
-    printf("%8ld runs passed: %s\n", endings - endings_before, story->name);
+    printf("%8ld runs passed: %s: %s\n", endings - endings_before, suite->name, story->name);
   }
+}
+
+static int usage(void) {
+  fputs("usage: power_cuts [1 to 4 [untold | updates | power_losses | crashes]]\n", stderr);
+  return 2;
+}
+
+int main(int argc, char **argv) {
+  int cuts = argc > 1 ? atoi(argv[1]) : 2;
+  if (argc > 3 || cuts < 1 || cuts > 4) return usage();
+
+  for (suite = suites; suite < suites + sizeof suites / sizeof *suites; suite++) {
+    if (argc < 3 || strcmp(argv[2], suite->name) == 0) run_suite(cuts);
+  }
+
+  return endings == 0 ? usage() : 0;
 }

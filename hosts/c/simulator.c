@@ -9,7 +9,8 @@ World world;
 bool sim_prints;
 
 static const char *const names[VERSION_COUNT] = {
-    "nothing", "v1", "v2", "v3", "firmware that crashes", "firmware with a fault"};
+    "nothing", "v1", "v2", "v3", "firmware that crashes after its report", "firmware that crashes",
+    "firmware with a fault", "firmware that drags the supply down"};
 
 static Cut planned_cut;
 static int writes;
@@ -76,24 +77,47 @@ static Version version_in(pump_Slot slot) {
 // ---- The rules ----
 
 static pump_SlotOrNone running_slot;
+static pump_Cause cause;  // What the next boot is told.
 static bool is_choosing;
+static bool is_reporting_steady;
 
 static bool is_in_a_slot(Version version) {
   return version_in(pump_Slot_a) == version || version_in(pump_Slot_b) == version;
+}
+
+static bool has_just_crashed(Version version) {
+  return cause.kind == pump_Cause_crash && version_in(cause.crash) == version &&
+         world.history.is_proven[version];
+}
+
+static bool is_unstable(Version version) {
+  return world.history.crashes[version] + has_just_crashed(version) >= 3;
+}
+
+static bool is_stable(Version version) {
+  return world.history.is_proven[version] && !is_unstable(version);
 }
 
 static void judge_boot(pump_SlotOrNone slot) {
   History *history = &world.history;
   Version started = slot.is_some ? version_in(slot.value) : NO_FIRMWARE;
   int starts = ++history->starts[started];
+  if (cause.kind == pump_Cause_power_loss && history->excused[history->unreported] < 20) {
+    history->excused[history->unreported]++;
+  }
+
+  history->unreported = started;
 
   expect(!slot.is_some || started != NO_FIRMWARE, "a damaged image is never started");
-  expect(started < CRASHES || starts <= 5, "bad firmware is started five times at most");
+  expect(started < CRASHES || starts <= 5 + history->excused[started],
+         "bad firmware is started five times at most, apart from twenty power losses");
+  expect(!is_unstable(started) || !is_stable(version_in(!slot.value)),
+         "unstable firmware doesn't start while there's better");
   expect(!history->is_rejected[started], "firmware that reported a fault isn't started again");
   expect(slot.is_some || !(history->is_proven[version_in(pump_Slot_a)] ||
                            history->is_proven[version_in(pump_Slot_b)]),
          "a pump with proven firmware starts something");
-  if (history->last_proven != NO_FIRMWARE && is_in_a_slot(history->last_proven)) {
+  if (is_stable(history->last_proven) && is_in_a_slot(history->last_proven)) {
     expect(started == history->last_proven || started == world.published,
            "a finished update isn't forgotten");
   }
@@ -104,6 +128,8 @@ static void judge_overwrite(pump_Slot slot) {
   expect(!running_slot.is_some || running_slot.value != slot, "running firmware is left alone");
   expect(!is_proven[version_in(slot)] || is_proven[version_in(!slot)],
          "the only proven firmware is never overwritten");
+  expect(!is_stable(version_in(slot)) || is_stable(version_in(!slot)),
+         "nor is the only one that doesn't keep crashing");
 }
 
 // The bootloader asks for a sector only once those before it are on record.
@@ -119,7 +145,19 @@ static void judge_fetch(uint32_t offset) {
   history->fetched = offset;
 }
 
+// Call this once a boot has made its record, or has done without one.
+static void note_boot(void) {
+  for (Version version = V1; version < VERSION_COUNT; version++) {
+    if (!world.is_journal_dead && has_just_crashed(version)) world.history.crashes[version]++;
+  }
+
+  cause.kind = pump_Cause_other;
+}
+
+static void note_steady(void) { world.history.crashes[version_in(running_slot.value)] = 0; }
+
 static void note_report(Version version, pump_Health health) {
+  world.history.unreported = NO_FIRMWARE;
   if (health == pump_Health_healthy) {
     world.history.is_proven[version] = true;
     world.history.last_proven = version;
@@ -154,8 +192,11 @@ static void change_flash(size_t address, const uint8_t *wanted, size_t size) {
   if (address >= JOURNAL_SIZE) judge_overwrite((address - JOURNAL_SIZE) / SLOT_SIZE);
   if (++writes == planned_cut.write) {
     if (!is_dead(address)) tear(world.flash + address, wanted, size);
-    if (is_choosing && size == pump_record_size && planned_cut.tear == ALL_BITS) {
+    bool is_whole_record = size == pump_record_size && planned_cut.tear == ALL_BITS;
+    if (is_whole_record && is_reporting_steady) note_steady();
+    if (is_whole_record && is_choosing) {
       world.history.lost_tries++;
+      note_boot();
     }
 
     SAY("* The power fails while %s is written.\n",
@@ -222,40 +263,87 @@ void sim_decay(pump_Slot slot) {
   // A new copy of that version has to be fetched, and to prove itself, all over again.
   Version version = version_in(slot);
   world.history.is_proven[version] = false;
-  world.history.starts[version] = 0;
+  world.history.starts[version] = world.history.excused[version] = 0;
   if (world.history.last_proven == version) world.history.last_proven = NO_FIRMWARE;
   world.history.fetching = NO_FIRMWARE;
   world.flash[slot_address(slot) + 40] ^= 1;
+}
+
+// Sets why the pump restarts, which is otherwise that it was asked to.
+static void restart_by(uint8_t kind) {
+  cause.kind = world.tells_causes ? kind : pump_Cause_other;
+  cause.crash = running_slot.value;
+}
+
+// Returns whether the published firmware is running, and has one of these mishaps left to come.
+static bool suffers(Version version, int *mishaps) {
+  if (version != world.published || *mishaps == 0) return false;
+  --*mishaps;
+  return true;
+}
+
+// Runs firmware as far as its health report. Returns whether it's still running.
+static bool start_up(Version version) {
+  if (version == CRASHES || version == DRAINS || suffers(version, &world.brownouts)) {
+    restart_by(version == CRASHES ? pump_Cause_crash : pump_Cause_power_loss);
+    return false;
+  }
+
+  pump_Health health = version == UNHEALTHY ? pump_Health_unhealthy : pump_Health_healthy;
+  if (bootloader_report(running_slot.value, id_of(version), health)) note_report(version, health);
+  return version != UNHEALTHY;
+}
+
+// Runs firmware for a while. Returns whether it's still running.
+static bool keep_pumping(Version version) {
+  if (version != RELAPSES) {
+    is_reporting_steady = true;
+    if (bootloader_report_steady(running_slot.value, id_of(version))) note_steady();
+    is_reporting_steady = false;
+    if (!suffers(version, &world.glitches)) return true;
+  }
+
+  restart_by(pump_Cause_crash);
+  return false;
+}
+
+// Returns whether the published firmware was downloaded, and is ready.
+static bool update(void) {
+  pump_Firmware firmware = {.image = id_of(world.published), .size = IMAGE_SIZE};
+  UpdateResult result = bootloader_update(running_slot, firmware);
+  if (result == UPDATE_FAILED) result = bootloader_update(running_slot, firmware);
+  return result == UPDATE_READY;
 }
 
 // Boots once, and runs whatever was chosen. Returns whether the pump then restarts.
 static bool boot_and_run(Version *running) {
   SAY("  The pump boots.\n");
   is_choosing = true;
-  pump_SlotOrNone slot = running_slot = bootloader_choose((pump_Cause){.kind = pump_Cause_other});
+  pump_SlotOrNone slot = running_slot = bootloader_choose(cause);
   is_choosing = false;
   judge_boot(slot);
+  note_boot();
   *running = slot.is_some ? version_in(slot.value) : NO_FIRMWARE;
   if (slot.is_some) {
     SAY("  Slot %c starts, with %s.\n", "AB"[slot.value], names[*running]);
-    if (*running == CRASHES) return true;
-
-    pump_Health health = *running == UNHEALTHY ? pump_Health_unhealthy : pump_Health_healthy;
-    if (bootloader_report(slot.value, id_of(*running), health)) note_report(*running, health);
-    if (*running == UNHEALTHY) return true;
+    if (!start_up(*running)) return true;
   }
 
-  if (*running == world.published) return false;
-  pump_Firmware firmware = {.image = id_of(world.published), .size = IMAGE_SIZE};
-  UpdateResult result = bootloader_update(slot, firmware);
-  if (result == UPDATE_FAILED) result = bootloader_update(slot, firmware);
-  return result == UPDATE_READY;
+  if (*running != world.published && update()) return true;
+  return slot.is_some && !keep_pumping(*running);
 }
 
 bool sim_run(Cut cut, Version *running) {
   planned_cut = cut;
   writes = 0;
+  is_reporting_steady = false;
+  restart_by(pump_Cause_power_loss);
   if (setjmp(power_failure)) return false;
-  for (int boots = 1; boot_and_run(running); boots++) expect(boots < 50, "the restarts end");
+  for (int boots = 1; boot_and_run(running); boots++) {
+    // Crashes that can't be recorded don't add up, so these restarts would go on for ever.
+    if (boots == 10 && *running == RELAPSES && world.is_journal_dead) break;
+    expect(boots < 50, "the restarts end");
+  }
+
   return true;
 }

@@ -6,8 +6,18 @@
 
 #include "bootloader.h"
 
-// The firmware that exists. Only the first three work.
-typedef enum { NO_FIRMWARE, V1, V2, V3, CRASHES, UNHEALTHY, VERSION_COUNT } Version;
+// The firmware that exists. Only the first three work, and from CRASHES on, none passes its trial.
+typedef enum {
+  NO_FIRMWARE,
+  V1,
+  V2,
+  V3,
+  RELAPSES,  // Reports that it's healthy, looks for an update, and then crashes.
+  CRASHES,
+  UNHEALTHY,
+  DRAINS,  // Drags the supply down before it can report.
+  VERSION_COUNT,
+} Version;
 
 // Which bits of an erase or a write had changed when the power failed.
 typedef enum { NO_BITS, FIRST_HALF, RANDOM_BITS, ALL_BUT_ONE_BIT, ALL_BITS, TEAR_COUNT } Tear;
@@ -26,6 +36,9 @@ typedef struct {
   int lost_tries;  // Boots that were cut just as their record was complete.
   bool is_proven[VERSION_COUNT];    // A healthy report was accepted.
   bool is_rejected[VERSION_COUNT];  // An unhealthy one was.
+  int excused[VERSION_COUNT];       // Starts that a power loss ended before a report, up to 20.
+  int crashes[VERSION_COUNT];       // Those that a boot has recorded since the last steady report.
+  Version unreported;               // What was last started, until it reports.
   Version last_proven;
   Version fetching;
   uint32_t fetched;  // How much of `fetching` should never be asked for again.
@@ -38,6 +51,9 @@ typedef struct {
   Version published;        // What the server offers.
   bool garbles_next_fetch;  // The next download of an image's second sector goes wrong.
   bool is_journal_dead;     // Erases and writes there do nothing.
+  bool tells_causes;        // If not, every boot is told "other".
+  int brownouts;            // How many more times the published firmware loses power as it starts.
+  int glitches;             // How many more times it crashes after it has been steady.
   uint64_t random;
   History history;
 } World;
@@ -54,8 +70,8 @@ void sim_write_by_cable(pump_Slot slot, Version version);
 // Flips a bit of the image in a slot.
 void sim_decay(pump_Slot slot);
 
-// Powers the pump, and lets it restart until it has nothing left to do. Returns false if the cut
-// came first, and otherwise sets `running`.
+// Restores the power, and lets the pump restart until it has nothing left to do. Returns false if
+// the cut came first, and otherwise sets `running`.
 bool sim_run(Cut cut, Version *running);
 
 uint32_t sim_random_below(uint32_t limit);
