@@ -15,9 +15,10 @@ import ./src/reasons { Reason, Refusal }
 import ./src/record
 import ./src/restart { Cause, after_restart }
 import ./src/rules {
-  awaits_report, can_finish, check_for, crashes, entry_for, holds_known, holds_proven, holds_usable,
-  image_in, is_abandoned, is_proven, is_spare, is_truthful, is_usable, keeps_standings,
-  proves_nothing_new, remembers_failures, tries_left, wastes_no_tries,
+  adds_no_starts, awaits_report, can_finish, check_for, comes_first, crashes, ends_last_tries,
+  entry_for, holds_proven, holds_stable, holds_unstable, holds_usable, image_in, is_abandoned,
+  is_proven, is_spare, is_truthful, is_unstable, is_usable, keeps_standings, keeps_unreported,
+  proves_nothing_new, remembers_failures, starts_left, tries_left, unreported, wastes_no_tries,
 }
 import ./src/slots { Checks }
 import ./src/state { Download, Entry, ImageId, Slot, State, Trial }
@@ -39,7 +40,10 @@ pub data Offer { write: Write, slot: Slot, resume_at: u32, reason: Reason }
 
 // Chooses the slot to start. Call it once at each boot, with why the pump restarted.
 export fn choose_boot(journal_bytes: [u8], checks: Checks, cause: Cause) -> Boot fails Refusal {
-  spec was = known(journal_bytes)
+  spec recorded = known(journal_bytes)
+
+  // This has the try given back or the crash counted, as `after_restart` claims.
+  spec was = after_restart(recorded, checks, cause)
 
   claim never allocates
   claim terminates
@@ -55,6 +59,29 @@ export fn choose_boot(journal_bytes: [u8], checks: Checks, cause: Cause) -> Boot
           < tries_left(was, image))
   }
 
+  // Whatever the cause, a start on trial uses up one of 25, and no boot adds to them.
+  claim if succeeds and result.choice.slot is some(slot) and image_in(checks, slot) is some(image) {
+    is_proven(recorded, slot, image)
+      or 0
+        <= starts_left(known_after(journal_bytes, result.write), image)
+        < starts_left(recorded, image)
+        <= 25
+  }
+
+  claim if succeeds {
+    adds_no_starts(recorded, known_after(journal_bytes, result.write), checks)
+  }
+
+  // The only try that a later boot can give back is the one that this boot takes.
+  claim if succeeds and not is_unrecorded(journal_bytes, result.write) {
+    known_after(journal_bytes, result.write).unreported
+      == if result.choice.slot is some(slot) and not holds_proven(was, checks, slot) {
+        result.choice.slot
+      } else {
+        none
+      }
+  }
+
   // Whichever slot an image failed in, it only starts from one where it's proven.
   claim if succeeds and result.choice.slot is some(slot) and image_in(checks, slot) is some(image) {
     is_proven(was, slot, image) or not is_abandoned(was, image)
@@ -68,19 +95,13 @@ export fn choose_boot(journal_bytes: [u8], checks: Checks, cause: Cause) -> Boot
 
   // A last try that didn't report is over.
   claim if succeeds and not is_worn_out(journal_bytes) {
-    every slot: Slot {
-      if entry_for(known_after(journal_bytes, result.write), slot) is some(entry)
-          and entry.standing is not :proven(_)
-          and tries_left(was, entry.image) == 0 {
-        is_abandoned(known_after(journal_bytes, result.write), entry.image)
-      }
-    }
+    ends_last_tries(was, known_after(journal_bytes, result.write))
   }
 
   claim if succeeds and result.if_write_fails.slot is some(slot) { holds_proven(was, checks, slot) }
 
   // The pump isn't left idle while it has something to start.
-  claim if succeeds and any slot: Slot { holds_proven(was, checks, slot) } {
+  claim if succeeds and any slot: Slot { holds_proven(recorded, checks, slot) } {
     result.choice.slot is not none and result.if_write_fails.slot is not none
   }
 
@@ -88,20 +109,26 @@ export fn choose_boot(journal_bytes: [u8], checks: Checks, cause: Cause) -> Boot
     result.choice.slot is not none or is_worn_out(journal_bytes)
   }
 
-  // Of two usable slots, known firmware comes before an unknown image, and then newer before older.
+  // Of two usable slots, known firmware comes before an unknown image, and unstable firmware last.
+  // Of two equals, the newer starts.
   claim if succeeds and not is_worn_out(journal_bytes) and result.choice.slot is some(slot) {
+    comes_first(was, checks, slot)
+  }
+
+  // With no record, that order holds among proven firmware.
+  claim if succeeds and result.if_write_fails.slot is some(slot) {
     every other: Slot {
-      if other != slot and holds_usable(was, checks, other) {
-        if holds_known(was, checks, slot) == holds_known(was, checks, other) {
+      if other != slot and holds_proven(was, checks, other) {
+        if holds_stable(was, checks, slot) == holds_stable(was, checks, other) {
           slot == was.newest
         } else {
-          holds_known(was, checks, slot)
+          holds_stable(was, checks, slot)
         }
       }
     }
   }
 
-  claim if succeeds and holds_proven(was, checks, was.newest) {
+  claim if succeeds and holds_stable(was, checks, was.newest) {
     result.choice.slot == was.newest and result.if_write_fails.slot == was.newest
   }
 
@@ -114,22 +141,27 @@ export fn choose_boot(journal_bytes: [u8], checks: Checks, cause: Cause) -> Boot
     }
   }
 
-  // Starting proven firmware doesn't wear the flash, unless a trial has just run out.
+  // Starting proven firmware doesn't wear the flash, unless a trial has just run out, the last
+  // boot's try has to be settled, or stable firmware has crashed.
   claim if succeeds and result.choice.slot is some(slot) and holds_proven(was, checks, slot) {
-    result.write is none or any other: Slot {
-      entry_for(was, other)?.standing is some(:on_trial(Trial { tries: 5, .. }))
-    }
+    result.write is none
+      or recorded.unreported is not none
+      or (cause is :crash(crashed) and holds_stable(recorded, checks, crashed))
+      or any other: Slot {
+        entry_for(was, other)?.standing is some(:on_trial(Trial { tries: 5, .. }))
+      }
   }
 
   // New firmware does get its trial.
   claim if succeeds
       and holds_usable(was, checks, was.newest)
+      and not holds_unstable(was, checks, was.newest)
       and entry_for(was, was.newest) is some(entry)
       and check_for(checks, was.newest) == :intact(entry.image) {
     result.choice.slot == was.newest or is_worn_out(journal_bytes)
   }
 
-  claim if succeeds {
+  claim if succeeds and not is_unrecorded(journal_bytes, result.write) {
     keeps_standings(was, known_after(journal_bytes, result.write), checks)
       and proves_nothing_new(was, known_after(journal_bytes, result.write))
       and wastes_no_tries(
@@ -192,6 +224,16 @@ export fn report_health(journal_bytes: [u8], slot: Slot, image: ImageId, verdict
     }
   }
 
+  // Once firmware has ended its trial, it's owed no try. Another image still is.
+  claim if succeeds {
+    unreported(known_after(journal_bytes, result.write))
+      == if awaits_report(was, slot, image) and unreported(was) == image {
+        none
+      } else {
+        unreported(was)
+      }
+  }
+
   // A report changes no other slot's entry.
   claim if succeeds {
     every other: Slot {
@@ -221,8 +263,26 @@ export fn report_health(journal_bytes: [u8], slot: Slot, image: ImageId, verdict
 // Clears the crashes of proven firmware that has run well for a while. Firmware that reports this
 // before it would have crashed is never found to be unstable, so don't call it as it starts.
 export fn report_steady(journal_bytes: [u8], slot: Slot, image: ImageId) -> Outcome fails Refusal {
+  spec was = known(journal_bytes)
+
   claim never allocates
   claim terminates
+  claim if succeeds { is_planned(journal_bytes, result.write) }
+
+  // It's accepted just when that image is proven in that slot.
+  claim if succeeds { is_proven(was, slot, image) and result.reason == :steady }
+  claim if is_writable(journal_bytes) {
+    if is_proven(was, slot, image) { succeeds } else { fails Refusal.not_proven }
+  }
+
+  // It clears those crashes and changes nothing else, so it only writes if there were some.
+  spec cleared = Entry { image, standing: :proven(0) }
+  claim if succeeds {
+    known_after(journal_bytes, result.write)
+      == if slot == :a { State { ..was, a: cleared } } else { State { ..was, b: cleared } }
+  }
+
+  claim if succeeds { (result.write is none) == (crashes(was, slot, image) == 0) }
 
   log = open(journal_bytes)
   var after = log.state()
@@ -246,7 +306,11 @@ export fn begin_download(
   claim if succeeds { keeps_entries(journal_bytes, result.write) }
   claim if succeeds { running != result.slot }
 
-  // Losing the offered slot costs the pump neither its last proven image nor its last usable one.
+  // Losing the offered slot doesn't cost the pump its last stable, proven or usable image.
+  claim if succeeds and any slot: Slot { holds_stable(was, checks, slot) } {
+    any slot: Slot { slot != result.slot and holds_stable(was, checks, slot) }
+  }
+
   claim if succeeds and any slot: Slot { holds_proven(was, checks, slot) } {
     any slot: Slot { slot != result.slot and holds_proven(was, checks, slot) }
   }
@@ -255,20 +319,28 @@ export fn begin_download(
     any slot: Slot { slot != result.slot and holds_usable(was, checks, slot) }
   }
 
-  // Proven firmware can always be updated, and so can a pump that has nothing left to run.
+  // Proven firmware can always be updated, unless it's unstable and the other slot's is stable. So
+  // can a pump that has nothing left to run.
   claim if fails Refusal.only_proven or fails Refusal.only_fallback {
-    not (running is some(in_use) and holds_proven(was, checks, in_use))
+    not (running is some(in_use)
+        and holds_proven(was, checks, in_use)
+        and (holds_stable(was, checks, in_use)
+          or every slot: Slot { not holds_stable(was, checks, slot) }))
       and any slot: Slot { holds_usable(was, checks, slot) }
   }
 
-  // It's accepted just when there's a slot to spare that the firmware could be started from.
+  // It's accepted just when there's a slot to spare that the firmware could be started from, and
+  // it isn't unstable.
   claim if succeeds {
     is_usable(was, result.slot, firmware.image) and is_spare(was, checks, result.slot)
   }
 
-  claim if is_writable(journal_bytes) and any slot: Slot {
-    running != slot and is_spare(was, checks, slot) and is_usable(was, slot, firmware.image)
-  } {
+  claim if is_unstable(was, checks, firmware.image) { fails }
+  claim if is_writable(journal_bytes)
+      and not is_unstable(was, checks, firmware.image)
+      and any slot: Slot {
+        running != slot and is_spare(was, checks, slot) and is_usable(was, slot, firmware.image)
+      } {
     succeeds
   }
 
@@ -283,6 +355,12 @@ export fn begin_download(
   // It's refused as already failed just when it has failed.
   claim if fails and is_writable(journal_bytes) {
     (fails Refusal.image_abandoned) == (tries_left(was, firmware.image) == 0)
+  }
+
+  // No other refusal comes before "unstable".
+  claim if is_writable(journal_bytes) {
+    (fails Refusal.image_unstable)
+      == (is_unstable(was, checks, firmware.image) and tries_left(was, firmware.image) > 0)
   }
 
   // Of those slots, it goes where the unfinished download is, or else over the older image.
@@ -400,6 +478,11 @@ export fn finish_download(journal_bytes: [u8], checks: Checks, image: ImageId) -
 
   claim if succeeds { known_after(journal_bytes, result.write).download is none }
 
+  // A try stays owed to the same image, for as long as its trial is on record.
+  claim if succeeds {
+    keeps_unreported(was, known_after(journal_bytes, result.write))
+  }
+
   // Firmware that made the download during its own trial can still report.
   claim if succeeds {
     every slot: Slot {
@@ -458,5 +541,8 @@ spec fn is_download_of(under_way: Download, slot: Slot, firmware: Firmware) -> B
 spec fn is_writable(bytes: [u8]) -> Bool {
   bytes.size > 0 and bytes.size % 128 == 0 and not is_worn_out(bytes)
 }
+
+// Whether a boot may have had something to record, and no sequence number for it.
+spec fn is_unrecorded(bytes: [u8], write: Write?) -> Bool { write is none and is_worn_out(bytes) }
 
 spec fn is_worn_out(bytes: [u8]) -> Bool { Journal.of(bytes) is some(log) and log.is_worn_out() }

@@ -3,6 +3,10 @@
 must not panic
 
 import ./reasons { Reason }
+import ./rules {
+  awaits_report, comes_first, ends_last_tries, entry_for, holds_proven, image_in, is_truthful,
+  keeps_standings, proves_nothing_new, remembers_failures, tries_left, wastes_no_tries,
+}
 import ./slots { Checks, condition, install }
 import ./state { Entry, Slot, State, Trial, max_tries }
 
@@ -12,6 +16,35 @@ pub data Choice { slot: Slot?, reason: Reason }
 // Makes the choice for one boot. It only holds once the changes to `state` are saved, because a try
 // has to be counted before firmware gets the chance to crash.
 pub fn choose(edit state: State, checks: Checks) -> Choice {
+  // `choose_boot` promises these of the journal's bytes. They're too much to prove in one search.
+  claim is_truthful(result, old state, checks)
+  claim if result.slot is some(slot) { comes_first(old state, checks, slot) }
+  claim keeps_standings(old state, state, checks)
+  claim proves_nothing_new(old state, state)
+  claim wastes_no_tries(old state, state, image_in(checks, result.slot))
+  claim ends_last_tries(old state, state)
+  claim remembers_failures(old state, state)
+  claim state.download == (old state).download
+
+  claim if result.slot is some(slot) and not holds_proven(old state, checks, slot) {
+    image_in(checks, slot) is some(image)
+      and tries_left(state, image) < tries_left(old state, image)
+      and awaits_report(state, slot, image)
+      and state.unreported == slot
+  } else {
+    state.unreported == (old state).unreported
+      and (state == old state or any slot: Slot {
+        entry_for(old state, slot)?.standing is some(:on_trial(Trial { tries: 5, .. }))
+      })
+  }
+
+  claim if result.slot is some(slot)
+      and entry_for(old state, slot)?.image != image_in(checks, slot) {
+    state.newest == slot
+  } else {
+    state.newest == (old state).newest
+  }
+
   abandon_if_silent(edit state, :a)
   abandon_if_silent(edit state, :b)
 

@@ -3,7 +3,9 @@
 must not panic
 
 import ./reasons { Reason, Refusal }
-import ./rules { keeps_standings }
+import ./rules {
+  keeps_standings, keeps_unreported, proves_nothing_new, remembers_failures, wastes_no_tries,
+}
 import ./slots { Checks, condition, install }
 import ./state { Download, Entry, ImageId, Slot, State, Trial }
 
@@ -44,6 +46,10 @@ pub fn advance(edit state: State, image: ImageId, received: u32) {
 
 pub fn finish(edit state: State, checks: Checks, image: ImageId) -> Reason {
   claim keeps_standings(old state, state, checks)
+  claim proves_nothing_new(old state, state)
+  claim wastes_no_tries(old state, state, none)
+  claim remembers_failures(old state, state)
+  claim keeps_unreported(old state, state)
 
   slot = current(state, image).slot
   if state.has_failed_for(slot, image) { fail Refusal.image_abandoned }

@@ -2,6 +2,7 @@
 
 must not panic
 
+import ./rules { counts_the_crash, gives_back_what_is_owed, is_alike }
 import ./slots { Checks }
 import ./state { Entry, ImageId, Slot, State, Trial, max_crashes, max_given_back }
 
@@ -12,6 +13,13 @@ pub type Cause = other | power_loss | crash(Slot)
 // Returns the state that the boot goes by. Whatever the cause, the last boot's try is settled, so
 // that no later boot can give it back.
 pub fn after_restart(before: State, checks: Checks, cause: Cause) -> State {
+  claim gives_back_what_is_owed(before, result, cause)
+  claim counts_the_crash(before, result, checks, cause)
+  claim is_alike(before.a, result.a) and is_alike(before.b, result.b)
+  claim result.newest == before.newest and result.download == before.download
+  claim result.remembered == before.remembered and result.unreported is none
+  claim if cause == :other { result.a == before.a and result.b == before.b }
+
   var state = State { ..before, unreported: none }
   match cause {
     :other => {}

@@ -2,6 +2,7 @@
 // they share no mistake with the code that they judge.
 
 import ./boot { Choice }
+import ./restart { Cause }
 import ./slots { Check, Checks }
 import ./state { Crashes, Entry, ImageId, Slot, Standing, State, Trial }
 
@@ -34,7 +35,22 @@ pub spec fn crashes(state: State, slot: Slot, image: ImageId) -> Crashes {
   if entry.image == image and entry.standing is :proven(count) { count } else { 0 }
 }
 
-// How many more times this image may be started without proving itself, from both slots together.
+pub spec fn holds_unstable(state: State, checks: Checks, slot: Slot) -> Bool {
+  check_for(checks, slot) is :intact(image) and crashes(state, slot, image) >= 3
+}
+
+pub spec fn holds_stable(state: State, checks: Checks, slot: Slot) -> Bool {
+  holds_proven(state, checks, slot) and not holds_unstable(state, checks, slot)
+}
+
+// Whether the image is intact and unstable in either slot.
+pub spec fn is_unstable(state: State, checks: Checks, image: ImageId) -> Bool {
+  (checks.a == :intact(image) and holds_unstable(state, checks, :a))
+    or (checks.b == :intact(image) and holds_unstable(state, checks, :b))
+}
+
+// How many more times this image may be started without proving itself, from both slots together,
+// if no try is given back.
 pub spec fn tries_left(state: State, image: ImageId) -> Int {
   if is_remembered(state, image) { return 0 }
   5 - max(tries_used(state.a, image), tries_used(state.b, image))
@@ -46,6 +62,78 @@ spec fn tries_used(entry: Entry?, image: ImageId) -> Int {
     some(:on_trial(trial)) => trial.tries
     some(:abandoned(_)) => 5
     else => 0
+  }
+}
+
+spec fn given_back(state: State, image: ImageId) -> Int {
+  max(trial_in(state.a, image)?.given_back else 0, trial_in(state.b, image)?.given_back else 0)
+}
+
+spec fn trial_in(entry: Entry?, image: ImageId) -> Trial? {
+  if entry?.image == image and entry?.standing is some(:on_trial(trial)) { trial } else { none }
+}
+
+spec fn has_trial(state: State, image: ImageId) -> Bool {
+  trial_in(state.a, image) is not none or trial_in(state.b, image) is not none
+}
+
+// The most starts that the image could still get without proving itself, whatever their causes.
+pub spec fn starts_left(state: State, image: ImageId) -> Int {
+  if is_abandoned(state, image) {
+    0
+  } else {
+    tries_left(state, image) + 20 - given_back(state, image)
+  }
+}
+
+// The image that the last recorded boot started on trial, unless it has reported since.
+pub spec fn unreported(state: State) -> ImageId? { entry_for(state, try state.unreported)?.image }
+
+// Whether an image stays unreported while its trial is on record, and no other takes its place.
+pub spec fn keeps_unreported(before: State, after: State) -> Bool {
+  if unreported(before) is some(image) and has_trial(after, image) {
+    unreported(after) == image
+  } else {
+    unreported(after) is none or unreported(after) == unreported(before)
+  }
+}
+
+// Whether a power loss would give the image a try back.
+spec fn is_owed(state: State, image: ImageId) -> Bool {
+  unreported(state) == image
+    and not is_abandoned(state, image)
+    and tries_left(state, image) < 5
+    and given_back(state, image) < 20
+}
+
+// Whether just the try that's owed is given back, and only after a power loss.
+pub spec fn gives_back_what_is_owed(before: State, after: State, cause: Cause) -> Bool {
+  every image: ImageId {
+    back = if cause == :power_loss and is_owed(before, image) { 1 } else { 0 }
+    tries_left(after, image) == tries_left(before, image) + back
+      and given_back(after, image) == given_back(before, image) + back
+  }
+}
+
+// Whether a crash is counted just against intact, proven firmware in the slot that it names.
+pub spec fn counts_the_crash(before: State, after: State, checks: Checks, cause: Cause) -> Bool {
+  every slot: Slot {
+    every image: ImageId {
+      counts = cause == :crash(slot)
+        and check_for(checks, slot) == :intact(image)
+        and is_proven(before, slot, image)
+      Int(crashes(after, slot, image))
+        == min(3, Int(crashes(before, slot, image)) + if counts { 1 } else { 0 })
+    }
+  }
+}
+
+// Whether the entries differ in nothing but their counts.
+pub spec fn is_alike(before: Entry?, after: Entry?) -> Bool {
+  before?.image == after?.image and match before?.standing {
+    some(:on_trial(_)) => after?.standing is some(:on_trial(_))
+    some(:proven(_)) => after?.standing is some(:proven(_))
+    else => after == before
   }
 }
 
@@ -83,7 +171,7 @@ pub spec fn can_finish(state: State) -> Bool {
 }
 
 // Whether the slot's image is usable, and is recorded for that slot or is on trial in either.
-pub spec fn holds_known(state: State, checks: Checks, slot: Slot) -> Bool {
+spec fn holds_known(state: State, checks: Checks, slot: Slot) -> Bool {
   holds_usable(state, checks, slot) and any recorded: Slot {
     entry_for(state, recorded) is some(entry)
       and check_for(checks, slot) == :intact(entry.image)
@@ -91,8 +179,36 @@ pub spec fn holds_known(state: State, checks: Checks, slot: Slot) -> Bool {
   }
 }
 
-// Whether the slot has nothing that could be started, or the other one has proven firmware.
+// Whether no other usable slot should start before this one.
+pub spec fn comes_first(state: State, checks: Checks, slot: Slot) -> Bool {
+  every other: Slot {
+    if other != slot and holds_usable(state, checks, other) {
+      if rank(state, checks, slot) == rank(state, checks, other) {
+        slot == state.newest
+      } else {
+        rank(state, checks, slot) < rank(state, checks, other)
+      }
+    }
+  }
+}
+
+spec fn rank(state: State, checks: Checks, slot: Slot) -> Int {
+  if holds_unstable(state, checks, slot) {
+    3
+  } else if holds_known(state, checks, slot) {
+    1
+  } else {
+    2
+  }
+}
+
+// Whether the slot has nothing that could be started, or the other one has proven firmware. That
+// has to be stable if this slot's is.
 pub spec fn is_spare(state: State, checks: Checks, slot: Slot) -> Bool {
+  if holds_stable(state, checks, slot) {
+    return holds_stable(state, checks, :a) and holds_stable(state, checks, :b)
+  }
+
   not holds_usable(state, checks, slot)
     or any other: Slot { other != slot and holds_proven(state, checks, other) }
 }
@@ -103,18 +219,43 @@ spec fn may_hold(state: State, checks: Checks, slot: Slot, image: ImageId) -> Bo
     or (check_for(checks, slot) == :damaged and entry_for(state, slot)?.image == image)
 }
 
-// Whether each image that a slot may hold keeps its proof there, or else stays abandoned and gains
-// no tries. So the journal only forgets what has gone from both slots.
+// Whether each image that a slot may hold keeps its proof and its crashes there, or else stays
+// abandoned and gains no tries or starts. So the journal only forgets what has gone from both
+// slots.
 pub spec fn keeps_standings(before: State, after: State, checks: Checks) -> Bool {
   every slot: Slot {
     every image: ImageId {
       if may_hold(before, checks, slot, image) {
         if is_proven(before, slot, image) {
-          is_proven(after, slot, image)
+          entry_for(after, slot) == entry_for(before, slot)
         } else {
           tries_left(after, image) <= tries_left(before, image)
+            and (is_abandoned(after, image)
+              or given_back(after, image) >= given_back(before, image))
             and (is_abandoned(after, image) or not is_abandoned(before, image))
         }
+      }
+    }
+  }
+}
+
+// Whether each unproven image that was out of tries is now abandoned.
+pub spec fn ends_last_tries(before: State, after: State) -> Bool {
+  every slot: Slot {
+    if entry_for(after, slot) is some(entry)
+        and entry.standing is not :proven(_)
+        and tries_left(before, entry.image) == 0 {
+      is_abandoned(after, entry.image)
+    }
+  }
+}
+
+// Whether no image that a slot may hold unproven has gained a start.
+pub spec fn adds_no_starts(before: State, after: State, checks: Checks) -> Bool {
+  every slot: Slot {
+    every image: ImageId {
+      if may_hold(before, checks, slot, image) and not is_proven(before, slot, image) {
+        starts_left(after, image) <= starts_left(before, image)
       }
     }
   }
@@ -142,10 +283,11 @@ pub spec fn remembers_failures(before: State, after: State) -> Bool {
 }
 
 // Whether no image has lost a try, except one for the image that's `started`. So good firmware does
-// get all five, and an image that has lost one has been chosen.
+// get all five, and twenty back, and an image that has lost one has been chosen.
 pub spec fn wastes_no_tries(before: State, after: State, started: ImageId?) -> Bool {
   every image: ImageId {
     tries_left(after, image) >= tries_left(before, image) - if started == image { 1 } else { 0 }
+      and given_back(after, image) <= given_back(before, image)
   }
 }
 
@@ -175,10 +317,20 @@ pub spec fn is_truthful(choice: Choice, state: State, checks: Checks) -> Bool {
     return match choice.reason {
       :trial => holds_known(state, checks, slot) and tries_left(state, image) > 1
       :last_try => tries_left(state, image) == 1
-      :unknown_image => every known: Slot { not holds_known(state, checks, known) }
+      :unknown_image => every known: Slot {
+        not holds_known(state, checks, known) or holds_unstable(state, checks, known)
+      }
       else => false
     }
   }
+
+  if holds_unstable(state, checks, slot) {
+    return choice.reason == :only_unstable and every other: Slot {
+      holds_unstable(state, checks, other) or not holds_usable(state, checks, other)
+    }
+  }
+
+  if holds_unstable(state, checks, state.newest) { return choice.reason == :newer_unstable }
 
   // A download is mentioned just when it's waiting to be finished. No other reason depends on it.
   if can_finish(state) and state.download?.slot != slot { return choice.reason == :download_paused }

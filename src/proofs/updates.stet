@@ -8,6 +8,7 @@ pub proof fn a_blank_journal_knows_nothing(bytes: [u8]) {
   claim is_all_tidy(bytes)
   claim known(bytes).a is none and known(bytes).b is none and known(bytes).download is none
   claim known(bytes).remembered[0] is none and known(bytes).remembered[1] is none
+  claim known(bytes).unreported is none
 }
 
 // Each call claims that its write is planned, and says what's `known_after` it. This shows that the
@@ -29,7 +30,7 @@ spec fn is_saved(before: [u8], write: Write?, after: [u8]) -> Bool {
   is_under_way(made, before, after) and is_written(made, after)
 }
 
-// Once a download is ready, the next boot starts it.
+// Once a download is ready, the next boot starts it, unless it's unstable in that slot.
 pub proof fn a_ready_download_starts(
   before: [u8],
   checks: Checks,
@@ -42,6 +43,7 @@ pub proof fn a_ready_download_starts(
   require ready.reason == :download_ready
   require is_all_tidy(before), is_saved(before, ready.write, after), not is_worn_out(after)
   claim image_in(checks, choose_boot(after, checks, cause).choice.slot) == image
+    or holds_unstable(after_restart(known(after), checks, cause), checks, known(after).newest)
 
   if ready.write is some(write) { a_write_is_all_or_nothing(before, write, after) }
 }
@@ -84,7 +86,8 @@ pub proof fn a_download_resumes(
       and earlier.size == firmware.size
       and running != earlier.slot
       and is_spare(known(before), checks, earlier.slot)
-      and can_finish(known(before)) {
+      and can_finish(known(before))
+      and not is_unstable(known(before), checks, firmware.image) {
     begin_download(after, checks, running, firmware).slot == earlier.slot
       and begin_download(after, checks, running, firmware).resume_at == received
   }
