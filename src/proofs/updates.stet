@@ -46,6 +46,13 @@ pub proof fn a_ready_download_starts(
     or holds_unstable(after_restart(known(after), checks, cause), checks, known(after).newest)
 
   if ready.write is some(write) { a_write_is_all_or_nothing(before, write, after) }
+
+  // The image is usable in the newer slot, and no cause changes that.
+  state = known(after)
+  told = after_restart(state, checks, cause)
+  prove check_for(checks, state.newest) == :intact(image)
+  prove entry_for(state, state.newest)?.image == image and is_usable(state, state.newest, image)
+  prove entry_for(told, told.newest)?.image == image and holds_usable(told, checks, told.newest)
 }
 
 // Once a fault is on record, the next boot doesn't start that image, whatever the slots hold by
