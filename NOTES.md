@@ -23,7 +23,8 @@ None.
   try nor counts a crash.
 - A power loss gives back the try of the last recorded boot, if that firmware hasn't reported since,
   even a last try or one in a slot that's now damaged. No earlier try comes back, and nothing abandoned.
-  A report that's refused, or is about another image, doesn't count as its report.
+  A report that's refused, or is about another image, doesn't count as its report. An image that's
+  remembered because it was replaced during its last try is abandoned, so that try doesn't come back.
 - A try goes back to its image, and never to one that has taken its slot. An image gets twenty back at
   most, and that count is shared and kept as its tries are.
 - An image that's proven in one slot still starts there after its copy fails in the other.

@@ -4,7 +4,7 @@
 
 #include "board.h"
 
-// Takes why the pump restarted. Returns the slot to jump to, or none if the pump needs new firmware.
+// Takes why the pump restarted. Returns the slot to jump to, or none if it needs new firmware.
 pump_SlotOrNone bootloader_choose(pump_Cause cause);
 
 // Each returns whether the report is on record.
