@@ -1,12 +1,17 @@
 # Notes
 
 ## Open questions
-None.
+- Should a cancel ever erase the only proven firmware? The ticket names a slot that's intact with the
+  cancelled id, which can be that firmware if it was being downloaded again. Rule 2 is kept: the
+  download is cancelled, no slot is named, and the pulled release can still start.
+- Should a cancel keep other firmware that no download may overwrite? As the ticket says, it names the
+  cancelled image's slot even if the other has only unstable firmware, or if the image is unproven
+  and the pump has nothing else to start.
 
 ## Rules that must always hold
 1. The pump never starts a damaged image.
-2. The only proven firmware is never offered to be overwritten, even for a repair, and however often
-   it crashes.
+2. The only proven firmware is never offered to be overwritten or named to be erased, even for a
+   repair or a cancel, and however often it crashes.
 3. New firmware that never reports healthy is abandoned after 25 starts at most, whatever causes the
    boots are told, and isn't started again from either slot. Firmware that the pump remembers as
    failed is never started, except from a slot where it's proven.
@@ -15,6 +20,8 @@ None.
 5. As long as one slot holds intact, proven firmware, the pump has something to start, however often
    that firmware crashes.
 6. Firmware only counts as proven once that very image was started and reported healthy.
+7. A cancel changes nothing that the journal knows, except the download.
+8. After a power cut during a cancel, the download is either gone or resumes where it was.
 
 ## Other rules
 - Abandoned firmware isn't started, even when nothing else is left. The library then names no slot,
@@ -47,7 +54,8 @@ None.
   come before "a download is unfinished".
 - Until some intact firmware is proven, a download only goes over an image that's damaged or has
   failed. Unstable firmware counts as proven for that.
-- Intact, proven firmware that isn't unstable can only be spared if the other slot has such firmware too.
+- Intact, proven firmware that isn't unstable can only be spared for a download if the other slot has
+  such firmware too.
 - Firmware that's intact and unstable in either slot is refused as unstable when its download begins
   or resumes, unless it's refused as already failed. Finishing its download isn't refused, so a boot
   can still call that download unfinished.
@@ -68,7 +76,8 @@ None.
 - A boot only reports the newer firmware's failure while that image is intact in its slot and no
   download into it is waiting to be finished.
 - When finishing a download would be refused because its firmware has failed, a boot gives the reason
-  that it would give with no download. The download stays on record until another replaces it.
+  that it would give with no download. The download stays on record until it's cancelled or replaced.
+- A cancel that can't be recorded names no slot, or erases none, and the download stays.
 - The C caller refuses firmware that's larger than a slot, logs one line that says so, and writes nothing.
 - If the newest record decays, the one before it counts.
 - After about four billion records the journal takes no more, and only proven firmware starts.
