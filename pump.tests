@@ -1003,3 +1003,29 @@ test "a steady report leaves the other slot's crashes alone" {
 test "a steady report that can't be recorded is refused" {
   expect report_steady(worn_out(v2_unstable()).bytes, :b, 2) fails :journal_worn_out
 }
+
+// The library wrote this before a download could be cancelled. Version 1 was proven in A, and 256
+// bytes of version 2 had arrived in B.
+fn mid_download_journal() -> Flash {
+  hex = concat([
+    "0111110000000000010000000000000000000000000000000000000000000000",
+    "0000000000000000000000000000000000000000000000000000fdaeeb5eaa3a",
+    "0101010001000000010000000000000000000000000000000000000000000000",
+    "00000000000000000000000000000000000000000000000000007b1cb20c683c",
+    "0101010002000000010000000000000000000000000000000200000000000000",
+    "e80300000000000002000000000000000000000000000000000034ab823b313b",
+    "0101010003000000010000000000000000000000000000000200000000000000",
+    "e8030000000100000200000000000000000000000000000000001c81fda58c3a",
+  ])
+
+  Flash { bytes: codec.from_hex(hex) else panic("not hex") }
+}
+
+const v2 = Firmware { image: 2, size: 1000 }
+const a_paused = Choice { slot: :a, reason: :download_paused }
+
+test "a journal from the middle of a download in the field opens, and loses nothing" {
+  var flash = mid_download_journal()
+  expect power_on(edit flash, only_v1) == a_paused
+  expect begin(edit flash, only_v1, :a, v2) == (:b, 256)
+}
