@@ -35,8 +35,17 @@ pub data Boot {
 pub data Outcome { write: Write?, reason: Reason }
 
 // Leave to overwrite `slot` from byte `resume_at` on. It holds from when `write` is in flash until
-// the download is finished or the pump restarts.
+// the download is finished or cancelled, or the pump restarts.
 pub data Offer { write: Write, slot: Slot, resume_at: u32, reason: Reason }
+
+// The download is gone once `write` is in flash.
+pub data Cancellation {
+  write: Write,
+  // The slot to erase in full, if any. Wait until `write` reads back, or the download could resume
+  // without its first bytes.
+  erase: Slot?,
+  reason: Reason,
+}
 
 // Chooses the slot to start. Call it once at each boot, with why the pump restarted.
 export fn choose_boot(journal_bytes: [u8], checks: Checks, cause: Cause) -> Boot fails Refusal {
@@ -498,6 +507,24 @@ export fn finish_download(journal_bytes: [u8], checks: Checks, image: ImageId) -
   var after = log.state()
   reason = download.finish(edit after, checks, image)
   Outcome { write: write_of(log, after), reason }
+}
+
+// Drops the unfinished download of `image`, given fresh checks. `running` is the slot whose
+// firmware is running, or none in the bootloader. The image hasn't failed, and can be downloaded
+// again.
+export fn cancel_download(
+  journal_bytes: [u8],
+  checks: Checks,
+  running: Slot?,
+  image: ImageId,
+) -> Cancellation fails Refusal {
+  claim never allocates
+  claim terminates
+
+  log = open(journal_bytes)
+  var after = log.state()
+  erase = download.cancel(edit after, checks, running, image)
+  Cancellation { write: write_of(log, after), erase, reason: :download_cancelled }
 }
 
 fn open(bytes: [u8]) -> Journal { Journal.of(bytes) else fail Refusal.bad_journal_size }

@@ -1,4 +1,4 @@
-// Decides where a download may go, and follows it until the image is ready for its trial.
+// Decides where a download may go, and follows it until it's finished or cancelled.
 
 must not panic
 
@@ -62,6 +62,20 @@ pub fn finish(edit state: State, checks: Checks, image: ImageId) -> Reason {
   standing = state.standing(slot, image) else :on_trial(Trial {})
   install(edit state, checks, slot, Entry { image, standing })
   :download_ready
+}
+
+// Drops the download, and returns its slot if that's to be erased.
+pub fn cancel(edit state: State, checks: Checks, running: Slot?, image: ImageId) -> Slot? {
+  slot = current(state, image).slot
+  state.download = none
+
+  holds_another = checks.of(slot) is :intact(held) and held != image
+
+  // Firmware that's downloaded again can be proven in this slot, and the only one that is.
+  is_only_proven = condition(state, checks, slot).is_proven()
+    and not condition(state, checks, slot.other()).is_proven()
+
+  if running == slot or holds_another or is_only_proven { none } else { slot }
 }
 
 // Until some firmware is proven, any image that could still be started may be the only good one.
