@@ -1,7 +1,7 @@
 // Runs a pump through generated lives, and judges it by what really happened. It never reads the
 // journal, so it shares nothing with the claims.
 
-import /pump { begin_download, choose_boot, finish_download, report_health }
+import /pump { begin_download, cancel_download, choose_boot, finish_download, report_health }
 import ./download { Firmware }
 import ./flash { Flash }
 import ./health { Health }
@@ -30,6 +30,7 @@ type Pump {
   is_proven: [Bool; 2] = [false, false],
   pasts: [Past; 3] = [Past {}; 3],
   running: Slot? = none,
+  unfinished: (Slot, Image)? = none,
 }
 
 fn check(image: Int?) -> Check {
@@ -77,9 +78,10 @@ fn Pump.boot(edit self, verdict: Health?, cause: Cause = :other) {
   }
 }
 
-fn Pump.download(edit self, image: Image) {
+// Returns the slot that's offered, unless the download is refused.
+fn Pump.begin(edit self, image: Image) -> Slot? {
   firmware = Firmware { image: u64(image), size: 9000 }
-  offer = begin_download(@flash.bytes, @checks(), @running, firmware) catch _ { return }
+  offer = begin_download(@flash.bytes, @checks(), @running, firmware) catch _ { return none }
   @flash.apply(offer.write)
   expect offer.slot != @running
   expect @pasts[image].was_healthy or not @pasts[image].has_failed(@max_starts)
@@ -88,10 +90,17 @@ fn Pump.download(edit self, image: Image) {
   kept = @slots[Int(offer.slot.other())]
   expect not @is_proven[Int(offer.slot)] or (kept is some(id) and @pasts[id].was_healthy)
 
-  @put(offer.slot, image)
-  outcome = finish_download(@flash.bytes, @checks(), firmware.image)
+  @unfinished = (offer.slot, image)
+  offer.slot
+}
+
+fn Pump.download(edit self, image: Image) {
+  slot = @begin(image) else return
+  @put(slot, image)
+  outcome = finish_download(@flash.bytes, @checks(), u64(image))
   expect outcome.reason == :download_ready
   if outcome.write is some(write) { @flash.apply(write) }
+  @unfinished = none
 }
 
 fn Pump.undergo(edit self, event: Event, cause: Cause) {
@@ -120,6 +129,65 @@ test "whatever the causes, failing firmware gets 25 starts at most, and proven f
   for (event, cause, brownouts) in events {
     pump.undergo(event, cause)
     for _ in 0..brownouts { pump.boot(none, :power_loss) }
+  }
+}
+
+type Arrived = nothing | a_part | everything
+
+fn Pump.leave_unfinished(edit self, image: Image, arrived: Arrived) {
+  slot = @begin(image) else return
+  match arrived {
+    :nothing => {}
+    :a_part => @put(slot, none)
+    :everything => @put(slot, image)
+  }
+}
+
+fn Pump.cancel(edit self, image: Image) {
+  cancelled = cancel_download(@flash.bytes, @checks(), @running, u64(image)) catch refusal {
+    expect refusal == :no_such_download and @unfinished?.1 != image
+    return
+  }
+
+  (slot, begun) = @unfinished.take() else panic("there was no download to cancel")
+  expect begun == image
+  @flash.apply(cancelled.write)
+
+  (held, kept) = (@slots[Int(slot)], @slots[Int(slot.other())])
+  is_off_limits = slot == @running or (held is not none and held != image)
+  if cancelled.erase is none {
+    expect is_off_limits
+      or (held == image and @pasts[image].was_healthy and not @is_proven[Int(slot.other())])
+    return
+  }
+
+  expect cancelled.erase == slot and not is_off_limits
+  expect not @is_proven[Int(slot)] or (kept is some(id) and @pasts[id].was_healthy)
+  @put(slot, none)
+}
+
+// A download that's left unfinished, and is cancelled later.
+data Recall {
+  before: Event,
+  image: Image,
+  arrived: Arrived,
+  meanwhile: Event?,
+  is_in_bootloader: Bool,
+}
+
+test "cancels erase only what was pulled, keep proven firmware, and give no more starts" (
+  recalls: List<Recall>,
+) {
+  var pump = Pump {}
+  pump.boot(:healthy)
+  pump.download(1)
+  pump.boot(:healthy)
+  for recall in recalls {
+    pump.undergo(recall.before, :other)
+    pump.leave_unfinished(recall.image, recall.arrived)
+    if recall.meanwhile is some(event) { pump.undergo(event, :other) }
+    if recall.is_in_bootloader { pump.running = none }
+    for image in 0..=2 { pump.cancel(image) }
   }
 }
 
