@@ -96,3 +96,26 @@ UpdateResult bootloader_update(pump_SlotOrNone running, pump_Firmware firmware) 
   bool is_ready = carry_out(end) && end.ok.reason == pump_Reason_download_ready;
   return is_ready ? UPDATE_READY : UPDATE_FAILED;
 }
+
+static void erase_slot(pump_Slot slot) {
+  for (size_t at = 0; at < SLOT_SIZE; at += SECTOR_SIZE) board_erase(slot_address(slot) + at);
+}
+
+bool bootloader_cancel(pump_SlotOrNone running, uint64_t image) {
+  pump_Checks checks = check_slots();
+  pump_CancellationOrRefusal answer = pump_cancel_download(journal(), &checks, running, image);
+  if (answer.kind == pump_CancellationOrRefusal_failed) {
+    board_log(pump_Refusal_explain(answer.failed));
+    return false;
+  }
+
+  // The record comes first, or a cut could leave a download that resumes after erased bytes.
+  if (!save(&answer.ok.write)) {
+    board_log(pump_Reason_explain(pump_Reason_journal_failed));
+    return false;
+  }
+
+  if (answer.ok.erase.is_some) erase_slot(answer.ok.erase.value);
+  board_log(pump_Reason_explain(answer.ok.reason));
+  return true;
+}

@@ -17,4 +17,8 @@ typedef enum { UPDATE_READY, UPDATE_REFUSED, UPDATE_FAILED } UpdateResult;
 // failed.
 UpdateResult bootloader_update(pump_SlotOrNone running, pump_Firmware firmware);
 
+// Drops an unfinished download, and erases its slot if the library names it. Returns whether the
+// cancel is on record.
+bool bootloader_cancel(pump_SlotOrNone running, uint64_t image);
+
 #endif

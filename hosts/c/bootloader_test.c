@@ -218,6 +218,55 @@ static void a_steady_report_only_counts_if_it_reads_back(bool reads_back) {
   EXPECT(starts_after(crash_in_b, reads_back ? pump_Slot_b : pump_Slot_a));
 }
 
+// Leaves a download of NEW with this many sectors on record, by spoiling the record after them.
+static void interrupt_an_update(int sectors) {
+  new_pump();
+  board.bad_record = sectors + 2;
+  EXPECT(bootloader_update(in_a, new_firmware) == UPDATE_FAILED);
+  board.changes = board.slot_changes = board.lines = 0;
+}
+
+static bool is_filled_with(pump_Slot slot, uint8_t byte) {
+  const uint8_t *bytes = board.flash + slot_address(slot);
+  return bytes[0] == byte && memcmp(bytes, bytes + 1, SLOT_SIZE - 1) == 0;
+}
+
+static void a_cancel_erases_the_whole_slot(int sectors, pump_SlotOrNone running) {
+  interrupt_an_update(sectors);
+  board.flash[slot_address(pump_Slot_b) + SLOT_SIZE - 1] = NEW;
+  EXPECT(bootloader_cancel(running, NEW));
+  EXPECT(board.lines == 1 && last_logged(pump_Reason_download_cancelled));
+  EXPECT(is_filled_with(pump_Slot_a, OLD) && is_filled_with(pump_Slot_b, 0xff));
+  EXPECT(starts(pump_Slot_a) && last_logged(pump_Reason_proven));
+  EXPECT(bootloader_update(in_a, new_firmware) == UPDATE_READY);
+}
+
+static void a_refused_cancel_changes_nothing(void) {
+  interrupt_an_update(1);
+  EXPECT(!bootloader_cancel(in_a, 3) && board.changes == 0);
+  EXPECT(board.lines == 1 && strstr(board.last_line, "isn't being downloaded"));
+}
+
+static void a_cancel_that_names_no_slot_erases_none(void) {
+  interrupt_an_update(SLOT_SECTORS);
+  board.flash[slot_address(pump_Slot_a) + 40] ^= 1;
+  EXPECT(starts(pump_Slot_b));
+  EXPECT(bootloader_cancel(in_b, NEW) && last_logged(pump_Reason_download_cancelled));
+  EXPECT(board.slot_changes == 0);
+  EXPECT(bootloader_report(pump_Slot_b, NEW, pump_Health_healthy));
+}
+
+static void a_cancel_that_does_not_read_back_erases_nothing(int byte) {
+  interrupt_an_update(1);
+  board.bad_record = board.records + 1;
+  board.bad_byte = byte;
+  EXPECT(!bootloader_cancel(in_a, NEW) && board.slot_changes == 0);
+  EXPECT(board.lines == 1 && last_logged(pump_Reason_journal_failed));
+  EXPECT(starts(pump_Slot_a) && last_logged(pump_Reason_download_paused));
+  EXPECT(bootloader_update(in_a, new_firmware) == UPDATE_READY);
+  EXPECT(board.slot_changes == 2 * (SLOT_SECTORS - 1));
+}
+
 int main(void) {
   firmware_that_fills_its_slot_is_installed();
   firmware_that_is_too_large_changes_nothing(SLOT_SIZE + 1);
@@ -238,6 +287,7 @@ int main(void) {
 
   for (int byte = 0; byte < pump_record_size; byte++) {
     a_try_that_does_not_read_back_is_not_made(byte);
+    a_cancel_that_does_not_read_back_erases_nothing(byte);
   }
 
   a_report_that_does_not_read_back_is_not_on_record();
@@ -246,5 +296,12 @@ int main(void) {
   a_third_crash_counts_even_if_it_does_not_read_back();
   a_steady_report_only_counts_if_it_reads_back(true);
   a_steady_report_only_counts_if_it_reads_back(false);
+  for (int sectors = 0; sectors <= SLOT_SECTORS; sectors++) {
+    a_cancel_erases_the_whole_slot(sectors, in_a);
+    a_cancel_erases_the_whole_slot(sectors, in_bootloader);
+  }
+
+  a_refused_cancel_changes_nothing();
+  a_cancel_that_names_no_slot_erases_none();
   puts("The bootloader's tests passed.");
 }
