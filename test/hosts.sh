@@ -22,7 +22,7 @@ diff hosts/c/demo.txt dist/demo.txt
 
 link power_cuts hosts/c/simulator.c
 jobs=
-for suite in untold updates power_losses crashes; do
+for suite in untold updates power_losses crashes cancels; do
   dist/power_cuts 2 "$suite" &
   jobs="$jobs $!"
 done

@@ -20,8 +20,11 @@ typedef struct {
   bool is_garbled;
   int brownouts;
   int glitches;
-  Version ending;  // What has to be running in the end.
-  Version again;   // A bad release that's then published once more, and has to change nothing.
+  Version ending;   // What has to be running in the end.
+  Version again;    // A bad release that's then published once more, and has to change nothing.
+  Version pulled;   // What the office pulls. Its download stopped before any slot went bad.
+  int arrived;      // How many of its sectors were on record by then.
+  bool may_return;  // Whether to also try publishing it again after each cut.
 } Story;
 
 static const Story update_stories[] = {
@@ -64,6 +67,22 @@ static const Story crash_stories[] = {
     {NULL},
 };
 
+enum { IMAGE_SECTORS = SLOT_SIZE / SECTOR_SIZE };
+
+static const Story cancel_stories[] = {
+    {"a release is pulled on its way", {V1}, .pulled = V2, .arrived = 1, .may_return = true,
+     .published = V1, .ending = V1},
+    {"a release is pulled after its last byte", {V1}, .pulled = V2, .arrived = IMAGE_SECTORS,
+     .may_return = true, .published = V1, .ending = V1},
+    {"a release is pulled before it overwrites proven firmware", {V2}, .pulled = V3, .arrived = 0,
+     .may_return = true, .published = V2, .ending = V2},
+    {"a release is pulled, and another comes out", {V1}, .pulled = V2, .arrived = 2,
+     .published = V3, .ending = V3},
+    {"a pulled release has already started", {V1}, .pulled = V2, .arrived = IMAGE_SECTORS,
+     .decays = {true}, .published = V3, .ending = V3},
+    {NULL},
+};
+
 typedef struct {
   const char *name;
   const Story *stories;
@@ -75,6 +94,7 @@ static const Suite suites[] = {
     {"updates", update_stories, true},
     {"power_losses", power_loss_stories, true},
     {"crashes", crash_stories, true},
+    {"cancels", cancel_stories, true},
 };
 
 enum { JOURNAL_CELLS = JOURNAL_SIZE / pump_record_size };
@@ -115,6 +135,11 @@ static void begin_story(int shift) {
     run_to_the_end();
   }
 
+  if (story->pulled != NO_FIRMWARE) {
+    world.published = world.pulled = story->pulled;
+    sim_fetch_part(story->arrived);
+  }
+
   for (pump_Slot slot = pump_Slot_a; slot <= pump_Slot_b; slot++) {
     if (story->decays[slot]) sim_decay(slot);
     if (story->cable[slot] != NO_FIRMWARE) sim_write_by_cable(slot, story->cable[slot]);
@@ -146,6 +171,8 @@ static void try_every_cut(int cuts, void (*check_ending)(void)) {
 static void ends_as_told(void) {
   expect(run_to_the_end() == story->ending, "it ends with the right firmware");
   expect(world.history.is_proven[story->ending], "that firmware is proven");
+  expect(world.history.has_cancelled == (story->pulled != NO_FIRMWARE),
+         "just a pulled release is cancelled");
   if (story->again == NO_FIRMWARE) return;
 
   // It's refused before the first write, so this cut never comes.
@@ -153,6 +180,16 @@ static void ends_as_told(void) {
   world.published = story->again;
   expect(sim_run((Cut){.write = 1}, &running) && running == story->ending,
          "the bad release is still refused");
+}
+
+// The office changes its mind, and publishes the pulled release again.
+static void is_gone_or_resumes(void) {
+  int missing = IMAGE_SECTORS - (world.history.has_cancelled ? 0 : story->arrived);
+  world.published = story->pulled;
+  world.pulled = NO_FIRMWARE;
+  world.history.fetches = 0;
+  expect(run_to_the_end() == story->pulled, "a pulled release can still be installed");
+  expect(world.history.fetches == missing, "its download is gone, or resumes where it was");
 }
 
 // With a dead journal, tries can't be counted, so the simulator would soon see a sixth.
@@ -187,6 +224,9 @@ static void run_suite(int cuts) {
       try_every_cut(cuts, ends_as_told);
 
       world = start;
+      if (story->may_return) try_every_cut(cuts, is_gone_or_resumes);
+
+      world = start;
       try_every_cut(1, survives_a_dead_journal);
 
       for (int storm = 0; storm < 200; storm++, endings++) {
@@ -201,7 +241,8 @@ static void run_suite(int cuts) {
 }
 
 static int usage(void) {
-  fputs("usage: power_cuts [1 to 4 [untold | updates | power_losses | crashes]]\n", stderr);
+  fputs("usage: power_cuts [1 to 4 [untold | updates | power_losses | crashes | cancels]]\n",
+        stderr);
   return 2;
 }
 

@@ -14,6 +14,7 @@ static const char *const names[VERSION_COUNT] = {
 
 static Cut planned_cut;
 static int writes;
+static int records_before_cut;  // This is 0 outside `sim_fetch_part`.
 static jmp_buf power_failure;
 
 #define SAY(...) (sim_prints ? (void)printf(__VA_ARGS__) : (void)0)
@@ -80,6 +81,7 @@ static pump_SlotOrNone running_slot;
 static pump_Cause cause;  // What the next boot is told.
 static bool is_choosing;
 static bool is_reporting_steady;
+static bool is_cancelling;
 
 static bool is_in_a_slot(Version version) {
   return version_in(pump_Slot_a) == version || version_in(pump_Slot_b) == version;
@@ -130,6 +132,11 @@ static void judge_overwrite(pump_Slot slot) {
          "the only proven firmware is never overwritten");
   expect(!is_stable(version_in(slot)) || is_stable(version_in(!slot)),
          "nor is the only one that doesn't keep crashing");
+  if (is_cancelling) {
+    expect(world.history.has_cancelled, "a cancel erases nothing until it's on record");
+    expect(version_in(slot) == NO_FIRMWARE || version_in(slot) == world.pulled,
+           "a cancel erases no other image");
+  }
 }
 
 // The bootloader asks for a sector only once those before it are on record.
@@ -143,6 +150,7 @@ static void judge_fetch(uint32_t offset) {
 
   history->fetching = world.published;
   history->fetched = offset;
+  history->fetches++;
 }
 
 // Call this once a boot has made its record, or has done without one.
@@ -155,6 +163,11 @@ static void note_boot(void) {
 }
 
 static void note_steady(void) { world.history.crashes[version_in(running_slot.value)] = 0; }
+
+static void note_cancel(void) {
+  world.history.has_cancelled = true;
+  world.history.fetching = NO_FIRMWARE;
+}
 
 static void note_report(Version version, pump_Health health) {
   world.history.unreported = NO_FIRMWARE;
@@ -194,6 +207,7 @@ static void change_flash(size_t address, const uint8_t *wanted, size_t size) {
     if (!is_dead(address)) tear(world.flash + address, wanted, size);
     bool is_whole_record = size == pump_record_size && planned_cut.tear == ALL_BITS;
     if (is_whole_record && is_reporting_steady) note_steady();
+    if (is_whole_record && is_cancelling) note_cancel();
     if (is_whole_record && is_choosing) {
       world.history.lost_tries++;
       note_boot();
@@ -224,6 +238,9 @@ void board_program(size_t address, const uint8_t *bytes, size_t size) {
   }
 
   change_flash(address, bytes, size);
+  if (address >= JOURNAL_SIZE || is_dead(address)) return;
+  if (is_cancelling) note_cancel();
+  if (records_before_cut > 0 && --records_before_cut == 0) longjmp(power_failure, 1);
 }
 
 pump_Check board_check(pump_Slot slot) {
@@ -315,6 +332,20 @@ static bool update(void) {
   return result == UPDATE_READY;
 }
 
+void sim_fetch_part(int sectors) {
+  planned_cut = NO_CUT;
+  records_before_cut = 1 + sectors;  // The first is the offer's.
+  if (setjmp(power_failure)) return;
+  update();
+  expect(false, "the download gets that far");
+}
+
+static void cancel(void) {
+  is_cancelling = true;
+  bootloader_cancel(running_slot, id_of(world.pulled));
+  is_cancelling = false;
+}
+
 // Boots once, and runs whatever was chosen. Returns whether the pump then restarts.
 static bool boot_and_run(Version *running) {
   SAY("  The pump boots.\n");
@@ -329,6 +360,7 @@ static bool boot_and_run(Version *running) {
     if (!start_up(*running)) return true;
   }
 
+  if (world.pulled != NO_FIRMWARE) cancel();
   if (*running != world.published && update()) return true;
   return slot.is_some && !keep_pumping(*running);
 }
@@ -336,7 +368,7 @@ static bool boot_and_run(Version *running) {
 bool sim_run(Cut cut, Version *running) {
   planned_cut = cut;
   writes = 0;
-  is_reporting_steady = false;
+  is_reporting_steady = is_cancelling = false;
   restart_by(pump_Cause_power_loss);
   if (setjmp(power_failure)) return false;
   for (int boots = 1; boot_and_run(running); boots++) {

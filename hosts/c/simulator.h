@@ -41,14 +41,17 @@ typedef struct {
   Version unreported;               // What was last started, until it reports.
   Version last_proven;
   Version fetching;
-  uint32_t fetched;  // How much of `fetching` should never be asked for again.
-  bool was_garbled;  // Then a download has to go back to its start.
+  uint32_t fetched;    // How much of `fetching` should never be asked for again.
+  bool was_garbled;    // Then a download has to go back to its start.
+  int fetches;         // How many sectors have been asked for.
+  bool has_cancelled;  // A cancel's record was written whole.
 } History;
 
 // Everything that outlasts a power cut. A copy of it is a snapshot.
 typedef struct {
   uint8_t flash[FLASH_SIZE];
   Version published;        // What the server offers.
+  Version pulled;           // What the office tells the pump to cancel, after every boot.
   bool garbles_next_fetch;  // The next download of an image's second sector goes wrong.
   bool is_journal_dead;     // Erases and writes there do nothing.
   bool tells_causes;        // If not, every boot is told "other".
@@ -73,6 +76,10 @@ void sim_decay(pump_Slot slot);
 // Restores the power, and lets the pump restart until it has nothing left to do. Returns false if
 // the cut came first, and otherwise sets `running`.
 bool sim_run(Cut cut, Version *running);
+
+// Has the firmware that's running fetch the published release, and cuts the power once this many of
+// its sectors are on record.
+void sim_fetch_part(int sectors);
 
 uint32_t sim_random_below(uint32_t limit);
 
