@@ -16,9 +16,10 @@ import ./src/record
 import ./src/restart { Cause, after_restart }
 import ./src/rules {
   adds_no_starts, awaits_report, can_finish, check_for, comes_first, crashes, ends_last_tries,
-  entry_for, holds_proven, holds_stable, holds_unstable, holds_usable, image_in, is_abandoned,
-  is_proven, is_spare, is_truthful, is_unstable, is_usable, keeps_standings, keeps_unreported,
-  proves_nothing_new, remembers_failures, starts_left, tries_left, unreported, wastes_no_tries,
+  entry_for, holds_only_proven, holds_proven, holds_stable, holds_unstable, holds_usable, image_in,
+  is_abandoned, is_proven, is_spare, is_truthful, is_unstable, is_usable, keeps_standings,
+  keeps_unreported, proves_nothing_new, remembers_failures, starts_left, tries_left, unreported,
+  wastes_no_tries,
 }
 import ./src/slots { Checks }
 import ./src/state { Download, Entry, ImageId, Slot, State, Trial }
@@ -518,8 +519,47 @@ export fn cancel_download(
   running: Slot?,
   image: ImageId,
 ) -> Cancellation fails Refusal {
+  spec was = known(journal_bytes)
+
   claim never allocates
   claim terminates
+  claim if succeeds { is_planned(journal_bytes, result.write) }
+
+  // It's accepted just when it's about the download under way.
+  claim if succeeds {
+    was.download?.image == image and result.reason == :download_cancelled
+  }
+
+  claim if is_writable(journal_bytes) {
+    if was.download?.image == image { succeeds } else { fails Refusal.no_such_download }
+  }
+
+  // It drops the download, and changes nothing else.
+  claim if succeeds {
+    known_after(journal_bytes, result.write) == State { ..was, download: none }
+  }
+
+  // It names the download's slot just when that isn't running, and is damaged or has the cancelled
+  // image, unless that's the only proven firmware.
+  claim if succeeds and was.download?.slot is some(slot) {
+    result.erase
+      == if running != slot
+          and (check_for(checks, slot) == :damaged or check_for(checks, slot) == :intact(image))
+          and not holds_only_proven(was, checks, slot) {
+            some(slot)
+          } else {
+            none
+          }
+  }
+
+  // The erase doesn't cost the pump its running firmware, another release or its last proven image.
+  claim if succeeds and result.erase is some(slot) {
+    running != slot and if image_in(checks, slot) is some(lost) { lost == image }
+  }
+
+  claim if succeeds and any slot: Slot { holds_proven(was, checks, slot) } {
+    any slot: Slot { result.erase != slot and holds_proven(was, checks, slot) }
+  }
 
   log = open(journal_bytes)
   var after = log.state()

@@ -101,3 +101,26 @@ pub proof fn a_download_resumes(
 
   if noted.write is some(write) { a_write_is_all_or_nothing(before, write, after) }
 }
+
+// However a cancel is cut, the download is gone if the record is whole, and is otherwise as it was.
+// Nothing else that's known changes either way.
+pub proof fn a_cut_cancel_is_all_or_nothing(
+  before: [u8],
+  checks: Checks,
+  running: Slot?,
+  image: ImageId,
+  write: Write,
+  after: [u8],
+) {
+  require cancel_download(before, checks, running, image) returns cancelled
+    and cancelled.write == write
+  require is_all_tidy(before), is_under_way(write, before, after)
+  claim known(after)
+    == if is_written(write, after) {
+      State { ..known(before), download: none }
+    } else {
+      known(before)
+    }
+
+  a_write_is_all_or_nothing(before, write, after)
+}
