@@ -77,7 +77,7 @@
   download into it is waiting to be finished.
 - When finishing a download would be refused because its firmware has failed, a boot gives the reason
   that it would give with no download. The download stays on record until it's cancelled or replaced.
-- A cancel that can't be recorded names no slot, or erases none, and the download stays.
+- A cancel that can't be recorded erases nothing, logs why, and leaves the download as it was.
 - The C caller refuses firmware that's larger than a slot, logs one line that says so, and writes nothing.
 - If the newest record decays, the one before it counts.
 - After about four billion records the journal takes no more, and only proven firmware starts.

@@ -30,11 +30,14 @@ The build's dist/c/pump.h documents each type.
 | `pump_begin_download` | Before a slot is touched, and again after a restart | The slot to overwrite, and the byte to resume at |
 | `pump_report_progress` | After each erase page of the image | A record of how far it got |
 | `pump_finish_download` | After the last byte and a fresh check | Whether the image is ready, or has to be fetched again |
+| `pump_cancel_download` | When a release is pulled before its download is finished | A record that drops the download, and the slot to erase, if any |
 | `pump_Reason_explain`, `pump_Refusal_explain` | For the log | A sentence |
 
 The rules only hold if C does its part:
-- **Write the record and read it back before acting on an answer.** If that fails, don't download,
-  and boot by `if_write_fails`. Let one call's write finish before making the next call.
+- **Write the record and read it back before acting on an answer.** If that fails, don't download or
+  erase, and boot by `if_write_fails`. Let one call's write finish before making the next call.
+- **Stop fetching before a cancel,** and then check the slots afresh. Erase all of the slot that it
+  names before making the next call.
 - **Give the journal two erase sectors of NOR flash,** side by side, each a multiple of 64 bytes. They
   can start blank. The larger they are, the safer (see [where the proofs stop](#where-the-proofs-stop)).
   Reading two full sectors of 128 KB took 0.6 ms on a desktop processor.
@@ -72,6 +75,16 @@ journal takes no more writes, firmware with fewer than two crashes on record nev
 oldest, which can then be downloaded and tried again, unless a slot still held it. So with one slot
 proven, three bad releases in turn are all refused, but four can go round for ever. Take a bad release
 off the server.
+
+**A cancel drops a download, and isn't a failure.** The release can be downloaded again from its first
+byte, with the tries that it had. The download's slot is named to be erased if it's damaged or has the
+cancelled image, unless it's running or that image is the only intact, proven firmware. A pulled
+release that's kept for either reason can still start. One that's erased may leave the pump with only
+unstable firmware, or, if it had none that's intact and proven, with nothing to start.
+
+**If the power fails between a cancel's record and its erase, the slot keeps what it held.** The journal
+doesn't record that an erase is owed, and a second cancel is refused. So a release that had all
+arrived stays whole, and can still get a trial as an unknown image until a download overwrites it.
 
 ## What's proved
 These hold for every journal, cause and result of the checks. The claims are in [pump.stet](pump.stet)
@@ -125,6 +138,15 @@ and [src/proofs](src/proofs), and their terms in [src/rules.stet](src/rules.stet
   if the checks are the same and it isn't unstable there. Firmware that has failed in the meantime is
   refused, unless it's proven in that slot, where it keeps its proof.
 
+**Cancels**
+- A cancel is accepted just when an unfinished download has that id, and says that it's cancelled.
+  Otherwise it's refused as not being downloaded.
+- It drops the download, and changes nothing else that the journal knows. However its write is cut, the
+  download is either gone or on record just as it was.
+- It names the download's slot just when that isn't running, and is damaged or is intact with the
+  cancelled id, unless that's the only intact, proven firmware. It never names the other slot.
+- If a slot has an intact, proven image, then a slot that isn't named has one.
+
 **The journal**
 - However a write or an erase is cut, and however often, the next call reads the new state if the
   record is whole, and otherwise the old one, with its remembered images and all of its counts. It
@@ -143,33 +165,34 @@ and [src/proofs](src/proofs), and their terms in [src/rules.stet](src/rules.stet
   whose sector's other writes were all cut, along with the write that erased the other sector. That
   takes two cuts in a row with sectors of 64 bytes, and 65 with 4 KB.
 - The pump doesn't work around worn flash. One stuck bit in the journal can stop every update, and a
-  slot whose downloads always fail is still offered.
+  slot whose downloads always fail is still offered. A cancel's erase isn't read back.
 - Once an image has gone from both slots, the journal can forget its proof or an unfinished trial, and
   its failure too if that's pushed out. It then gets a new trial if it comes back.
-- Trials, crashes, downloads and the order of the slots are only promised while the journal has a
-  sector's worth of sequence numbers left. There are four billion, and a record uses a sector's worth
-  at most.
+- Trials, crashes, downloads, cancels and the order of the slots are only promised while the journal
+  has a sector's worth of sequence numbers left. There are four billion, and a record uses a sector's
+  worth at most.
 - Most claims are about one call. That an image gets at most 25 starts over a pump's life follows from
   them, but isn't a claim itself.
 
 ## What's only tested
-- Which refusal is given, apart from "already failed" and "unstable" as a download begins, and "not
-  proven". So are the reasons that come with `if_write_fails`, a health report or a download, apart
-  from whether a download is ready.
+- Which refusal is given, apart from "already failed" and "unstable" as a download begins, "not
+  proven", and a cancel's "not being downloaded". So are the reasons that come with `if_write_fails`,
+  a health report or a download, apart from whether a download is ready or cancelled.
 - That the CRC catches decayed bits and rubbish in the journal, that a weakly written record doesn't
   replace a later one, and that a sector is filled before the other is erased.
-- That older journals still open, on two that the library wrote before images were remembered and
-  before boots were told a cause.
+- That older journals still open, on three that the library wrote before images were remembered,
+  before boots were told a cause, and before downloads could be cancelled.
 - Whole lives. [lives.tests](src/lives.tests) moves three images between the slots by download, cable
-  and decay, and counts the real starts. It also offers six releases in any order, and checks
-  just which are refused. [causes.tests](src/causes.tests) compares lives of power losses, crashes and
-  steady reports with a plain model.
+  and decay, cancels their downloads, and counts the real starts. It also offers six releases in any
+  order, and checks just which are refused. [causes.tests](src/causes.tests) compares lives of power
+  losses, crashes and steady reports with a plain model.
 - The C caller. [bootloader_test.c](hosts/c/bootloader_test.c) gives it firmware that doesn't fit its
-  slot, and records that don't read back, and checks that each update logs how it ended. The library
-  doesn't know a slot's size, so only C checks that.
+  slot, and records that don't read back, and checks that each update and cancel logs how it ended. The
+  library doesn't know a slot's size, so only C checks that. It's also up to C to erase the whole slot
+  after a cancel, and only once the record reads back.
 - Whole updates. [power_cuts.c](hosts/c/power_cuts.c) takes seventeen stories with and without causes,
-  two of power losses and four of crashes. It cuts every erase and write in five ways, and then every
-  one of each recovery. It adds storms of 60 cuts, and a journal that stops taking writes.
-  It judges by what really happened, and not by the journal.
+  two of power losses, four of crashes and five of cancels. It cuts every erase and write in five ways,
+  and then every one of each recovery. It adds storms of 60 cuts, and a journal that stops taking
+  writes. It judges by what really happened, and not by the journal.
 
 Nothing has run on real flash.
