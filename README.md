@@ -63,7 +63,8 @@ writes nothing, except to count a crash, or once after a try that never reported
 
 **A power loss gives back the last recorded boot's try,** if that firmware hasn't reported. An image
 gets twenty back at most, so one that never reports healthy is abandoned after 25 starts at most, even
-if it was good and the weather was bad.
+if it was good and the weather was bad. Its counts can start again if another image replaces it during
+its trial, and it's then put back.
 
 **Three crashes with no steady report between them make proven firmware unstable** in its slot. It then
 only starts if there's nothing better, can't overwrite proven firmware that isn't unstable, and isn't
@@ -84,11 +85,17 @@ unstable firmware, or, if it had none that's intact and proven, with nothing to 
 
 **If the power fails between a cancel's record and its erase, the slot keeps what it held.** The journal
 doesn't record that an erase is owed, and a second cancel is refused. So a release that had all
-arrived stays whole, and can still get a trial as an unknown image until a download overwrites it.
+arrived stays whole until a download overwrites it. If it's new to the pump, it can still get a trial
+as an unknown image. If it was already ready, on trial or proven in that slot, and was being fetched
+again, it can start at the very next boot, ahead of the older proven firmware.
 
 ## What's proved
-These hold for every journal, cause and result of the checks. The claims are in [pump.stet](pump.stet)
-and [src/proofs](src/proofs), and their terms in [src/rules.stet](src/rules.stet).
+These hold of the library's answers for every journal, cause and result of the checks, within
+[the limits below](#where-the-proofs-stop). The claims are in [pump.stet](pump.stet) and
+[src/proofs](src/proofs), and their terms in [src/rules.stet](src/rules.stet).
+
+Firmware has *failed* if it's abandoned or out of tries. A slot is *usable* if its image is intact, and
+either is proven there or hasn't failed. The *newer* slot is the one that last got an image.
 
 **Booting**
 - An image that was checked as damaged is never chosen.
@@ -97,9 +104,10 @@ and [src/proofs](src/proofs), and their terms in [src/rules.stet](src/rules.stet
 - Of two usable slots, known firmware starts before an unknown image, and unstable firmware last. Of
   two equals, the newer starts. `if_write_fails` has the same order among proven firmware.
 - The reason that comes with the choice agrees with the journal and the checks. It never blames an
-  image for the failure of one that it replaced. A boot of proven firmware says so if it or the newer
-  firmware is unstable. Otherwise it says that a download is unfinished just when there's one into the
-  other slot that can still be finished.
+  image for the failure of one that it replaced.
+- When proven firmware starts, and it or the newer firmware is unstable, the reason says which keeps
+  crashing. If neither is, it says that a download is unfinished just when there's one into the other
+  slot that can still be finished.
 
 **Trials**
 - Firmware that isn't proven is only chosen along with a record that uses up one of its five tries,
@@ -107,16 +115,16 @@ and [src/proofs](src/proofs), and their terms in [src/rules.stet](src/rules.stet
 - A power loss first gives back the try of the last recorded boot, unless that image has reported, is
   abandoned, or has had twenty back. Once a boot is recorded, no earlier try can come back.
 - Whatever the cause, each start on trial uses up one of the 25 that an image can have.
-- Firmware that's abandoned or still out of tries isn't chosen from either slot, except one where it's
-  proven.
-- No boot or download gives any other try back, adds to those 25 or undoes an abandonment, while the
-  image is intact and unproven in either slot, or is recorded as unproven for a slot that's damaged.
-- A failed image that loses its place in the slots' records is remembered, unless it was proven in the
-  other slot. Nothing else is added, and one only leaves when it's the oldest and another is added.
-  In all of these claims, a remembered image counts as abandoned.
-- A report on a trial that has started is accepted unless the image is abandoned, even if it has made a
-  download since. Only a healthy report, about an image that has been tried, makes it proven, and only
-  in the slot that it names.
+- Firmware that's abandoned, or is out of tries and gets none back, is only chosen from a slot where
+  it's proven.
+- While an unproven image is in a slot, no boot or download gives it any other try back, adds to its 25
+  starts or undoes its abandonment. A damaged slot counts as holding the image that's recorded for it.
+- A failed image that's no longer recorded for either slot is remembered, unless it was proven in the
+  other one. No other image is, and only the oldest is pushed out to make room. In all of these rules,
+  a remembered image counts as abandoned.
+- Once a trial has started, its health report is accepted unless the image is abandoned, even if that
+  firmware has downloaded an update since. Only a healthy report, about an image that has been tried,
+  makes it proven, and only in the slot that it names.
 
 **Crashes**
 - A crash is counted, up to three, just when the named slot's firmware is intact and proven there.
@@ -126,14 +134,15 @@ and [src/proofs](src/proofs), and their terms in [src/rules.stet](src/rules.stet
   image has taken the slot.
 
 **Downloads**
-- If a slot has an intact, proven image, then a slot that isn't offered has one. The same goes for one
-  that isn't unstable. The running slot is never offered.
-- A download is accepted just when there's a slot to spare, its firmware isn't intact and unstable in
+- The running slot is never offered. Nor is the only intact, proven firmware, or the only such firmware
+  that isn't unstable. Until some intact firmware is proven, no usable slot is offered. Any other slot
+  is *spare*.
+- A download is accepted just when there's a spare slot, its firmware isn't intact and unstable in
   either slot, and it either hasn't failed or is proven in the spare one. So a bootloader with nothing
   to start can always fetch firmware that's recorded as proven. A refusal to begin says "already
   failed" just when the firmware has, and otherwise "unstable" just when it is.
-- It goes back to the slot of an unfinished download if that's such a slot, and the same firmware then
-  resumes at the byte last reported. Boots and health reports in between don't change that byte.
+- It goes to the slot of an unfinished download whenever those rules allow. If its id and size are the
+  same, it resumes at the byte last reported. Boots and reports of health don't change that byte.
 - It's made ready just when its slot is intact with the right id, and the next boot then starts it
   if the checks are the same and it isn't unstable there. Firmware that has failed in the meantime is
   refused, unless it's proven in that slot, where it keeps its proof.
@@ -143,9 +152,9 @@ and [src/proofs](src/proofs), and their terms in [src/rules.stet](src/rules.stet
   Otherwise it's refused as not being downloaded.
 - It drops the download, and changes nothing else that the journal knows. However its write is cut, the
   download is either gone or on record just as it was.
-- It names the download's slot just when that isn't running, and is damaged or is intact with the
-  cancelled id, unless that's the only intact, proven firmware. It never names the other slot.
-- If a slot has an intact, proven image, then a slot that isn't named has one.
+- It never names the running slot to be erased, or the only intact, proven firmware.
+- Apart from those, it names the download's slot just when that's damaged, or is intact with the
+  cancelled id. It never names the other slot.
 
 **The journal**
 - However a write or an erase is cut, and however often, the next call reads the new state if the
@@ -157,6 +166,7 @@ and [src/proofs](src/proofs), and their terms in [src/rules.stet](src/rules.stet
 ### Where the proofs stop
 - They take C's word for the checks, the ids, the causes, the running slot and the reports, and assume
   that it writes what it's told to.
+- They're about which reason or refusal is given, and not the sentence that explains it.
 - They assume that the journal began blank, that a cut only leaves some of the bits unchanged, and
   that bits then stay as they are. If the newest record decays, what it added is lost, even a try, an
   abandonment or a proof. The pump doesn't work around records that fade after they read back, so
@@ -166,13 +176,14 @@ and [src/proofs](src/proofs), and their terms in [src/rules.stet](src/rules.stet
   takes two cuts in a row with sectors of 64 bytes, and 65 with 4 KB.
 - The pump doesn't work around worn flash. One stuck bit in the journal can stop every update, and a
   slot whose downloads always fail is still offered. A cancel's erase isn't read back.
-- Once an image has gone from both slots, the journal can forget its proof or an unfinished trial, and
-  its failure too if that's pushed out. It then gets a new trial if it comes back.
+- Once an image has gone from both slots, the journal can forget its proof or an unfinished trial. It
+  forgets a failure too if that's pushed out, or if the image was proven in the other slot. The image
+  then gets a new trial if it comes back, so it can have more than 25 starts in a pump's life.
 - Trials, crashes, downloads, cancels and the order of the slots are only promised while the journal
   has a sector's worth of sequence numbers left. There are four billion, and a record uses a sector's
   worth at most.
-- Most claims are about one call. That an image gets at most 25 starts over a pump's life follows from
-  them, but isn't a claim itself.
+- Most claims are about one call. That an image which never reports healthy gets at most 25 starts
+  while it stays intact in a slot follows from them, but isn't a claim itself.
 
 ## What's only tested
 - Which refusal is given, apart from "already failed" and "unstable" as a download begins, "not
