@@ -47,3 +47,56 @@ proven and running in A.
    also go round, and so do four that report unhealthy.
 7. **Abandoned firmware isn't a last resort.** A is damaged during v2's trial, and v2 never reports.
    The sixth boot names no slot, and v2 can't be fetched again. The owner has already chosen this.
+
+## 2027-01-07, at b3988ab
+**No bug was found.** This review looked where the one above didn't, and its seven gaps still stand.
+
+### What was tried
+All of it ran from C, against the built library. The cases below also used the sample bootloader.
+- Every state that boots, reports, downloads, cancels, cables and decay can reach, with one try given
+  back at most, and leaving aside a download's progress and why a remembered image failed. That's
+  778,421 states, apart from renamed images and swapped slots. From each stopped pump, a good release
+  was proven within 12 boots, and repeated crashes stopped writing to the journal. Running firmware
+  could always end its trial, a second healthy report or a second begin changed nothing, and swapping
+  A and B swapped each boot's answer.
+- 12,000 journals that four earlier versions of the library wrote in random lives with power cuts.
+  Today's library started the same slot as the version that wrote each, and kept the same standings.
+- The last 14 sequence numbers, running out at each step of a download and its trial.
+- A read-only journal between unmapped pages, rubbish in the unused parts of the arguments, and four
+  threads at once, which all gave the same answers. A null journal of no bytes is refused.
+- Linking with no C library, and the header as C99 and as C++. A caller and the library took 1,280
+  bytes of stack together, and the library's code is 30 KB, which both fit README.md.
+- Resuming from the middle of an erase page. The download was called damaged, and the next one worked.
+
+### For the owner to decide
+None breaks a ticket or a stated rule, but each could hurt a pump or mislead a technician. The worst is
+first. Each begins with v1 proven and running in A.
+
+8. **An older library silently misreads today's journal.** That matters if the bootloader and each
+   firmware link their own copies, which README.md doesn't rule out. v2 has the library from before
+   boots were told a cause (90f6660), and the bootloader has today's. All five of v2's healthy reports
+   are refused as not on trial, and it's abandoned. If v1 has that library instead, it fetches an
+   unstable v2 again, and the next boot starts v2 as proven. Under a bootloader from before images were
+   remembered (af6a3d7), v2 and v3 fail in turn, and v2 is accepted again. Must a pump have one version?
+9. **Nothing says when the bootloader may download or cancel.** A boot chooses v2 in B. Before the
+   jump, the bootloader begins v3, or cancels a repeated download of v2, with no running slot as the
+   header says. B is overwritten or erased, so the jump would be to a damaged image. The other order
+   can hurt too. v2 is proven in B and crashes a third time, and the bootloader fetches v3 before it
+   tells the boot of that crash. v3 overwrites v1, and if it fails, only the unstable v2 is left.
+   Should README.md say to choose first, and to restart after any download or cancel?
+10. **Firmware that has crashed twice can overwrite firmware that never has.** v2 is proven in B, and
+    crashes twice. It begins to fetch v3 over v1, and crashes again partway. The boot starts v2, and
+    says that there's nothing better. Should a download wait for a steady report after a crash?
+11. **One decayed bit can stop a working pump.** A proof stays the newest record for as long as nothing
+    else happens. v2 is proven on its last try, runs steadily, and A is damaged. One bit of that record
+    flips, and the next boot is told "other". It names no slot, and v2 is refused as already failed.
+    Likewise, one bit in the record of an unhealthy report lets that firmware start again. README.md
+    gives both limits. Should a proof or an abandonment be written twice?
+12. **A pump can go back a release.** v2 is ready, its download is begun again and left, and v2 becomes
+    proven. The bootloader's download of v3 then overwrites v2 and not v1, so v1 starts if v3 fails. Or
+    v2 is proven and the journal is lost. v1 is tried and proven, and later boots only say that it's
+    proven.
+13. **Three sentences can mislead.** A technician puts v2 into B by cable. It doesn't start, and each
+    boot only says "The firmware is proven". At v1's third crash v2 does start, with "No known firmware
+    is usable", and nothing says that v1 keeps crashing. And if an unstable v2 is damaged and fetched
+    again, the log says "Restart the pump to start it", but the restart starts v1.
