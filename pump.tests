@@ -454,7 +454,7 @@ test "a copy of proven firmware has its own trial, and the proven one outlasts i
   expect starts(edit flash, twins) == [:b, :b, :b, :b, :b, :a, :a, :a, :a, :a]
 }
 
-fn release(version: Int) -> Firmware { Firmware { image: u64(version), size: 1024 } }
+fn release(version: Int) -> Firmware { Firmware { image: u64(version), size: 1000 } }
 
 // Version 1 is in A, and this one is in B.
 fn v1_and(version: Int) -> Checks { Checks { a: :intact(1), b: :intact(u64(version)) } }
@@ -1135,12 +1135,25 @@ test "a cancel doesn't undo the repair of the only proven firmware" {
   expect power_on(edit flash, v1_and(1)).slot == :a
 }
 
-test "a cancelled release is named even if that leaves only unstable firmware, or nothing" {
+test "a cancel keeps a pulled release that's all the pump could start" {
+  var flash = v2_arriving(1000)
+  expect cancel(edit flash, v2_alone, none, 2) is none
+  expect report_progress(flash.bytes, 2, 1000) fails :no_such_download
+  expect power_on(edit flash, v2_alone) == Choice { slot: :b, reason: :unknown_image }
+  expect report(edit flash, :b, 2, :healthy) == :passed_trial
+
+  both_damaged = Checks { a: :damaged, b: :damaged }
+  expect cancel_download(v2_arriving(256).bytes, both_damaged, none, 2).erase == :b
+}
+
+test "a cancel keeps good firmware when the other slot's is unstable" {
   var flash = v2_proven()
   _ = begin(edit flash, v1_v2, :b, release(1))
+  expect cancel_download(flash.bytes, v1_v2, none, 1).erase == :a
+
   _ = crash_thrice(edit flash, v1_v2, :b)
-  expect cancel(edit flash, v1_v2, none, 1) == :a
-  expect cancel_download(v2_arriving(1000).bytes, v2_alone, none, 2).erase == :b
+  expect cancel(edit flash, v1_v2, none, 1) is none
+  expect power_on(edit flash, v1_v2) == back_to_a
 }
 
 test "a download that can't be finished can be cancelled, and its firmware stays failed" {
