@@ -15,11 +15,11 @@ import ./src/reasons { Reason, Refusal }
 import ./src/record
 import ./src/restart { Cause, after_restart }
 import ./src/rules {
-  adds_no_starts, awaits_report, can_finish, check_for, comes_first, crashes, ends_last_tries,
-  entry_for, holds_only_proven, holds_proven, holds_stable, holds_unstable, holds_usable, image_in,
-  is_abandoned, is_proven, is_spare, is_truthful, is_unstable, is_usable, keeps_standings,
-  keeps_unreported, proves_nothing_new, remembers_failures, starts_left, tries_left, unreported,
-  wastes_no_tries,
+  adds_no_starts, awaits_report, can_do_without, can_finish, check_for, comes_first, crashes,
+  ends_last_tries, entry_for, holds_only_proven, holds_proven, holds_stable, holds_unstable,
+  holds_usable, image_in, is_abandoned, is_proven, is_spare, is_truthful, is_unstable, is_usable,
+  keeps_standings, keeps_unreported, proves_nothing_new, remembers_failures, starts_left,
+  tries_left, unreported, wastes_no_tries,
 }
 import ./src/slots { Checks }
 import ./src/state { Download, Entry, ImageId, Slot, State, Trial }
@@ -317,17 +317,7 @@ export fn begin_download(
   claim if succeeds { running != result.slot }
 
   // Losing the offered slot doesn't cost the pump its last stable, proven or usable image.
-  claim if succeeds and any slot: Slot { holds_stable(was, checks, slot) } {
-    any slot: Slot { slot != result.slot and holds_stable(was, checks, slot) }
-  }
-
-  claim if succeeds and any slot: Slot { holds_proven(was, checks, slot) } {
-    any slot: Slot { slot != result.slot and holds_proven(was, checks, slot) }
-  }
-
-  claim if succeeds and any slot: Slot { holds_usable(was, checks, slot) } {
-    any slot: Slot { slot != result.slot and holds_usable(was, checks, slot) }
-  }
+  claim if succeeds { can_do_without(was, checks, result.slot) }
 
   // Proven firmware can always be updated, unless it's unstable and the other slot's is stable. So
   // can a pump that has nothing left to run.
@@ -552,14 +542,13 @@ export fn cancel_download(
           }
   }
 
-  // The erase doesn't cost the pump its running firmware, another release or its last proven image.
+  // The erase doesn't cost the pump its running firmware or another release.
   claim if succeeds and result.erase is some(slot) {
     running != slot and if image_in(checks, slot) is some(lost) { lost == image }
   }
 
-  claim if succeeds and any slot: Slot { holds_proven(was, checks, slot) } {
-    any slot: Slot { result.erase != slot and holds_proven(was, checks, slot) }
-  }
+  // Nor does it cost the pump its last stable, proven or usable image.
+  claim if succeeds and result.erase is some(slot) { can_do_without(was, checks, slot) }
 
   log = open(journal_bytes)
   var after = log.state()

@@ -163,7 +163,13 @@ fn Pump.cancel(edit self, image: Image) {
 
   expect cancelled.erase == slot and not is_off_limits
   expect not @is_proven[Int(slot)] or (kept is some(id) and @pasts[id].was_healthy)
+  could_start = @can_start()
   @put(slot, none)
+  expect @can_start() == could_start
+}
+
+fn Pump.can_start(self) -> Bool {
+  choose_boot(@flash.bytes, @checks(), :other).choice.slot is not none
 }
 
 // A download that's left unfinished, and is cancelled later.

@@ -217,6 +217,15 @@ pub spec fn is_spare(state: State, checks: Checks, slot: Slot) -> Bool {
     or any other: Slot { other != slot and holds_proven(state, checks, other) }
 }
 
+// Whether the pump can lose a slot, and still have stable, proven and usable firmware if it had
+// any.
+pub spec fn can_do_without(state: State, checks: Checks, lost: Slot) -> Bool {
+  kept: Slot = if lost == :a { :b } else { :a }
+  (holds_stable(state, checks, kept) or not holds_stable(state, checks, lost))
+    and (holds_proven(state, checks, kept) or not holds_proven(state, checks, lost))
+    and (holds_usable(state, checks, kept) or not holds_usable(state, checks, lost))
+}
+
 // Whether the image is intact in the slot, or was recorded there and no intact one has replaced it.
 spec fn may_hold(state: State, checks: Checks, slot: Slot, image: ImageId) -> Bool {
   check_for(checks, slot) == :intact(image)
