@@ -1,12 +1,7 @@
 # Notes
 
 ## Open questions
-- Should a cancel ever erase the only proven firmware? The ticket names a slot that's intact with the
-  cancelled id, which can be that firmware if it was being downloaded again. Rule 2 is kept: the
-  download is cancelled, no slot is named, and the pulled release can still start.
-- Should a cancel keep other firmware that no download may overwrite? As the ticket says, it names the
-  cancelled image's slot even if the other has only unstable firmware, or if the image is unproven
-  and the pump has nothing else to start.
+None.
 
 ## Rules that must always hold
 1. The pump never starts a damaged image.
@@ -22,6 +17,8 @@
 6. Firmware only counts as proven once that very image was started and reported healthy.
 7. A cancel changes nothing that the journal knows, except the download.
 8. After a power cut during a cancel, the download is either gone or resumes where it was.
+9. A cancel never erases the last firmware that could start, or the last that's proven and isn't
+   unstable.
 
 ## Other rules
 - Abandoned firmware isn't started, even when nothing else is left. The library then names no slot,

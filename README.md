@@ -79,9 +79,9 @@ off the server.
 
 **A cancel drops a download, and isn't a failure.** The release can be downloaded again from its first
 byte, with the tries that it had. The download's slot is named to be erased if it's damaged or has the
-cancelled image, unless it's running or that image is the only intact, proven firmware. A pulled
-release that's kept for either reason can still start. One that's erased may leave the pump with only
-unstable firmware, or, if it had none that's intact and proven, with nothing to start.
+cancelled image, unless it's running or couldn't be spared for a download. So a pulled release stays,
+and can still start, if the pump can't do without it. Proven firmware that can be spared is erased,
+even if no byte of its download was written.
 
 **If the power fails between a cancel's record and its erase, the slot keeps what it held.** The journal
 doesn't record that an erase is owed, and a second cancel is refused. So a release that had all
@@ -152,9 +152,10 @@ either is proven there or hasn't failed. The *newer* slot is the one that last g
   Otherwise it's refused as not being downloaded.
 - It drops the download, and changes nothing else that the journal knows. However its write is cut, the
   download is either gone or on record just as it was.
-- It never names the running slot to be erased, or the only intact, proven firmware.
-- Apart from those, it names the download's slot just when that's damaged, or is intact with the
-  cancelled id. It never names the other slot.
+- It never names the running slot to be erased. Nor does it name the last usable slot, the only intact,
+  proven firmware, or the only such firmware that isn't unstable.
+- It names the download's slot just when that's spare, isn't running, and is damaged or is intact with
+  the cancelled id. It never names the other slot.
 
 **The journal**
 - However a write or an erase is cut, and however often, the next call reads the new state if the

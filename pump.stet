@@ -16,10 +16,10 @@ import ./src/record
 import ./src/restart { Cause, after_restart }
 import ./src/rules {
   adds_no_starts, awaits_report, can_do_without, can_finish, check_for, comes_first, crashes,
-  ends_last_tries, entry_for, holds_only_proven, holds_proven, holds_stable, holds_unstable,
-  holds_usable, image_in, is_abandoned, is_proven, is_spare, is_truthful, is_unstable, is_usable,
-  keeps_standings, keeps_unreported, proves_nothing_new, remembers_failures, starts_left,
-  tries_left, unreported, wastes_no_tries,
+  ends_last_tries, entry_for, holds_proven, holds_stable, holds_unstable, holds_usable, image_in,
+  is_abandoned, is_proven, is_spare, is_truthful, is_unstable, is_usable, keeps_standings,
+  keeps_unreported, proves_nothing_new, remembers_failures, starts_left, tries_left, unreported,
+  wastes_no_tries,
 }
 import ./src/slots { Checks }
 import ./src/state { Download, Entry, ImageId, Slot, State, Trial }
@@ -502,7 +502,7 @@ export fn finish_download(journal_bytes: [u8], checks: Checks, image: ImageId) -
 
 // Drops the unfinished download of `image`, given fresh checks. `running` is the slot whose
 // firmware is running, or none in the bootloader. The image hasn't failed, and can be downloaded
-// again.
+// again. It stays in its slot if that couldn't be spared for a download.
 export fn cancel_download(
   journal_bytes: [u8],
   checks: Checks,
@@ -529,13 +529,13 @@ export fn cancel_download(
     known_after(journal_bytes, result.write) == State { ..was, download: none }
   }
 
-  // It names the download's slot just when that isn't running, and is damaged or has the cancelled
-  // image, unless that's the only proven firmware.
+  // It names the download's slot just when that isn't running, is damaged or has the cancelled
+  // image, and could be spared for a download.
   claim if succeeds and was.download?.slot is some(slot) {
     result.erase
       == if running != slot
           and (check_for(checks, slot) == :damaged or check_for(checks, slot) == :intact(image))
-          and not holds_only_proven(was, checks, slot) {
+          and is_spare(was, checks, slot) {
             some(slot)
           } else {
             none

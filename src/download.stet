@@ -70,12 +70,7 @@ pub fn cancel(edit state: State, checks: Checks, running: Slot?, image: ImageId)
   state.download = none
 
   holds_another = checks.of(slot) is :intact(held) and held != image
-
-  // Firmware that's downloaded again can be proven in this slot, and the only one that is.
-  is_only_proven = condition(state, checks, slot).is_proven()
-    and not condition(state, checks, slot.other()).is_proven()
-
-  if running == slot or holds_another or is_only_proven { none } else { slot }
+  if running == slot or holds_another or not can_spare(state, checks, slot) { none } else { slot }
 }
 
 // Until some firmware is proven, any image that could still be started may be the only good one.

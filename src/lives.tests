@@ -156,8 +156,8 @@ fn Pump.cancel(edit self, image: Image) {
   (held, kept) = (@slots[Int(slot)], @slots[Int(slot.other())])
   is_off_limits = slot == @running or (held is not none and held != image)
   if cancelled.erase is none {
-    expect is_off_limits
-      or (held == image and @pasts[image].was_healthy and not @is_proven[Int(slot.other())])
+    may_work = @pasts[image].was_healthy or not @pasts[image].has_failed(@max_starts)
+    expect is_off_limits or (held == image and may_work and not @is_proven[Int(slot.other())])
     return
   }
 

@@ -29,10 +29,6 @@ pub spec fn holds_proven(state: State, checks: Checks, slot: Slot) -> Bool {
   check_for(checks, slot) is :intact(image) and is_proven(state, slot, image)
 }
 
-pub spec fn holds_only_proven(state: State, checks: Checks, slot: Slot) -> Bool {
-  every held: Slot { holds_proven(state, checks, held) == (held == slot) }
-}
-
 // An image only has crashes in a slot where it's proven.
 pub spec fn crashes(state: State, slot: Slot, image: ImageId) -> Crashes {
   entry = entry_for(state, slot) else return 0

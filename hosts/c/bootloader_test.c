@@ -256,6 +256,14 @@ static void a_cancel_that_names_no_slot_erases_none(void) {
   EXPECT(bootloader_report(pump_Slot_b, NEW, pump_Health_healthy));
 }
 
+static void a_cancel_keeps_all_that_the_pump_could_start(void) {
+  interrupt_an_update(SLOT_SECTORS);
+  board.flash[slot_address(pump_Slot_a) + 40] ^= 1;
+  EXPECT(bootloader_cancel(in_bootloader, NEW) && last_logged(pump_Reason_download_cancelled));
+  EXPECT(board.slot_changes == 0);
+  EXPECT(starts(pump_Slot_b) && last_logged(pump_Reason_unknown_image));
+}
+
 static void a_cancel_that_does_not_read_back_erases_nothing(int byte) {
   interrupt_an_update(1);
   board.bad_record = board.records + 1;
@@ -303,5 +311,6 @@ int main(void) {
 
   a_refused_cancel_changes_nothing();
   a_cancel_that_names_no_slot_erases_none();
+  a_cancel_keeps_all_that_the_pump_could_start();
   puts("The bootloader's tests passed.");
 }
