@@ -19,6 +19,7 @@ None.
 8. After a power cut during a cancel, the download is either gone or resumes where it was.
 9. A cancel never erases the last firmware that could start, or the last that's proven and isn't
    unstable.
+10. Neither a download nor a cancel takes the slot that's given as running.
 
 ## Other rules
 - Abandoned firmware isn't started, even when nothing else is left. The library then names no slot,

@@ -24,7 +24,7 @@ The build's dist/c/pump.h documents each type.
 
 | Call | When | It returns |
 |-|-|-|
-| `pump_choose_boot` | Once at each boot, with its cause | The slot to start, if any, and what to start if the record can't be written |
+| `pump_choose_boot` | Once at each boot, with its cause, before any download or cancel | The slot to start, if any, and what to start if the record can't be written |
 | `pump_report_health` | When the firmware has tested itself | A record that proves it or abandons it |
 | `pump_report_steady` | When proven firmware has run well for a while | A record that clears its crashes, if it has any |
 | `pump_begin_download` | Before a slot is touched, and again after a restart | The slot to overwrite, and the byte to resume at |
@@ -36,6 +36,11 @@ The build's dist/c/pump.h documents each type.
 The rules only hold if C does its part:
 - **Write the record and read it back before acting on an answer.** If that fails, don't download or
   erase, and boot by `if_write_fails`. Let one call's write finish before making the next call.
+- **Choose the boot before any download or cancel. From then on, give the chosen slot as the running
+  one, even before the jump.** Give none only if the boot named none, or the pump will restart without
+  jumping. If the boot's record can't be written, the chosen slot is the one in `if_write_fails`. With
+  no running slot, a download or a cancel can destroy the image that's about to start. And one that's
+  made before the boot is told of a third crash can take the only firmware that doesn't keep crashing.
 - **Stop fetching before a cancel,** and then check the slots afresh. Erase all of the slot that it
   names before making the next call.
 - **Give the journal two erase sectors of NOR flash,** side by side, each a multiple of 64 bytes. They

@@ -48,7 +48,9 @@ pub data Cancellation {
   reason: Reason,
 }
 
-// Chooses the slot to start. Call it once at each boot, with why the pump restarted.
+// Chooses the slot to start. Call it once at each boot, with why the pump restarted, and before any
+// download or cancel. From then on, give the chosen slot as the running one, even before the jump.
+// If the write fails, that's the slot in `if_write_fails`.
 export fn choose_boot(journal_bytes: [u8], checks: Checks, cause: Cause) -> Boot fails Refusal {
   spec recorded = known(journal_bytes)
 
@@ -300,8 +302,10 @@ export fn report_steady(journal_bytes: [u8], slot: Slot, image: ImageId) -> Outc
   Outcome { write: write_if_changed(log, after), reason: :steady }
 }
 
-// Asks for a slot to download into. Call it again after a restart, to resume. `running` is the slot
-// whose firmware is running, or none in the bootloader.
+// Asks for a slot to download into. Call it again after a restart, to resume.
+//
+// Call it only after `choose_boot`, and give the chosen slot as `running`, even before the jump.
+// Give none only if the boot named none, or the pump will restart without jumping.
 export fn begin_download(
   journal_bytes: [u8],
   checks: Checks,
@@ -500,9 +504,11 @@ export fn finish_download(journal_bytes: [u8], checks: Checks, image: ImageId) -
   Outcome { write: write_of(log, after), reason }
 }
 
-// Drops the unfinished download of `image`, given fresh checks. `running` is the slot whose
-// firmware is running, or none in the bootloader. The image hasn't failed, and can be downloaded
-// again. It stays in its slot if that couldn't be spared for a download.
+// Drops the unfinished download of `image`, given fresh checks. The image hasn't failed, and can be
+// downloaded again. It stays in its slot if that couldn't be spared for a download.
+//
+// Call it only after `choose_boot`, and give the chosen slot as `running`, even before the jump.
+// Give none only if the boot named none, or the pump will restart without jumping.
 export fn cancel_download(
   journal_bytes: [u8],
   checks: Checks,

@@ -1166,3 +1166,18 @@ test "a download that can't be finished can be cancelled, and its firmware stays
 test "a cancel that can't be recorded is refused" {
   expect cancel_download(worn_out(v2_arriving(256)).bytes, only_v1, :a, 2) fails :journal_worn_out
 }
+
+test "the chosen slot is safe before the jump, if it's given as running" {
+  var flash = asked_again()
+  chosen = power_on(edit flash, v1_v2)
+  expect chosen == b_on_trial
+  expect begin_download(flash.bytes, v1_v2, chosen.slot, release(3)) fails :only_proven
+  expect cancel(edit flash, v1_v2, chosen.slot, 2) is none
+  expect report(edit flash, :b, 2, :healthy) == :passed_trial
+}
+
+test "a download that waits for the boot to count a third crash spares the good firmware" {
+  var flash = v2_proven()
+  chosen = crash_thrice(edit flash, v1_v2, :b)
+  expect begin(edit flash, v1_v2, each(chosen.slot, none), release(3)) == (:b, 0)
+}

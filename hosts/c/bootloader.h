@@ -5,6 +5,9 @@
 #include "board.h"
 
 // Takes why the pump restarted. Returns the slot to jump to, or none if it needs new firmware.
+//
+// Call it before any update or cancel. From then on, give the chosen slot as `running`, even before
+// the jump. Give none only if it named none, or the pump will restart without jumping.
 pump_SlotOrNone bootloader_choose(pump_Cause cause);
 
 // Each returns whether the report is on record.

@@ -264,6 +264,22 @@ static void a_cancel_keeps_all_that_the_pump_could_start(void) {
   EXPECT(starts(pump_Slot_b) && last_logged(pump_Reason_unknown_image));
 }
 
+static void the_chosen_slot_is_intact_at_the_jump(void) {
+  new_pump();
+  EXPECT(bootloader_update(in_a, new_firmware) == UPDATE_READY);
+
+  // Its download begins again, and stops after rewriting one sector.
+  board.bad_record = board.records + 2;
+  EXPECT(bootloader_update(in_a, new_firmware) == UPDATE_FAILED);
+
+  pump_SlotOrNone chosen = bootloader_choose(requested);
+  EXPECT(chosen.is_some && chosen.value == pump_Slot_b);
+  EXPECT(bootloader_update(chosen, (pump_Firmware){.image = 3, .size = 1}) == UPDATE_REFUSED);
+  EXPECT(bootloader_cancel(chosen, NEW));
+  EXPECT(is_filled_with(pump_Slot_a, OLD) && is_filled_with(pump_Slot_b, NEW));
+  EXPECT(bootloader_report(pump_Slot_b, NEW, pump_Health_healthy));
+}
+
 static void a_cancel_that_does_not_read_back_erases_nothing(int byte) {
   interrupt_an_update(1);
   board.bad_record = board.records + 1;
@@ -312,5 +328,6 @@ int main(void) {
   a_refused_cancel_changes_nothing();
   a_cancel_that_names_no_slot_erases_none();
   a_cancel_keeps_all_that_the_pump_could_start();
+  the_chosen_slot_is_intact_at_the_jump();
   puts("The bootloader's tests passed.");
 }
