@@ -34,6 +34,11 @@ The build's dist/c/pump.h documents each type.
 | `pump_Reason_explain`, `pump_Refusal_explain` | For the log | A sentence |
 
 The rules only hold if C does its part:
+- **Use the same version of the supervisor in the bootloader and in every firmware on a pump.** They
+  share the journal, and an older copy misreads a newer one's records without saying so. Firmware with
+  a copy from before boots were told a cause has its healthy reports refused, and is abandoned though
+  it works. An older copy can also forget crashes and failures, so that bad firmware is fetched and
+  started again. Nothing detects a mismatch, so build each release with the bootloader's version.
 - **Write the record and read it back before acting on an answer.** If that fails, don't download or
   erase, and boot by `if_write_fails`. Let one call's write finish before making the next call.
 - **Choose the boot before any download or cancel. From then on, give the chosen slot as the running
