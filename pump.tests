@@ -1181,3 +1181,34 @@ test "a download that waits for the boot to count a third crash spares the good 
   chosen = crash_thrice(edit flash, v1_v2, :b)
   expect begin(edit flash, v1_v2, each(chosen.slot, none), release(3)) == (:b, 0)
 }
+
+// Version 2 is proven in B, and its second download is still unfinished.
+fn proven_while_asked_again() -> Flash {
+  var flash = asked_again()
+  _ = power_on(edit flash, v1_v2)
+  _ = report(edit flash, :b, 2, :healthy)
+  flash
+}
+
+test "the bootloader's download spares the newer proven firmware, despite an unfinished download" {
+  var flash = proven_while_asked_again()
+  v3_v2 = Checks { ..v1_v2, a: :intact(3) }
+  expect begin(edit flash, v1_v2, none, release(3)) == (:a, 0)
+  expect finish(edit flash, v3_v2, 3) == :download_ready
+  expect power_on(edit flash, v3_v2).slot == :a
+  expect report(edit flash, :a, 3, :unhealthy) == :failed_trial
+  expect power_on(edit flash, v3_v2) == Choice { slot: :b, reason: :newer_unhealthy }
+}
+
+test "an unfinished download keeps the newer proven slot only for the same id and size" {
+  var flash = proven_while_asked_again()
+  progress(edit flash, 2, 256)
+  (firmware, offer) = each((v2, (Slot.b, u32(256))), (Firmware { ..v2, size: 999 }, (Slot.a, 0)))
+  expect begin(edit flash, v1_v2, none, firmware) == offer
+}
+
+test "of two unstable slots, the bootloader's download goes over the older" {
+  var flash = proven_while_asked_again()
+  for slot in [Slot.b, :a] { _ = crash_thrice(edit flash, v1_v2, slot) }
+  expect begin(edit flash, v1_v2, none, release(3)) == (:a, 0)
+}
