@@ -323,6 +323,14 @@ export fn begin_download(
   // Losing the offered slot doesn't cost the pump its last stable, proven or usable image.
   claim if succeeds { can_do_without(was, checks, result.slot) }
 
+  // Left to choose, a new download never takes the proven firmware that the pump would start.
+  claim if succeeds
+      and running is none
+      and holds_proven(was, checks, result.slot)
+      and comes_first(was, checks, result.slot) {
+    was.download is some(earlier) and is_download_of(earlier, result.slot, firmware)
+  }
+
   // Proven firmware can always be updated, unless it's unstable and the other slot's is stable. So
   // can a pump that has nothing left to run.
   claim if fails Refusal.only_proven or fails Refusal.only_fallback {
