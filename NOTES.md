@@ -54,6 +54,8 @@ None.
   failed. Unstable firmware counts as proven for that.
 - Intact, proven firmware that isn't unstable can only be spared for a download if the other slot has
   such firmware too.
+- If no slot is running, and both hold intact, proven firmware that could be spared, a download goes
+  over the older. The unfinished download itself, with the same id and size, keeps its slot.
 - Firmware that's intact and unstable in either slot is refused as unstable when its download begins
   or resumes, unless it's refused as already failed. Finishing its download isn't refused, so a boot
   can still call that download unfinished.

@@ -151,8 +151,11 @@ either is proven there or hasn't failed. The *newer* slot is the one that last g
   either slot, and it either hasn't failed or is proven in the spare one. So a bootloader with nothing
   to start can always fetch firmware that's recorded as proven. A refusal to begin says "already
   failed" just when the firmware has, and otherwise "unstable" just when it is.
-- It goes to the slot of an unfinished download whenever those rules allow. If its id and size are the
-  same, it resumes at the byte last reported. Boots and reports of health don't change that byte.
+- If those rules allow either slot, it goes to that of an unfinished download, or else to the older.
+  But if both hold intact, proven firmware, it only goes over the newer if it's that unfinished download
+  itself, with the same id and size.
+- With the same slot, id and size, it resumes at the byte last reported. Boots and reports of health
+  don't change that byte.
 - It's made ready just when its slot is intact with the right id, and the next boot then starts it
   if the checks are the same and it isn't unstable there. Firmware that has failed in the meantime is
   refused, unless it's proven in that slot, where it keeps its proof.

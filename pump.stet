@@ -375,17 +375,20 @@ export fn begin_download(
       == (is_unstable(was, checks, firmware.image) and tries_left(was, firmware.image) > 0)
   }
 
-  // Of those slots, it goes where the unfinished download is, or else over the older image.
+  // Of those slots, it goes where the unfinished download is, or else over the older image. If both
+  // have proven firmware, only the same download keeps its slot.
+  spec are_both_proven = holds_proven(was, checks, :a) and holds_proven(was, checks, :b)
   claim if succeeds {
     every slot: Slot {
       if running != slot
           and is_spare(was, checks, slot)
           and is_usable(was, slot, firmware.image)
-          and if was.download is some(earlier) {
-            slot == earlier.slot
-          } else {
-            slot != was.newest
-          } {
+          and if was.download is some(earlier)
+              and (is_download_of(earlier, earlier.slot, firmware) or not are_both_proven) {
+                slot == earlier.slot
+              } else {
+                slot != was.newest
+              } {
         result.slot == slot
       }
     }

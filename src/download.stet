@@ -20,7 +20,7 @@ pub fn begin(edit state: State, checks: Checks, running: Slot?, firmware: Firmwa
   } else if running is some(in_use) {
     in_use.other()
   } else {
-    idle_target(state, checks)
+    idle_target(state, checks, firmware)
   }
 
   if is_unstable(state, checks, firmware.image) { fail Refusal.image_unstable }
@@ -29,11 +29,11 @@ pub fn begin(edit state: State, checks: Checks, running: Slot?, firmware: Firmwa
     fail if is_proven { Refusal.only_proven } else { Refusal.only_fallback }
   }
 
-  fresh = Download { slot, image: firmware.image, size: firmware.size, received: 0 }
-  if state.download is some(earlier) and Download { ..earlier, received: 0 } == fresh {
+  if state.download is some(earlier) and earlier.slot == slot and is_for(earlier, firmware) {
     return earlier
   }
 
+  fresh = Download { slot, image: firmware.image, size: firmware.size, received: 0 }
   state.download = fresh
   fresh
 }
@@ -85,9 +85,21 @@ fn can_spare(state: State, checks: Checks, slot: Slot) -> Bool {
 }
 
 // With no firmware running, prefers the slot of an unfinished download, and then the older one.
-fn idle_target(state: State, checks: Checks) -> Slot {
-  preferred = state.download?.slot else state.newest.other()
+// Where both have proven firmware, only that very download is worth losing the newer for.
+fn idle_target(state: State, checks: Checks, firmware: Firmware) -> Slot {
+  are_both_proven =
+    condition(state, checks, :a).is_proven() and condition(state, checks, :b).is_proven()
+
+  preferred = match state.download {
+    some(earlier) if is_for(earlier, firmware) or not are_both_proven => earlier.slot
+    else => state.newest.other()
+  }
+
   if can_spare(state, checks, preferred) { preferred } else { preferred.other() }
+}
+
+fn is_for(download: Download, firmware: Firmware) -> Bool {
+  download.image == firmware.image and download.size == firmware.size
 }
 
 // Firmware whose copy has failed can only go back to the slot where it's proven.
