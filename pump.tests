@@ -1212,3 +1212,22 @@ test "of two unstable slots, the bootloader's download goes over the older" {
   for slot in [Slot.b, :a] { _ = crash_thrice(edit flash, v1_v2, slot) }
   expect begin(edit flash, v1_v2, none, release(3)) == (:a, 0)
 }
+
+test "an unknown image that takes over from unstable firmware says why" {
+  var flash = v1_proven()
+  for _ in 0..2 {
+    expect power_on(edit flash, v1_v2, :crash(:a)) == Choice { slot: :a, reason: :proven }
+  }
+
+  third = power_on(edit flash, v1_v2, :crash(:a))
+  expect third.slot == :b
+  expect third.reason.explain()
+    == "The proven firmware keeps crashing, so an image with no history is on trial."
+  expect power_on(edit flash, v1_v2) == b_on_trial
+}
+
+test "unstable firmware that's damaged isn't given as the reason for an unknown image" {
+  var flash = v1_proven()
+  _ = crash_thrice(edit flash, only_v1, :a)
+  expect power_on(edit flash, v2_alone) == Choice { slot: :b, reason: :unknown_image }
+}
