@@ -326,9 +326,7 @@ pub spec fn is_truthful(choice: Choice, state: State, checks: Checks) -> Bool {
     return match choice.reason {
       :trial => holds_known(state, checks, slot) and tries_left(state, image) > 1
       :last_try => tries_left(state, image) == 1
-      :unknown_image => every known: Slot {
-        not holds_known(state, checks, known) or holds_unstable(state, checks, known)
-      }
+      :unknown_image => every known: Slot { not holds_known(state, checks, known) }
       else => false
     }
   }
