@@ -47,6 +47,8 @@ None.
   record can't be written, that order holds among proven firmware, counting this boot's crash, and the
   reason is that the journal can't be written.
 - An unknown image starts on trial. If the journal is lost, both are unknown, and A is tried first.
+- An unknown image's first boot says that the proven firmware keeps crashing if the other slot is intact
+  and unstable, and otherwise that no known firmware is usable.
 - A boot of unstable firmware says that it keeps crashing and there's nothing better. A boot of other
   proven firmware says that the newer firmware keeps crashing, while that's intact and unstable. Both
   come before "a download is unfinished".

@@ -115,6 +115,8 @@ either is proven there or hasn't failed. The *newer* slot is the one that last g
   two equals, the newer starts. `if_write_fails` has the same order among proven firmware.
 - The reason that comes with the choice agrees with the journal and the checks. It never blames an
   image for the failure of one that it replaced.
+- The first start of an unknown image says that the proven firmware keeps crashing if the other slot is
+  intact and unstable. It only says that no known firmware is usable if none is.
 - When proven firmware starts, and it or the newer firmware is unstable, the reason says which keeps
   crashing. If neither is, it says that a download is unfinished just when there's one into the other
   slot that can still be finished.

@@ -1231,3 +1231,14 @@ test "unstable firmware that's damaged isn't given as the reason for an unknown 
   _ = crash_thrice(edit flash, only_v1, :a)
   expect power_on(edit flash, v2_alone) == Choice { slot: :b, reason: :unknown_image }
 }
+
+test "the reasons keep their numbers" {
+  names = """
+    proven trial last_try unknown_image newer_damaged newer_silent newer_unhealthy journal_failed
+    all_damaged only_abandoned passed_trial failed_trial download_started download_resumed
+    progress_noted download_ready download_damaged download_paused newer_unstable only_unstable
+    steady download_cancelled proven_unstable
+    """
+
+  expect Reason.all.map(reason => reason.name) == names.words().list()
+}

@@ -66,8 +66,9 @@ pub fn choose(edit state: State, checks: Checks) -> Choice {
     }
     some(:abandoned(_)) => never
     none => {
+      is_other_unstable = condition(state, checks, slot.other()) == :unstable
       count_try(edit state, checks, slot, Entry { image, standing: :on_trial(Trial { tries: 1 }) })
-      Choice { slot, reason: :unknown_image }
+      Choice { slot, reason: if is_other_unstable { :proven_unstable } else { :unknown_image } }
     }
   }
 }

@@ -2,7 +2,7 @@
 
 must not panic
 
-// Why the library decided as it did.
+// Why the library decided as it did. Callers rely on the numbers, so a new reason goes last.
 pub table Reason     | text: Str {
   proven             | "The firmware is proven."
   trial              | "New firmware is on trial."
@@ -26,6 +26,7 @@ pub table Reason     | text: Str {
   only_unstable      | "The firmware keeps crashing, and there's nothing better to start."
   steady             | "The firmware is running steadily, so its crashes are cleared."
   download_cancelled | "The download is cancelled."
+  proven_unstable    | "The proven firmware keeps crashing, so an image with no history is on trial."
 }
 
 // Why a call was refused. Nothing is to be written then, to the journal or to a slot.

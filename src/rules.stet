@@ -327,6 +327,8 @@ pub spec fn is_truthful(choice: Choice, state: State, checks: Checks) -> Bool {
       :trial => holds_known(state, checks, slot) and tries_left(state, image) > 1
       :last_try => tries_left(state, image) == 1
       :unknown_image => every known: Slot { not holds_known(state, checks, known) }
+      :proven_unstable => not holds_known(state, checks, slot)
+        and any other: Slot { holds_unstable(state, checks, other) }
       else => false
     }
   }
