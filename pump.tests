@@ -1242,3 +1242,20 @@ test "the reasons keep their numbers" {
 
   expect Reason.all.map(reason => reason.name) == names.words().list()
 }
+
+test "unstable firmware that's fetched again is called a last resort, and is one" {
+  var flash = v2_unstable()
+  expect begin(edit flash, only_v1, :a, v2) == (:b, 0)
+  expect finish(edit flash, v1_v2, 2).explain()
+    == "The download is intact, but that firmware keeps crashing, so it's a last resort."
+  expect power_on(edit flash, v1_v2) == back_to_a
+  expect power_on(edit flash, v2_alone) == b_unstable
+}
+
+test "a download isn't called a last resort if its firmware is only unstable in the other slot" {
+  var flash = v1_proven()
+  expect begin(edit flash, only_v1, :a, release(1)) == (:b, 0)
+  _ = crash_thrice(edit flash, only_v1, :a)
+  expect finish(edit flash, v1_and(1), 1) == :download_ready
+  expect power_on(edit flash, v1_and(1)) == b_on_trial
+}
