@@ -30,7 +30,7 @@ spec fn is_saved(before: [u8], write: Write?, after: [u8]) -> Bool {
   is_under_way(made, before, after) and is_written(made, after)
 }
 
-// Once a download is ready, the next boot starts it, unless it's unstable in that slot.
+// Once a download is ready, the next boot starts it, unless that boot counts its third crash.
 pub proof fn a_ready_download_starts(
   before: [u8],
   checks: Checks,
@@ -43,7 +43,8 @@ pub proof fn a_ready_download_starts(
   require ready.reason == :download_ready
   require is_all_tidy(before), is_saved(before, ready.write, after), not is_worn_out(after)
   claim image_in(checks, choose_boot(after, checks, cause).choice.slot) == image
-    or holds_unstable(after_restart(known(after), checks, cause), checks, known(after).newest)
+    or (cause == :crash(known(after).newest)
+      and crashes(known(after), known(after).newest, image) == 2)
 
   if ready.write is some(write) { a_write_is_all_or_nothing(before, write, after) }
 
