@@ -74,6 +74,8 @@ None.
   usual, and keeps its proof. In any other case, failed firmware is refused as already failed.
 - An image that's downloaded again keeps its counts of tries, and in its own slot its proof and its
   crashes too.
+- A download that finishes intact, and whose firmware is unstable in that slot, is called a last resort.
+  Only its reason differs from a ready one's, and the C caller returns it as ready.
 - A download resumes only for the same slot, id and size. If it fails its check, it starts again.
 - A boot only reports the newer firmware's failure while that image is intact in its slot and no
   download into it is waiting to be finished.

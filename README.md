@@ -29,7 +29,7 @@ The build's dist/c/pump.h documents each type.
 | `pump_report_steady` | When proven firmware has run well for a while | A record that clears its crashes, if it has any |
 | `pump_begin_download` | Before a slot is touched, and again after a restart | The slot to overwrite, and the byte to resume at |
 | `pump_report_progress` | After each erase page of the image | A record of how far it got |
-| `pump_finish_download` | After the last byte and a fresh check | Whether the image is ready, or has to be fetched again |
+| `pump_finish_download` | After the last byte and a fresh check | Whether the image is ready, is only a last resort, or has to be fetched again |
 | `pump_cancel_download` | When a release is pulled before its download is finished | A record that drops the download, and the slot to erase, if any |
 | `pump_Reason_explain`, `pump_Refusal_explain` | For the log | A sentence |
 
@@ -158,9 +158,11 @@ either is proven there or hasn't failed. The *newer* slot is the one that last g
   itself, with the same id and size.
 - With the same slot, id and size, it resumes at the byte last reported. Boots and reports of health
   don't change that byte.
-- It's made ready just when its slot is intact with the right id, and the next boot then starts it
-  if the checks are the same and it isn't unstable there. Firmware that has failed in the meantime is
-  refused, unless it's proven in that slot, where it keeps its proof.
+- It's installed just when its slot is intact with the right id. It's then called a last resort if it's
+  unstable there, and otherwise ready. Firmware that has failed in the meantime is refused, unless it's
+  proven in that slot, where it keeps its proof.
+- If it's called ready and the checks stay the same, the next boot starts it, unless that boot counts
+  its third crash.
 
 **Cancels**
 - A cancel is accepted just when an unfinished download has that id, and says that it's cancelled.
@@ -204,7 +206,7 @@ either is proven there or hasn't failed. The *newer* slot is the one that last g
 ## What's only tested
 - Which refusal is given, apart from "already failed" and "unstable" as a download begins, "not
   proven", and a cancel's "not being downloaded". So are the reasons that come with `if_write_fails`,
-  a health report or a download, apart from whether a download is ready or cancelled.
+  a health report or a download, apart from whether a download is ready, a last resort or cancelled.
 - That the CRC catches decayed bits and rubbish in the journal, that a weakly written record doesn't
   replace a later one, and that a sector is filled before the other is erased.
 - That older journals still open, on three that the library wrote before images were remembered,

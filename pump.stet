@@ -456,7 +456,8 @@ export fn report_progress(journal_bytes: [u8], image: ImageId, received: u32) ->
   Outcome { write: write_if_changed(log, after), reason: :progress_noted }
 }
 
-// Ends the download of `image`, given checks that were made after its last byte was written.
+// Ends the download of `image`, given checks that were made after its last byte was written. The
+// download has worked if the reason is `download_ready` or `download_unstable`.
 export fn finish_download(journal_bytes: [u8], checks: Checks, image: ImageId) -> Outcome
     fails Refusal {
   spec was = known(journal_bytes)
@@ -480,10 +481,12 @@ export fn finish_download(journal_bytes: [u8], checks: Checks, image: ImageId) -
     succeeds
   }
 
-  // Only an intact image with the right id is made ready. Either way, the download is over.
+  // Only an intact image with the right id is installed, and it's called ready unless it's unstable
+  // in that slot. Either way, the download is over.
   claim if succeeds and was.download?.slot is some(slot) {
     if check_for(checks, slot) == :intact(image) {
-      result.reason == :download_ready
+      result.reason
+          == (if holds_unstable(was, checks, slot) { :download_unstable } else { :download_ready })
         and entry_for(known_after(journal_bytes, result.write), slot)?.image == image
         and known_after(journal_bytes, result.write).newest == slot
     } else {

@@ -964,7 +964,9 @@ test "firmware that's downloaded into its slot again keeps its crashes" {
   var flash = v2_proven()
   crashes = each(2, 3)
   for _ in 0..crashes { _ = power_on(edit flash, v1_v2, :crash(:b)) }
-  fetch(edit flash, 2)
+  expect begin(edit flash, only_v1, :a, v2) == (:b, 0)
+  expect finish(edit flash, v1_v2, 2)
+    == if crashes == 2 { :download_ready } else { :download_unstable }
   expect power_on(edit flash, v1_v2) == if crashes == 2 { b_proven } else { back_to_a }
   expect power_on(edit flash, v1_v2, :crash(:b)) == back_to_a
 }
@@ -1237,7 +1239,7 @@ test "the reasons keep their numbers" {
     proven trial last_try unknown_image newer_damaged newer_silent newer_unhealthy journal_failed
     all_damaged only_abandoned passed_trial failed_trial download_started download_resumed
     progress_noted download_ready download_damaged download_paused newer_unstable only_unstable
-    steady download_cancelled proven_unstable
+    steady download_cancelled proven_unstable download_unstable
     """
 
   expect Reason.all.map(reason => reason.name) == names.words().list()

@@ -133,6 +133,7 @@ fn Pump.download(edit self, is_same: Bool) {
   @save(offer.write)
   @images[Int(slot)] = Image { ..image, is_intact: true }
   outcome = finish_download(@flash.bytes, @checks(), firmware.image)
+  expect outcome.reason == if image.crashes >= 3 { :download_unstable } else { :download_ready }
   @save(outcome.write)
   @newest = slot
 }

@@ -61,7 +61,7 @@ pub fn finish(edit state: State, checks: Checks, image: ImageId) -> Reason {
   // The same image again keeps its standing, so it neither loses its proof nor gains tries.
   standing = state.standing(slot, image) else :on_trial(Trial {})
   install(edit state, checks, slot, Entry { image, standing })
-  :download_ready
+  if condition(state, checks, slot) == :unstable { :download_unstable } else { :download_ready }
 }
 
 // Drops the download, and returns its slot if that's to be erased.

@@ -98,9 +98,14 @@ fn Pump.download(edit self, image: Image) {
   slot = @begin(image) else return
   @put(slot, image)
   outcome = finish_download(@flash.bytes, @checks(), u64(image))
-  expect outcome.reason == :download_ready
   if outcome.write is some(write) { @flash.apply(write) }
   @unfinished = none
+
+  next = choose_boot(@flash.bytes, @checks(), :other).choice
+  is_last_resort =
+    @pasts[image].was_healthy and (next.slot != slot or next.reason == :only_unstable)
+
+  expect outcome.reason == if is_last_resort { :download_unstable } else { :download_ready }
 }
 
 fn Pump.undergo(edit self, event: Event, cause: Cause) {

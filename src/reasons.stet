@@ -27,6 +27,7 @@ pub table Reason     | text: Str {
   steady             | "The firmware is running steadily, so its crashes are cleared."
   download_cancelled | "The download is cancelled."
   proven_unstable    | "The proven firmware keeps crashing, so an image with no history is on trial."
+  download_unstable  | "The download is intact, but that firmware keeps crashing, so it's a last resort."
 }
 
 // Why a call was refused. Nothing is to be written then, to the journal or to a slot.

@@ -93,8 +93,11 @@ UpdateResult bootloader_update(pump_SlotOrNone running, pump_Firmware firmware) 
 
   checks = check_slots();
   pump_OutcomeOrRefusal end = pump_finish_download(journal(), &checks, firmware.image);
-  bool is_ready = carry_out(end) && end.ok.reason == pump_Reason_download_ready;
-  return is_ready ? UPDATE_READY : UPDATE_FAILED;
+  if (!carry_out(end)) return UPDATE_FAILED;
+
+  bool is_intact = end.ok.reason == pump_Reason_download_ready ||
+                   end.ok.reason == pump_Reason_download_unstable;
+  return is_intact ? UPDATE_READY : UPDATE_FAILED;
 }
 
 static void erase_slot(pump_Slot slot) {

@@ -17,7 +17,7 @@ bool bootloader_report_steady(pump_Slot running, uint64_t image);
 typedef enum { UPDATE_READY, UPDATE_REFUSED, UPDATE_FAILED } UpdateResult;
 
 // Downloads firmware, or the rest of it. Restart the pump if it's ready, and try again later if it
-// failed.
+// failed. Firmware that keeps crashing is ready too, though it only starts as a last resort.
 UpdateResult bootloader_update(pump_SlotOrNone running, pump_Firmware firmware);
 
 // Drops an unfinished download, and erases its slot if the library names it. Returns whether the

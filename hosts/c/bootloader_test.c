@@ -218,6 +218,15 @@ static void a_steady_report_only_counts_if_it_reads_back(bool reads_back) {
   EXPECT(starts_after(crash_in_b, reads_back ? pump_Slot_b : pump_Slot_a));
 }
 
+static void a_download_of_a_last_resort_has_not_failed(void) {
+  crash_twice();
+  EXPECT(starts_after(crash_in_b, pump_Slot_a));
+  board.flash[slot_address(pump_Slot_b) + 40] ^= 1;
+  EXPECT(bootloader_update(in_a, new_firmware) == UPDATE_READY);
+  EXPECT(last_logged(pump_Reason_download_unstable));
+  EXPECT(starts(pump_Slot_a) && last_logged(pump_Reason_newer_unstable));
+}
+
 // Leaves a download of NEW with this many sectors on record, by spoiling the record after them.
 static void interrupt_an_update(int sectors) {
   new_pump();
@@ -320,6 +329,7 @@ int main(void) {
   a_third_crash_counts_even_if_it_does_not_read_back();
   a_steady_report_only_counts_if_it_reads_back(true);
   a_steady_report_only_counts_if_it_reads_back(false);
+  a_download_of_a_last_resort_has_not_failed();
   for (int sectors = 0; sectors <= SLOT_SECTORS; sectors++) {
     a_cancel_erases_the_whole_slot(sectors, in_a);
     a_cancel_erases_the_whole_slot(sectors, in_bootloader);
