@@ -1261,3 +1261,31 @@ test "a download isn't called a last resort if its firmware is only unstable in 
   expect finish(edit flash, v1_and(1), 1) == :download_ready
   expect power_on(edit flash, v1_and(1)) == b_on_trial
 }
+
+// Version 2 is proven in B. Version 1 was unstable in A and was damaged, and 256 bytes of it are
+// back.
+fn unstable_v1_arriving() -> Flash {
+  var flash = v1_proven()
+  _ = crash_thrice(edit flash, only_v1, :a)
+  fetch(edit flash, 2)
+  _ = power_on(edit flash, v1_v2)
+  _ = report(edit flash, :b, 2, :healthy)
+  expect begin(edit flash, v2_alone, :b, release(1)) == (:a, 0)
+  progress(edit flash, 1, 256)
+  flash
+}
+
+test "a download of unstable firmware is called unfinished while it can be resumed" {
+  var flash = unstable_v1_arriving()
+  expect power_on(edit flash, v2_alone) == Choice { slot: :b, reason: :download_paused }
+  expect begin(edit flash, v2_alone, :b, release(1)) == (:a, 256)
+}
+
+test "a download that would be refused as unstable isn't called unfinished, but stays on record" {
+  var flash = unstable_v1_arriving()
+  progress(edit flash, 1, 1000)
+  expect power_on(edit flash, v1_v2) == b_proven
+  expect begin_download(flash.bytes, v1_v2, :b, release(1)) fails :image_unstable
+  expect power_on(edit flash, v2_alone) == Choice { slot: :b, reason: :download_paused }
+  expect cancel(edit flash, v1_v2, :b, 1) == :a
+}
