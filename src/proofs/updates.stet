@@ -103,6 +103,27 @@ pub proof fn a_download_resumes(
   if noted.write is some(write) { a_write_is_all_or_nothing(before, write, after) }
 }
 
+// If a boot says that a download is unfinished, the firmware that it starts can resume it.
+pub proof fn an_unfinished_download_is_not_refused(
+  before: [u8],
+  checks: Checks,
+  cause: Cause,
+  booted: Boot,
+  after: [u8],
+  firmware: Firmware,
+) {
+  require choose_boot(before, checks, cause) returns decision and decision == booted
+  require booted.choice.reason == :download_paused
+  require known(before).download is some(earlier)
+    and is_download_of(earlier, earlier.slot, firmware)
+  require is_all_tidy(before), is_saved(before, booted.write, after), not is_worn_out(after)
+  claim begin_download(after, checks, booted.choice.slot, firmware) returns offer
+    and offer.slot == known(before).download?.slot
+    and offer.resume_at == known(before).download?.received
+
+  if booted.write is some(write) { a_write_is_all_or_nothing(before, write, after) }
+}
+
 // However a cancel is cut, the download is gone if the record is whole, and is otherwise as it was.
 // Nothing else that's known changes either way.
 pub proof fn a_cut_cancel_is_all_or_nothing(
