@@ -20,6 +20,7 @@ None.
 9. A cancel never erases the last firmware that could start, or the last that's proven and isn't
    unstable.
 10. Neither a download nor a cancel takes the slot that's given as running.
+11. A boot never calls a download unfinished when its firmware would be refused as failed or unstable.
 
 ## Other rules
 - Abandoned firmware isn't started, even when nothing else is left. The library then names no slot,
@@ -59,8 +60,7 @@ None.
 - If no slot is running, and both hold intact, proven firmware that could be spared, a download goes
   over the older. The unfinished download itself, with the same id and size, keeps its slot.
 - Firmware that's intact and unstable in either slot is refused as unstable when its download begins
-  or resumes, unless it's refused as already failed. Finishing its download isn't refused, so a boot
-  can still call that download unfinished.
+  or resumes, unless it's refused as already failed. Finishing its download isn't refused.
 - An image has failed if it's abandoned or out of tries. Besides one image for each slot, the pump
   remembers the last two failed images that it would otherwise have forgotten, and a third pushes out
   the oldest. An image that's recorded as proven in the other slot isn't added, even if that slot is
@@ -79,8 +79,8 @@ None.
 - A download resumes only for the same slot, id and size. If it fails its check, it starts again.
 - A boot only reports the newer firmware's failure while that image is intact in its slot and no
   download into it is waiting to be finished.
-- When finishing a download would be refused because its firmware has failed, a boot gives the reason
-  that it would give with no download. The download stays on record until it's cancelled or replaced.
+- While resuming a download would be refused as failed or unstable, a boot gives the reason that it
+  would give with no download. The download stays on record until it's cancelled or replaced.
 - A cancel that can't be recorded erases nothing, logs why, and leaves the download as it was.
 - The C caller refuses firmware that's larger than a slot, logs one line that says so, and writes nothing.
 - If the newest record decays, the one before it counts.

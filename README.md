@@ -119,7 +119,9 @@ either is proven there or hasn't failed. The *newer* slot is the one that last g
   intact and unstable. It only says that no known firmware is usable if none is.
 - When proven firmware starts, and it or the newer firmware is unstable, the reason says which keeps
   crashing. If neither is, it says that a download is unfinished just when there's one into the other
-  slot that can still be finished.
+  slot whose firmware is usable there, and isn't intact and unstable.
+- Once a boot that calls a download unfinished is on record, that download resumes where it was, if the
+  checks are the same and the chosen slot is given as running.
 
 **Trials**
 - Firmware that isn't proven is only chosen along with a record that uses up one of its five tries,

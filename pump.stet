@@ -191,6 +191,11 @@ export fn choose_boot(journal_bytes: [u8], checks: Checks, cause: Cause) -> Boot
     known_after(journal_bytes, result.write).download == was.download
   }
 
+  // A download that's called unfinished can still be finished once this boot is on record.
+  claim if succeeds and result.choice.reason == :download_paused {
+    can_finish(known_after(journal_bytes, result.write))
+  }
+
   // The technician isn't misled.
   claim if succeeds {
     is_truthful(result.choice, was, checks)

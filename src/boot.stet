@@ -4,10 +4,10 @@ must not panic
 
 import ./reasons { Reason }
 import ./rules {
-  awaits_report, comes_first, ends_last_tries, entry_for, holds_proven, image_in, is_truthful,
-  keeps_standings, proves_nothing_new, remembers_failures, tries_left, wastes_no_tries,
+  awaits_report, can_finish, comes_first, ends_last_tries, entry_for, holds_proven, image_in,
+  is_truthful, keeps_standings, proves_nothing_new, remembers_failures, tries_left, wastes_no_tries,
 }
-import ./slots { Checks, condition, install }
+import ./slots { Checks, condition, install, is_unstable }
 import ./state { Entry, Slot, State, Trial, max_tries }
 
 // The slot to start, or none if nothing may be started.
@@ -25,6 +25,7 @@ pub fn choose(edit state: State, checks: Checks) -> Choice {
   claim ends_last_tries(old state, state)
   claim remembers_failures(old state, state)
   claim state.download == (old state).download
+  claim if result.reason == :download_paused { can_finish(state) }
 
   claim if result.slot is some(slot) and not holds_proven(old state, checks, slot) {
     image_in(checks, slot) is some(image)
@@ -129,10 +130,11 @@ fn why_proven(state: State, checks: Checks, slot: Slot) -> Reason {
   if condition(state, checks, slot) == :unstable { return :only_unstable }
   if condition(state, checks, state.newest) == :unstable { return :newer_unstable }
 
-  // A download whose firmware has failed can't be finished, so it would hide the failure for good.
+  // A download of failed or unstable firmware can't be resumed, so it would be reported for good.
   if state.download is some(download)
       and download.slot != slot
-      and not state.has_failed_for(download.slot, download.image) {
+      and not state.has_failed_for(download.slot, download.image)
+      and not is_unstable(state, checks, download.image) {
     return :download_paused
   }
 

@@ -6,7 +6,7 @@ import ./reasons { Reason, Refusal }
 import ./rules {
   keeps_standings, keeps_unreported, proves_nothing_new, remembers_failures, wastes_no_tries,
 }
-import ./slots { Checks, condition, install }
+import ./slots { Checks, condition, install, is_unstable }
 import ./state { Download, Entry, ImageId, Slot, State, Trial }
 
 // The firmware to download. Its size is in bytes.
@@ -113,12 +113,6 @@ fn repair_target(state: State, checks: Checks, running: Slot?, image: ImageId) -
 
 fn has_failed(state: State, image: ImageId) -> Bool {
   [Slot.a, :b].any(slot => state.has_failed_for(slot, image))
-}
-
-fn is_unstable(state: State, checks: Checks, image: ImageId) -> Bool {
-  [Slot.a, :b].any(slot => {
-    checks.of(slot) == :intact(image) and condition(state, checks, slot) == :unstable
-  })
 }
 
 fn current(state: State, image: ImageId) -> Download {

@@ -341,8 +341,13 @@ pub spec fn is_truthful(choice: Choice, state: State, checks: Checks) -> Bool {
 
   if holds_unstable(state, checks, state.newest) { return choice.reason == :newer_unstable }
 
-  // A download is mentioned just when it's waiting to be finished. No other reason depends on it.
-  if can_finish(state) and state.download?.slot != slot { return choice.reason == :download_paused }
+  // A download is mentioned just when it's waiting to be resumed. No other reason depends on it.
+  if state.download is some(download)
+      and download.slot != slot
+      and can_finish(state)
+      and not is_unstable(state, checks, download.image) {
+    return choice.reason == :download_paused
+  }
 
   newer = standing_in(state, checks, state.newest)
   match choice.reason {

@@ -122,6 +122,20 @@ pub proof fn an_unfinished_download_is_not_refused(
     and offer.resume_at == known(before).download?.received
 
   if booted.write is some(write) { a_write_is_all_or_nothing(before, write, after) }
+
+  // Stable firmware starts from the other slot, so the download's can be spared.
+  state = known(after)
+  told = after_restart(known(before), checks, cause)
+  prove state == known_after(before, booted.write)
+  prove is_writable(after) and not is_unrecorded(before, booted.write)
+  prove state.download == known(before).download and can_finish(state)
+  if booted.choice.slot is some(started) and state.download is some(download) {
+    prove started != download.slot and holds_stable(told, checks, started)
+    prove not is_unstable(told, checks, firmware.image)
+    prove holds_stable(state, checks, started)
+    prove not is_unstable(state, checks, firmware.image)
+    prove is_spare(state, checks, download.slot) and is_usable(state, download.slot, firmware.image)
+  }
 }
 
 // However a cancel is cut, the download is gone if the record is whole, and is otherwise as it was.
