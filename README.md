@@ -222,7 +222,7 @@ either is proven there or hasn't failed. The *newer* slot is the one that last g
   library doesn't know a slot's size, so only C checks that. It's also up to C to erase the whole slot
   after a cancel, and only once the record reads back.
 - Whole updates. [power_cuts.c](hosts/c/power_cuts.c) takes seventeen stories with and without causes,
-  two of power losses, four of crashes and five of cancels. It cuts every erase and write in five ways,
+  two of power losses, five of crashes and five of cancels. It cuts every erase and write in five ways,
   and then every one of each recovery. It adds storms of 60 cuts, and a journal that stops taking
   writes. It judges by what really happened, and not by the journal.
 

@@ -63,6 +63,8 @@ static const Story crash_stories[] = {
      .again = RELAPSES},
     {"a fix for unstable firmware", {V1, RELAPSES}, .published = V2, .ending = V2},
     {"only unstable firmware is left", {V1, RELAPSES}, {true}, .published = V2, .ending = V2},
+    {"unstable firmware decays, and is fetched again", {V1, RELAPSES}, {[pump_Slot_b] = true},
+     .published = RELAPSES, .ending = V1, .again = RELAPSES},
     {"crashes with steady runs between them", {V2}, .published = V2, .glitches = 6, .ending = V2},
     {NULL},
 };
