@@ -7,9 +7,10 @@ None.
 1. The pump never starts a damaged image.
 2. The only proven firmware is never offered to be overwritten or named to be erased, even for a
    repair or a cancel, and however often it crashes.
-3. New firmware that never reports healthy is abandoned after 25 starts at most, whatever causes the
-   boots are told, and isn't started again from either slot. Firmware that the pump remembers as
-   failed is never started, except from a slot where it's proven.
+3. New firmware that stays in a slot and never reports healthy is abandoned after 25 starts at most,
+   whatever causes the boots are told, and isn't started again from either slot. Its counts can start
+   again once it has gone from both. Firmware that the pump remembers as failed is never started,
+   except from a slot where it's proven.
 4. A power cut during any write loses nothing that was known before it, including the remembered images
    and every recorded count. No try is given back twice.
 5. As long as one slot holds intact, proven firmware, the pump has something to start, however often
@@ -81,6 +82,8 @@ None.
   download into it is waiting to be finished.
 - While resuming a download would be refused as failed or unstable, a boot gives the reason that it
   would give with no download. The download stays on record until it's cancelled or replaced.
+- Firmware on its last try is out of tries, so a download or a cancel can take its slot unless that's
+  given as running, even though a power loss would have given the try back.
 - A cancel that can't be recorded erases nothing, logs why, and leaves the download as it was.
 - The C caller refuses firmware that's larger than a slot, logs one line that says so, and writes nothing.
 - If the newest record decays, the one before it counts.

@@ -72,15 +72,20 @@ then the other is erased and takes over, so nothing ever touches the newest. Boo
 writes nothing, except to count a crash, or once after a try that never reported.
 
 **A power loss gives back the last recorded boot's try,** if that firmware hasn't reported. An image
-gets twenty back at most, so one that never reports healthy is abandoned after 25 starts at most, even
-if it was good and the weather was bad. Its counts can start again if another image replaces it during
-its trial, and it's then put back.
+gets twenty back at most, so one that stays in a slot and never reports healthy is abandoned after 25
+starts at most, even if it was good and the weather was bad. Its counts can start again if another
+image replaces it during its trial, and it's then put back.
 
 **Three crashes with no steady report between them make proven firmware unstable** in its slot. It then
 only starts if there's nothing better, can't overwrite proven firmware that isn't unstable, and isn't
 downloaded again while it's intact. It isn't remembered once it's replaced, so take it off the server.
 A crash only adds up once it's recorded. If a cut tears that record, the crash is lost, and if the
-journal takes no more writes, firmware with fewer than two crashes on record never gives way.
+journal takes no more writes, firmware with fewer than two crashes on record never gives way. Nor does
+proven firmware that drags the supply down, since a power loss isn't a crash. Until its third crash,
+firmware can still download over firmware that has never crashed.
+
+**An image that arrives by cable waits** while known firmware that isn't unstable can start, and the log
+doesn't mention it. If the journal is lost, A is tried first, even if B had the later release.
 
 **The pump remembers one image for each slot, and two more that have failed.** A third pushes out the
 oldest, which can then be downloaded and tried again, unless a slot still held it. So with one slot
@@ -91,7 +96,8 @@ off the server.
 byte, with the tries that it had. The download's slot is named to be erased if it's damaged or has the
 cancelled image, unless it's running or couldn't be spared for a download. So a pulled release stays,
 and can still start, if the pump can't do without it. Proven firmware that can be spared is erased,
-even if no byte of its download was written.
+even if no byte of its download was written. A release is out of a cancel's reach once its download is
+finished, or another has begun.
 
 **If the power fails between a cancel's record and its erase, the slot keeps what it held.** The journal
 doesn't record that an erase is owed, and a second cancel is refused. So a release that had all
@@ -156,8 +162,8 @@ either is proven there or hasn't failed. The *newer* slot is the one that last g
   to start can always fetch firmware that's recorded as proven. A refusal to begin says "already
   failed" just when the firmware has, and otherwise "unstable" just when it is.
 - If those rules allow either slot, it goes to that of an unfinished download, or else to the older.
-  But if both hold intact, proven firmware, it only goes over the newer if it's that unfinished download
-  itself, with the same id and size.
+  Between two such slots with intact, proven firmware, it takes the older, unless it's that unfinished
+  download itself, with the same id and size.
 - With the same slot, id and size, it resumes at the byte last reported. Boots and reports of health
   don't change that byte.
 - It's installed just when its slot is intact with the right id. It's then called a last resort if it's

@@ -1,4 +1,8 @@
 # Reviews
+The owner has decided the gaps below. Gaps 8 and 9 are now rules for the caller. These are mended: a
+cancel that leaves nothing to start, or only unstable firmware (2), a download over the newer proven
+firmware (12), and the last two sentences in 13. The rest stay as limits, and README.md and NOTES.md say
+what holds today.
 
 ## 2027-01-06, at 2d5bc6a
 **No bug was found.**
