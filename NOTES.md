@@ -1,7 +1,9 @@
 # Notes
 
 ## Open questions
-None.
+- Does firmware on its last try count as firmware that could start, in rule 9? It's taken not to, as
+  for a download, so only being given as running protects it. If the bootloader gives none and cancels
+  it, it's erased, though a power loss before the restart would have given that try back.
 
 ## Rules that must always hold
 1. The pump never starts a damaged image.
@@ -82,8 +84,6 @@ None.
   download into it is waiting to be finished.
 - While resuming a download would be refused as failed or unstable, a boot gives the reason that it
   would give with no download. The download stays on record until it's cancelled or replaced.
-- Firmware on its last try is out of tries, so a download or a cancel can take its slot unless that's
-  given as running, even though a power loss would have given the try back.
 - A cancel that can't be recorded erases nothing, logs why, and leaves the download as it was.
 - The C caller refuses firmware that's larger than a slot, logs one line that says so, and writes nothing.
 - If the newest record decays, the one before it counts.
