@@ -1,29 +1,22 @@
 # Notes
 
-## Open questions
-- Does firmware on its last try count as firmware that could start, in rule 9? It's taken not to, as
-  for a download, so only being given as running protects it. If the bootloader gives none and cancels
-  it, it's erased, though a power loss before the restart would have given that try back.
-
 ## Rules that must always hold
 1. The pump never starts a damaged image.
-2. The only proven firmware is never offered to be overwritten or named to be erased, even for a
-   repair or a cancel, and however often it crashes.
+2. Neither a download nor a cancel takes the slot that's given as running. Nor does either take the
+   last firmware that could start, the only proven firmware, or the only proven firmware that isn't
+   unstable. That holds for a repair too, and however often the firmware crashes.
 3. New firmware that stays in a slot and never reports healthy is abandoned after 25 starts at most,
    whatever causes the boots are told, and isn't started again from either slot. Its counts can start
    again once it has gone from both. Firmware that the pump remembers as failed is never started,
    except from a slot where it's proven.
 4. A power cut during any write loses nothing that was known before it, including the remembered images
-   and every recorded count. No try is given back twice.
+   and every recorded count. No try is given back twice, and a download whose cancel is cut is either
+   gone or resumes where it was.
 5. As long as one slot holds intact, proven firmware, the pump has something to start, however often
    that firmware crashes.
 6. Firmware only counts as proven once that very image was started and reported healthy.
 7. A cancel changes nothing that the journal knows, except the download.
-8. After a power cut during a cancel, the download is either gone or resumes where it was.
-9. A cancel never erases the last firmware that could start, or the last that's proven and isn't
-   unstable.
-10. Neither a download nor a cancel takes the slot that's given as running.
-11. A boot never calls a download unfinished when its firmware would be refused as failed or unstable.
+8. A boot never calls a download unfinished when its firmware would be refused as failed or unstable.
 
 ## Other rules
 - Abandoned firmware isn't started, even when nothing else is left. The library then names no slot,

@@ -99,6 +99,10 @@ and can still start, if the pump can't do without it. Proven firmware that can b
 even if no byte of its download was written. A release is out of a cancel's reach once its download is
 finished, or another has begun.
 
+**Firmware on its last try counts as failed,** for a cancel as for a download, so only being given as
+running protects it. If no running slot is given, it can be erased or overwritten, though a power loss
+before the restart would have given that try back.
+
 **If the power fails between a cancel's record and its erase, the slot keeps what it held.** The journal
 doesn't record that an erase is owed, and a second cancel is refused. So a release that had all
 arrived stays whole until a download overwrites it. If it's new to the pump, it can still get a trial
