@@ -24,7 +24,7 @@ fn updated(standing: Standing) -> Flash {
 
 fn power_on(edit flash: Flash, checks: Checks = both_intact, cause: Cause = :other) -> Choice {
   decision = choose_boot(flash.bytes, checks, cause)
-  if decision.write is some(write) { flash.apply(write) }
+  flash.apply(decision.write)
   decision.choice
 }
 
@@ -127,7 +127,7 @@ test "a journal that's out of sequence numbers still starts proven firmware" {
 }
 
 fn save(edit flash: Flash, outcome: Outcome) -> Reason {
-  if outcome.write is some(write) { flash.apply(write) }
+  flash.apply(outcome.write)
   outcome.reason
 }
 

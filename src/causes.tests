@@ -5,7 +5,6 @@ import /pump { begin_download, choose_boot, finish_download, report_health, repo
 import ./download { Firmware }
 import ./flash { Flash }
 import ./health { Health }
-import ./journal { Write }
 import ./reasons { Refusal }
 import ./restart { Cause }
 import ./slots { Check, Checks }
@@ -41,10 +40,6 @@ type Pump {
 fn Pump.image(self, slot: Slot) -> Image { @images[Int(slot)] }
 fn Pump.checks(self) -> Checks { Checks { a: @images[0].check(), b: @images[1].check() } }
 
-fn Pump.save(edit self, write: Write?) {
-  if write is some(made) { @flash.apply(made) }
-}
-
 fn Pump.note(edit self, cause: Cause) {
   if cause == :power_loss and @awaits_report and @running is some(slot) {
     edit image = @images[Int(slot)]
@@ -61,7 +56,7 @@ fn Pump.note(edit self, cause: Cause) {
 
 fn Pump.boot(edit self, cause: Cause) {
   decision = choose_boot(@flash.bytes, @checks(), cause)
-  @save(decision.write)
+  @flash.apply(decision.write)
   @note(cause)
 
   usable = [@newest, @newest.other()].filter(slot => @image(slot).is_usable())
@@ -92,7 +87,7 @@ fn Pump.report(edit self, health: Health) {
 
   if health == :healthy { image.is_proven = true } else { image.is_rejected = true }
   outcome = report_health(@flash.bytes, slot, image.id, health)
-  @save(outcome.write)
+  @flash.apply(outcome.write)
   @awaits_report = false
 }
 
@@ -105,7 +100,7 @@ fn Pump.steady(edit self, slot: Slot) {
 
   outcome = report_steady(@flash.bytes, slot, image.id)
   expect (outcome.write is none) == (image.crashes == 0)
-  @save(outcome.write)
+  @flash.apply(outcome.write)
   @images[Int(slot)].crashes = 0
 }
 
@@ -130,11 +125,11 @@ fn Pump.download(edit self, is_same: Bool) {
   }
 
   expect expected is none
-  @save(offer.write)
+  @flash.apply(offer.write)
   @images[Int(slot)] = Image { ..image, is_intact: true }
   outcome = finish_download(@flash.bytes, @checks(), firmware.image)
   expect outcome.reason == if image.crashes >= 3 { :download_unstable } else { :download_ready }
-  @save(outcome.write)
+  @flash.apply(outcome.write)
   @newest = slot
 }
 

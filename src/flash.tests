@@ -20,7 +20,9 @@ pub fn Flash.save(edit self, state: State, cut: Cut? = none) {
   @apply(write, cut)
 }
 
-pub fn Flash.apply(edit self, write: Write, cut: Cut? = none) {
+// Makes the write that a call returned, if it returned one.
+pub fn Flash.apply(edit self, planned: Write?, cut: Cut? = none) {
+  write = planned else return
   if write.erase_first {
     sector_size = @bytes.size / 2
     if write.offset % sector_size != 0 { panic("an erase has to start at a sector") }

@@ -53,7 +53,7 @@ fn Pump.put(edit self, slot: Slot, image: Image?) {
 
 fn Pump.boot(edit self, verdict: Health?, cause: Cause = :other) {
   decision = choose_boot(@flash.bytes, @checks(), cause)
-  if decision.write is some(write) { @flash.apply(write) }
+  @flash.apply(decision.write)
   @running = decision.choice.slot
   expect @running is not none or not @is_proven.has(true)
 
@@ -69,7 +69,7 @@ fn Pump.boot(edit self, verdict: Health?, cause: Cause = :other) {
     return
   }
 
-  if outcome.write is some(write) { @flash.apply(write) }
+  @flash.apply(outcome.write)
   if health == :healthy {
     past.was_healthy = true
     @is_proven[Int(slot)] = true
@@ -98,7 +98,7 @@ fn Pump.download(edit self, image: Image) {
   slot = @begin(image) else return
   @put(slot, image)
   outcome = finish_download(@flash.bytes, @checks(), u64(image))
-  if outcome.write is some(write) { @flash.apply(write) }
+  @flash.apply(outcome.write)
   @unfinished = none
 
   next = choose_boot(@flash.bytes, @checks(), :other).choice
@@ -210,17 +210,17 @@ fn Pump.try_release(edit self, slot: Slot, firmware: Firmware, verdict: Health?)
   @flash.apply(begin_download(@flash.bytes, @checks(), slot.other(), firmware).write)
   @slots[Int(slot)] = Int(firmware.image)
   outcome = finish_download(@flash.bytes, @checks(), firmware.image)
-  if outcome.write is some(write) { @flash.apply(write) }
+  @flash.apply(outcome.write)
 
   for _ in 0..if verdict is none { 5 } else { 1 } {
     decision = choose_boot(@flash.bytes, @checks(), :other)
-    if decision.write is some(write) { @flash.apply(write) }
+    @flash.apply(decision.write)
     expect decision.choice.slot == slot
   }
 
   health = verdict else return
   report = report_health(@flash.bytes, slot, firmware.image, health)
-  if report.write is some(write) { @flash.apply(write) }
+  @flash.apply(report.write)
 }
 
 test "just the failed release in the spare slot and the two before it are refused" (
