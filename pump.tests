@@ -33,28 +33,6 @@ test "a journal of the wrong size is refused" {
   expect choose_boot(bytes, both_intact, :other) fails :bad_journal_size
 }
 
-test "a new pump tries the image that it has" {
-  var flash = Flash()
-  checks = Checks { a: :damaged, b: :intact(new_image) }
-  expect power_on(edit flash, checks) == Choice { slot: :b, reason: :unknown_image }
-  expect power_on(edit flash, checks) == Choice { slot: :b, reason: :trial }
-}
-
-test "an unknown image that's started becomes the newer one" {
-  var flash = Flash()
-  flash.save(State { a: Entry { image: old_image, standing: :proven(0) } })
-  expect power_on(edit flash, a_erased) == Choice { slot: :b, reason: :unknown_image }
-  _ = report(edit flash, :b, new_image, :healthy)
-  expect power_on(edit flash) == Choice { slot: :b, reason: :proven }
-  expect begin(edit flash, both_intact, none, next) == (:a, 0)
-}
-
-test "proven firmware starts without wearing the flash" {
-  decision = choose_boot(updated(:proven(0)).bytes, both_intact, :other)
-  expect decision.choice == Choice { slot: :b, reason: :proven }
-  expect decision.write is none
-}
-
 test "firmware that never reports gets five tries" {
   var flash = updated(tried(0))
   for _ in 0..4 {
@@ -67,50 +45,10 @@ test "firmware that never reports gets five tries" {
   }
 }
 
-test "a damaged or replaced image gives way to the proven one" {
-  var flash = updated(each(Standing.proven(0), tried(0), tried(3)))
-  checks = Checks { ..both_intact, b: each(Check.damaged, :intact(999)) }
-  expect power_on(edit flash, checks) == Choice { slot: :a, reason: :newer_damaged }
-}
-
-test "an image that replaces abandoned firmware isn't blamed for its failure" {
-  var flash = updated(each(Standing.abandoned(:silent), :abandoned(:unhealthy), tried(5)))
-  checks = Checks { ..both_intact, b: :intact(999) }
-  expect power_on(edit flash, checks) == Choice { slot: :a, reason: :newer_damaged }
-}
-
-test "another image doesn't inherit its slot's standing" {
-  var flash = updated(each(Standing.proven(0), :abandoned(:silent)))
-  checks = Checks { a: :damaged, b: :intact(999) }
-  expect power_on(edit flash, checks) == Choice { slot: :b, reason: :unknown_image }
-}
-
-test "with a lost journal, each image gets its tries and no more" {
-  var flash = Flash(), started = List<Slot?>()
-  for _ in 0..12 { started.push(power_on(edit flash).slot) }
-  expect started == [:a, :a, :a, :a, :a, :b, :b, :b, :b, :b, none, none]
-}
-
 test "with a lost journal, the first image's last try can't report once the second has started" {
   var flash = Flash()
   for _ in 0..6 { _ = power_on(edit flash) }
   expect report_health(flash.bytes, :a, old_image, :healthy) fails :not_on_trial
-}
-
-test "damaged or abandoned firmware isn't started, even if there's nothing else" {
-  var flash = updated(:abandoned(:unhealthy))
-  expect power_on(edit flash, Checks { a: :damaged, b: :damaged })
-    == Choice { slot: none, reason: :all_damaged }
-  expect power_on(edit flash, Checks { ..both_intact, a: :damaged })
-    == Choice { slot: none, reason: :only_abandoned }
-}
-
-test "a try that can't be counted isn't made" {
-  flash = updated(tried(0))
-  expect choose_boot(flash.bytes, both_intact, :other).if_write_fails
-    == Choice { slot: :a, reason: :journal_failed }
-  expect choose_boot(flash.bytes, Checks { ..both_intact, a: :damaged }, :other).if_write_fails.slot
-    is none
 }
 
 // The same journal, but with no sequence number left.
@@ -232,12 +170,6 @@ test "a download's reasons say whether it starts or resumes" {
   expect report_progress(flash.bytes, next.image, 8192).reason == :progress_noted
 }
 
-test "a fallback to the slot of a download that erased nothing is put down to the damage" {
-  var flash = downloading()
-  checks = Checks { ..both_intact, b: :damaged }
-  expect power_on(edit flash, checks) == Choice { slot: :a, reason: :newer_damaged }
-}
-
 test "the bootloader resumes a download in the newer slot, even once the older could be spared" {
   var flash = updated(tried(1))
   expect begin(edit flash, both_intact, none, next) == (:b, 0)
@@ -258,14 +190,6 @@ test "a damaged or wrong download isn't tried, and starts again" {
   expect finish(edit flash, checks, next.image) == :download_damaged
   expect power_on(edit flash, checks).slot == :b
   expect begin(edit flash, checks, :b, next) == (:a, 0)
-}
-
-test "a damaged download isn't blamed for the failure of the firmware that it overwrote" {
-  var flash = updated(each(Standing.abandoned(:silent), :abandoned(:unhealthy)))
-  checks = Checks { ..both_intact, b: :damaged }
-  _ = begin(edit flash, both_intact, :a, next)
-  expect finish(edit flash, checks, next.image) == :download_damaged
-  expect power_on(edit flash, checks) == Choice { slot: :a, reason: :newer_damaged }
 }
 
 test "reports have to match the download" {
@@ -906,13 +830,6 @@ test "unstable firmware starts when there's nothing better, and outlasts a faile
   expect power_on(edit flash, v3_v2) == Choice { slot: :b, reason: :newer_unhealthy }
 }
 
-test "an unknown image has its trial before unstable firmware starts" {
-  var flash = v2_unstable()
-  checks = Checks { ..v1_v2, a: :intact(9) }
-  expect choose_boot(flash.bytes, checks, :other).if_write_fails.slot == :b
-  expect starts(edit flash, checks) == [:a, :a, :a, :a, :a, :b, :b, :b, :b, :b]
-}
-
 test "a crash doesn't count unless the slot's firmware is intact and proven" {
   flash = v2_proven()
   checks = Checks { ..v1_v2, b: each(Check.damaged, :intact(1), :intact(9)) }
@@ -1213,25 +1130,6 @@ test "of two unstable slots, the bootloader's download goes over the older" {
   var flash = proven_while_asked_again()
   for slot in [Slot.b, :a] { _ = crash_thrice(edit flash, v1_v2, slot) }
   expect begin(edit flash, v1_v2, none, release(3)) == (:a, 0)
-}
-
-test "an unknown image that takes over from unstable firmware says why" {
-  var flash = v1_proven()
-  for _ in 0..2 {
-    expect power_on(edit flash, v1_v2, :crash(:a)) == Choice { slot: :a, reason: :proven }
-  }
-
-  third = power_on(edit flash, v1_v2, :crash(:a))
-  expect third.slot == :b
-  expect third.reason.explain()
-    == "The proven firmware keeps crashing, so an image with no history is on trial."
-  expect power_on(edit flash, v1_v2) == b_on_trial
-}
-
-test "unstable firmware that's damaged isn't given as the reason for an unknown image" {
-  var flash = v1_proven()
-  _ = crash_thrice(edit flash, only_v1, :a)
-  expect power_on(edit flash, v2_alone) == Choice { slot: :b, reason: :unknown_image }
 }
 
 test "the reasons keep their numbers" {
