@@ -33,24 +33,6 @@ test "a journal of the wrong size is refused" {
   expect choose_boot(bytes, both_intact, :other) fails :bad_journal_size
 }
 
-test "firmware that never reports gets five tries" {
-  var flash = updated(tried(0))
-  for _ in 0..4 {
-    expect power_on(edit flash) == Choice { slot: :b, reason: :trial }
-  }
-
-  expect power_on(edit flash) == Choice { slot: :b, reason: :last_try }
-  for _ in 0..9 {
-    expect power_on(edit flash) == Choice { slot: :a, reason: :newer_silent }
-  }
-}
-
-test "with a lost journal, the first image's last try can't report once the second has started" {
-  var flash = Flash()
-  for _ in 0..6 { _ = power_on(edit flash) }
-  expect report_health(flash.bytes, :a, old_image, :healthy) fails :not_on_trial
-}
-
 // The same journal, but with no sequence number left.
 fn worn_out(flash: Flash) -> Flash {
   var worn = Flash()
@@ -77,42 +59,6 @@ fn report(edit flash: Flash, slot: Slot, image: ImageId, verdict: Health) -> Rea
 fn steady(edit flash: Flash, slot: Slot, image: ImageId) -> Reason {
   outcome = report_steady(flash.bytes, slot, image)
   save(edit flash, outcome)
-}
-
-test "a healthy report on any try proves the firmware" {
-  var flash = updated(tried(0))
-  for _ in 0..each(1..=5) { _ = power_on(edit flash) }
-  expect report(edit flash, :b, new_image, :healthy) == :passed_trial
-  for _ in 0..9 {
-    expect power_on(edit flash) == Choice { slot: :b, reason: :proven }
-  }
-}
-
-test "an unhealthy report abandons the firmware at once" {
-  var flash = updated(tried(1))
-  expect report(edit flash, :b, new_image, :unhealthy) == :failed_trial
-  expect power_on(edit flash) == Choice { slot: :a, reason: :newer_unhealthy }
-}
-
-test "reports can't change proven firmware" {
-  flash = updated(:proven(0))
-  expect report_health(flash.bytes, :b, new_image, :healthy)
-    == Outcome { write: none, reason: :proven }
-  expect report_health(flash.bytes, :b, new_image, :unhealthy) fails :not_on_trial
-}
-
-test "a report is refused unless that image was started from that slot" {
-  verdict = each(Health.all)
-  expect report_health(updated(tried(0)).bytes, :b, new_image, verdict) fails :not_on_trial
-  expect report_health(updated(tried(1)).bytes, :b, old_image, verdict) fails :not_on_trial
-  expect report_health(updated(tried(1)).bytes, :a, new_image, verdict) fails :not_on_trial
-  expect report_health(Flash().bytes, :a, old_image, verdict) fails :not_on_trial
-}
-
-test "a late report doesn't bring abandoned firmware back" {
-  var flash = updated(tried(5))
-  expect power_on(edit flash).slot == :a
-  expect report_health(flash.bytes, :b, new_image, :healthy) fails :not_on_trial
 }
 
 test "a report that can't be recorded is refused" {
@@ -246,17 +192,6 @@ test "a download that erased nothing leaves the slot's image as it stood" {
   expect power_on(edit bad, a_erased).slot is none
 }
 
-test "downloading an image again gives it no more tries" {
-  var flash = updated(tried(4))
-  _ = begin(edit flash, both_intact, none, Firmware { image: new_image, size: 9000 })
-  var unfinished = copy flash
-  expect finish(edit flash, both_intact, new_image) == :download_ready
-  expect power_on(edit flash) == Choice { slot: :b, reason: :last_try }
-
-  _ = power_on(edit unfinished)
-  expect finish_download(unfinished.bytes, both_intact, new_image) fails :image_abandoned
-}
-
 test "downloading the older proven image goes back to it" {
   var flash = updated(:proven(0))
   _ = begin(edit flash, both_intact, :b, Firmware { image: old_image, size: 9000 })
@@ -349,16 +284,6 @@ test "a download into the other slot gives no more tries, and isn't finished onc
 
   _ = report(edit unfinished, :a, 7, :unhealthy)
   expect finish_download(unfinished.bytes, twins, 7) fails :image_abandoned
-}
-
-test "firmware that downloads during its trial can still report" {
-  (tries, image) = each((1, u64(7)), (1, 8), (5, 8))
-  var flash = Flash()
-  only_a = Checks { ..twins, b: :damaged }
-  for _ in 0..tries { _ = power_on(edit flash, only_a) }
-  expect begin(edit flash, only_a, :a, Firmware { image, size: 9000 }) == (:b, 0)
-  expect finish(edit flash, Checks { ..twins, b: :intact(image) }, image) == :download_ready
-  expect report(edit flash, :a, 7, :healthy) == :passed_trial
 }
 
 test "a late report from one slot doesn't bring back what failed in the other" {
@@ -659,74 +584,11 @@ fn starts_of_b(edit flash: Flash, checks: Checks, cause: Cause) -> Int {
   panic("B is started without end")
 }
 
-test "power losses don't use up the tries of good firmware" {
-  var flash = v2_ready()
-  expect power_on(edit flash, v1_v2) == b_on_trial
-  for _ in 0..10 {
-    expect power_on(edit flash, v1_v2, :power_loss) == b_on_trial
-  }
-
-  expect report_steady(flash.bytes, :b, 2) fails :not_proven
-  expect report(edit flash, :b, 2, :healthy) == :passed_trial
-  for _ in 0..100 {
-    decision = choose_boot(flash.bytes, v1_v2, :power_loss)
-    expect decision.choice == Choice { slot: :b, reason: :proven } and decision.write is none
-    expect report_steady(flash.bytes, :b, 2) == Outcome { write: none, reason: :steady }
-  }
-}
-
-test "firmware that always loses power gets 25 starts" {
-  var flash = v2_ready()
-  for _ in 0..24 {
-    expect power_on(edit flash, v1_v2, :power_loss) == b_on_trial
-  }
-
-  expect power_on(edit flash, v1_v2, :power_loss) == b_last_try
-  expect power_on(edit flash, v1_v2, :power_loss) == Choice { slot: :a, reason: :newer_silent }
-}
-
-test "a last try is given back, but nothing abandoned returns" {
-  var flash = v2_ready()
-  _ = power_on(edit flash, v1_v2)
-  for _ in 0..3 { expect power_on(edit flash, v1_v2, :crash(:b)) == b_on_trial }
-  expect power_on(edit flash, v1_v2, :crash(:b)) == b_last_try
-  expect power_on(edit flash, v1_v2, :power_loss) == b_last_try
-  expect power_on(edit flash, v1_v2, :crash(:b)).slot == :a
-  expect power_on(edit flash, v1_v2, :power_loss).slot == :a
-  expect refused(flash) == [2]
-}
-
-test "only the last boot's try is given back, even if its slot is damaged" {
-  (cause, left) = each((Cause.power_loss, 5), (:crash(:b), 4), (:other, 4))
-  var flash = v2_ready()
-  _ = power_on(edit flash, v1_v2)
-  expect power_on(edit flash, only_v1, cause).slot == :a
-  expect power_on(edit flash, only_v1, :power_loss).slot == :a
-  expect choose_boot(flash.bytes, only_v1, :power_loss).write is none
-  fetch(edit flash, 2)
-  expect starts_of_b(edit flash, v1_v2, :crash(:b)) == left
-}
-
 test "a journal from the field has no try to give back" {
   var flash = mid_trial_journal()
   expect power_on(edit flash, v1_v2, :power_loss) == b_on_trial
   expect power_on(edit flash, v1_v2, :crash(:b)) == b_last_try
   expect power_on(edit flash, v1_v2, :crash(:b)).slot == :a
-}
-
-test "a power loss doesn't undo an unhealthy report" {
-  var flash = v1_proven()
-  fetch_faulty(edit flash, 2)
-  expect power_on(edit flash, v1_v2, :power_loss) == Choice { slot: :a, reason: :newer_unhealthy }
-}
-
-test "a cut in the write that gives back a try doesn't give it twice" (cut: Cut) {
-  var flash = v2_ready()
-  tries = each(2, 3)
-  for _ in 0..tries { _ = power_on(edit flash, v1_v2) }
-  flash.apply(choose_boot(flash.bytes, only_v1, :power_loss).write else panic("no write"), cut)
-  for _ in 0..2 { _ = power_on(edit flash, only_v1, :power_loss) }
-  expect starts_of_b(edit flash, v1_v2, :other) == 5 - tries + 1
 }
 
 test "a copy shares the try that's owed, and the count of those given back" {
@@ -750,14 +612,6 @@ test "a try goes back to its image, and not to the one that has taken its slot" 
   expect power_on(edit flash, Checks { a: :damaged, b: :damaged }, :power_loss).slot is none
   expect starts(edit flash, Checks { ..twins, a: :intact(next.image) })
     == [:a, :a, :a, :a, :a, :b, :b, :b, :b]
-}
-
-test "downloading an image again doesn't renew the tries that it can get back" {
-  var flash = v2_ready()
-  for _ in 0..12 { _ = power_on(edit flash, v1_v2, :power_loss) }
-  (version, left) = each((2, 13), (3, 25))
-  fetch(edit flash, version)
-  expect starts_of_b(edit flash, v1_and(version), :power_loss) == left
 }
 
 const b_proven = Choice { slot: :b, reason: :proven }

@@ -76,6 +76,13 @@ pub fn fetch(edit flash: Flash, image: ImageId) {
   expect finish(edit flash, slots(v1, image), image) == :download_ready
 }
 
+// Fetches a release, which starts and reports a fault.
+pub fn fetch_faulty(edit flash: Flash, image: ImageId) {
+  fetch(edit flash, image)
+  expect boot(edit flash, slots(v1, image)).slot == :b
+  expect report(edit flash, :b, image, :unhealthy) == :failed_trial
+}
+
 // Returns what the third crash starts.
 pub fn crash_thrice(edit flash: Flash, checks: Checks, slot: Slot) -> Choice {
   for _ in 0..2 { _ = boot(edit flash, checks, :crash(slot)) }
@@ -90,6 +97,29 @@ pub fn starts(edit flash: Flash, checks: Checks) -> List<Slot> {
   }
 
   started
+}
+
+// Boots until B no longer starts, and returns how often it did.
+pub fn starts_of_b(edit flash: Flash, checks: Checks, cause: Cause) -> Int {
+  for count in 0..50 {
+    if boot(edit flash, checks, cause).slot != :b { return count }
+  }
+
+  panic("B is started without end")
+}
+
+// Returns which of v2 to v9 the firmware in A is refused, as already failed.
+pub fn refused(flash: Flash) -> List<ImageId> {
+  var images = List<ImageId>()
+  for image in v2..=9 {
+    _ = begin_download(flash.bytes, slots(v1, damaged), :a, release(image)) catch refusal {
+      expect refusal == :image_abandoned
+      images.push(image)
+      continue
+    }
+  }
+
+  images
 }
 
 // ---- Journals to start from. In all of them, v1 is proven in A. ----
