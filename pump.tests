@@ -56,11 +56,6 @@ fn report(edit flash: Flash, slot: Slot, image: ImageId, verdict: Health) -> Rea
   save(edit flash, outcome)
 }
 
-fn steady(edit flash: Flash, slot: Slot, image: ImageId) -> Reason {
-  outcome = report_steady(flash.bytes, slot, image)
-  save(edit flash, outcome)
-}
-
 test "a report that can't be recorded is refused" {
   flash = worn_out(updated(tried(1)))
   expect report_health(flash.bytes, :b, new_image, :healthy) fails :journal_worn_out
@@ -637,66 +632,7 @@ fn v2_unstable() -> Flash {
   flash
 }
 
-test "proven firmware gives way at its third crash, though it reports healthy at every start" {
-  var flash = v2_proven()
-  for _ in 0..2 {
-    expect power_on(edit flash, v1_v2, :crash(:b)) == b_proven
-    expect report_health(flash.bytes, :b, 2, :healthy) == Outcome { write: none, reason: :proven }
-  }
-
-  unsaved = Choice { slot: :a, reason: :journal_failed }
-  expect choose_boot(flash.bytes, v1_v2, :crash(:b)).if_write_fails == unsaved
-  expect choose_boot(worn_out(flash).bytes, v1_v2, :crash(:b)).choice == unsaved
-  expect power_on(edit flash, v1_v2, :crash(:b)) == back_to_a
-
-  decision = choose_boot(flash.bytes, v1_v2, :power_loss)
-  expect decision.choice == back_to_a and decision.write is none
-}
-
-test "of two unstable slots the newer starts, and a download doesn't hide the crashes" {
-  var flash = v2_unstable()
-  expect begin(edit flash, v1_v2, :a, release(3)) == (:b, 0)
-  expect power_on(edit flash, v1_v2) == back_to_a
-  expect power_on(edit flash, only_v1) == Choice { slot: :a, reason: :download_paused }
-  expect crash_thrice(edit flash, v1_v2, :a) == b_unstable
-  expect choose_boot(flash.bytes, v1_v2, :other).if_write_fails.slot == :b
-
-  expect begin(edit flash, v1_v2, :b, release(3)) == (:a, 0)
-  expect power_on(edit flash, v1_v2) == b_unstable
-}
-
 const v2_alone = Checks { ..v1_v2, a: :damaged }
-
-test "unstable firmware starts when there's nothing better, and outlasts a failed update" {
-  var flash = v2_proven()
-  expect crash_thrice(edit flash, v2_alone, :b) == b_unstable
-  fourth = choose_boot(flash.bytes, v2_alone, :crash(:b))
-  expect fourth.choice == b_unstable and fourth.write is none
-
-  v3_v2 = Checks { ..v1_v2, a: :intact(3) }
-  expect begin(edit flash, v2_alone, each(some(Slot.b), none), release(3)) == (:a, 0)
-  expect finish(edit flash, v3_v2, 3) == :download_ready
-  expect power_on(edit flash, v3_v2) == Choice { slot: :a, reason: :trial }
-  expect begin_download(flash.bytes, v3_v2, :a, release(4)) fails :only_proven
-  expect report(edit flash, :a, 3, :unhealthy) == :failed_trial
-  expect power_on(edit flash, v3_v2) == b_unstable
-  expect steady(edit flash, :b, 2) == :steady
-  expect power_on(edit flash, v3_v2) == Choice { slot: :b, reason: :newer_unhealthy }
-}
-
-test "a crash doesn't count unless the slot's firmware is intact and proven" {
-  flash = v2_proven()
-  checks = Checks { ..v1_v2, b: each(Check.damaged, :intact(1), :intact(9)) }
-  expect choose_boot(flash.bytes, checks, :crash(:b)) == choose_boot(flash.bytes, checks, :other)
-}
-
-test "a cut in the write that counts a crash loses no earlier one" (cut: Cut) {
-  var flash = v2_proven()
-  for _ in 0..each(0, 1) { _ = begin(edit flash, v1_v2, :b, release(3)) }
-  for _ in 0..2 { _ = power_on(edit flash, v1_v2, :crash(:b)) }
-  flash.apply(choose_boot(flash.bytes, v1_v2, :crash(:b)).write else panic("no write"), cut)
-  expect power_on(edit flash, v1_v2, :crash(:b)) == back_to_a
-}
 
 test "intact, unstable firmware isn't downloaded again, even where no slot could be spared" {
   running = each(some(Slot.a), some(Slot.b), none)
@@ -729,48 +665,6 @@ test "unstable firmware isn't offered while it's the only proven one" {
   checks = Checks { ..v1_v2, a: each(Check.damaged, :intact(9)) }
   expect begin_download(flash.bytes, checks, :a, release(3)) fails :only_proven
   expect begin_download(flash.bytes, checks, none, release(3)).slot == :a
-}
-
-test "firmware that's downloaded into its slot again keeps its crashes" {
-  var flash = v2_proven()
-  crashes = each(2, 3)
-  for _ in 0..crashes { _ = power_on(edit flash, v1_v2, :crash(:b)) }
-  expect begin(edit flash, only_v1, :a, v2) == (:b, 0)
-  expect finish(edit flash, v1_v2, 2)
-    == if crashes == 2 { :download_ready } else { :download_unstable }
-  expect power_on(edit flash, v1_v2) == if crashes == 2 { b_proven } else { back_to_a }
-  expect power_on(edit flash, v1_v2, :crash(:b)) == back_to_a
-}
-
-test "unstable firmware isn't remembered, and what replaces it has no crashes" {
-  var flash = v2_unstable()
-  fetch(edit flash, 3)
-  expect refused(flash) == []
-  _ = power_on(edit flash, v1_and(3))
-  _ = report(edit flash, :b, 3, :healthy)
-  expect starts_of_b(edit flash, v1_and(3), :crash(:b)) == 2
-}
-
-test "a steady report clears crashes, and a power loss doesn't" {
-  var flash = v2_proven()
-  for _ in 0..2 { expect power_on(edit flash, v1_v2, :crash(:b)) == b_proven }
-  expect steady(edit flash, :b, 2) == :steady
-  for _ in 0..2 { expect power_on(edit flash, v1_v2, :crash(:b)) == b_proven }
-  expect power_on(edit flash, v1_v2, :power_loss) == b_proven
-  expect power_on(edit flash, v1_v2, :crash(:b)) == back_to_a
-}
-
-test "a steady report is refused unless that image is proven in that slot" {
-  (slot, image) = each((Slot.a, u64(2)), (:b, 1), (:b, 9))
-  expect report_steady(v2_unstable().bytes, slot, image) fails :not_proven
-  expect report_steady(copy_failed().bytes, :b, 1) fails :not_proven
-}
-
-test "a steady report leaves the other slot's crashes alone" {
-  var flash = v2_unstable()
-  _ = crash_thrice(edit flash, v1_v2, :a)
-  expect steady(edit flash, :a, 1) == :steady
-  expect power_on(edit flash, v1_v2) == back_to_a
 }
 
 test "a steady report that can't be recorded is refused" {

@@ -6,6 +6,7 @@ import /src/download { Firmware }
 import /src/flash { Flash }
 import /src/health { Health }
 import /src/reasons { Reason }
+import /src/record { Record, encode }
 import /src/restart { Cause }
 import /src/slots { Check, Checks }
 import /src/state { Entry, ImageId, Slot, Standing, State, Trial, Tries }
@@ -81,6 +82,13 @@ pub fn fetch_faulty(edit flash: Flash, image: ImageId) {
   fetch(edit flash, image)
   expect boot(edit flash, slots(v1, image)).slot == :b
   expect report(edit flash, :b, image, :unhealthy) == :failed_trial
+}
+
+// Fetches a release, and restarts with no report until A starts.
+pub fn fetch_silent(edit flash: Flash, image: ImageId) {
+  fetch(edit flash, image)
+  for _ in 0..5 { expect boot(edit flash, slots(v1, image)).slot == :b }
+  expect boot(edit flash, slots(v1, image)).slot == :a
 }
 
 // Returns what the third crash starts.
@@ -169,4 +177,19 @@ pub fn v3_arriving() -> Flash {
   _ = begin(edit flash, slots(v1, v2), :b, release(v3))
   progress(edit flash, v3, 256)
   flash
+}
+
+// A copy of v1 has used up its tries in B.
+pub fn copy_failed() -> Flash {
+  var flash = v1_proven()
+  fetch_silent(edit flash, v1)
+  flash
+}
+
+// The same journal, but with no sequence number left.
+pub fn worn_out(flash: Flash) -> Flash {
+  var worn = Flash()
+  last = Record { sequence: 0xffff_ffff, state: flash.journal().state() }
+  worn.bytes[..64].copy_from(encode(last))
+  worn
 }
