@@ -90,13 +90,6 @@ fn downloading() -> Flash {
   flash
 }
 
-test "a download replaces the older firmware, and then goes on trial" {
-  var flash = updated(:proven(0))
-  expect begin(edit flash, both_intact, each(some(Slot.b), none), next) == (:a, 0)
-  expect finish(edit flash, next_in_a, next.image) == :download_ready
-  expect power_on(edit flash, next_in_a) == Choice { slot: :a, reason: :trial }
-}
-
 test "a download resumes after a restart" {
   var flash = downloading()
   expect power_on(edit flash, a_erased) == Choice { slot: :b, reason: :download_paused }
@@ -109,13 +102,6 @@ test "a download's reasons say whether it starts or resumes" {
     == :download_started
   expect begin_download(flash.bytes, a_erased, :b, next).reason == :download_resumed
   expect report_progress(flash.bytes, next.image, 8192).reason == :progress_noted
-}
-
-test "the bootloader resumes a download in the newer slot, even once the older could be spared" {
-  var flash = updated(tried(1))
-  expect begin(edit flash, both_intact, none, next) == (:b, 0)
-  progress(edit flash, next.image, 4096)
-  expect begin(edit flash, Checks { a: :damaged, b: :damaged }, none, next) == (:b, 4096)
 }
 
 test "other firmware, or the other slot, starts from the beginning" {
@@ -141,43 +127,6 @@ test "reports have to match the download" {
   expect report_progress(flash.bytes, 301, 1) fails :no_such_download
   expect finish_download(flash.bytes, next_in_a, 301) fails :no_such_download
   expect finish_download(updated(:proven(0)).bytes, next_in_a, next.image) fails :no_such_download
-}
-
-test "firmware on trial can't overwrite the only proven one" {
-  flash = updated(tried(each(1, 5)))
-  expect begin_download(flash.bytes, both_intact, :b, next) fails :only_proven
-  expect begin_download(flash.bytes, both_intact, none, next).slot == :b
-}
-
-test "proven firmware isn't offered if the other proven one has decayed" {
-  flash = updated(:proven(0))
-  checks = Checks { ..both_intact, b: each(Check.damaged, :intact(999)) }
-  expect begin_download(flash.bytes, checks, :b, next) fails :only_proven
-  expect begin_download(flash.bytes, checks, none, next).slot == :b
-}
-
-test "with a lost journal, no intact image is offered" {
-  running = each(none, some(Slot.a), some(Slot.b))
-  expect begin_download(Flash().bytes, both_intact, running, next) fails :only_fallback
-}
-
-test "firmware on trial isn't offered while nothing is proven" {
-  flash = updated(tried(1))
-  checks = Checks { ..both_intact, a: :intact(999) }
-  expect begin_download(flash.bytes, checks, :a, next) fails :only_fallback
-}
-
-test "a pump with nothing to start can still download" {
-  var flash = updated(:abandoned(:silent))
-  expect begin(edit flash, a_erased, none, next) == (:a, 0)
-  expect finish(edit flash, next_in_a, next.image) == :download_ready
-  expect power_on(edit flash, next_in_a).slot == :a
-}
-
-test "abandoned firmware isn't downloaded again" {
-  flash = updated(each(Standing.abandoned(:silent), :abandoned(:unhealthy), tried(5)))
-  again = Firmware { image: new_image, size: 9000 }
-  expect begin_download(flash.bytes, both_intact, :a, again) fails :image_abandoned
 }
 
 test "a download that erased nothing leaves the slot's image as it stood" {
@@ -450,48 +399,6 @@ fn copy_failed() -> Flash {
 
 const only_the_copy = Checks { a: :damaged, b: :intact(1) }
 
-test "proven firmware whose copy has failed can be repaired, and keeps its proof" {
-  var flash = copy_failed()
-  expect power_on(edit flash, only_the_copy).slot is none
-  expect begin(edit flash, only_the_copy, none, release(1)) == (:a, 0)
-  progress(edit flash, 1, 256)
-  expect power_on(edit flash, only_the_copy).slot is none
-  expect begin(edit flash, only_the_copy, none, release(1)) == (:a, 256)
-  expect finish(edit flash, v1_and(1), 1) == :download_ready
-  expect power_on(edit flash, v1_and(1)) == Choice { slot: :a, reason: :proven }
-
-  // The copy is still abandoned.
-  expect power_on(edit flash, only_the_copy) == Choice { slot: none, reason: :only_abandoned }
-}
-
-test "a repair goes to the proven slot, even if a download into the other is unfinished" {
-  var flash = copy_failed()
-  expect begin(edit flash, v1_and(1), :a, release(7)) == (:b, 0)
-  checks = Checks { a: :damaged, b: each(Check.intact(1), :damaged) }
-  expect begin(edit flash, checks, none, release(1)) == (:a, 0)
-}
-
-test "a repair that arrives damaged can be made again" {
-  var flash = copy_failed()
-  _ = begin(edit flash, only_the_copy, none, release(1))
-  expect finish(edit flash, only_the_copy, 1) == :download_damaged
-  expect begin(edit flash, only_the_copy, none, release(1)) == (:a, 0)
-}
-
-test "a repair is refused as already failed if its slot is running or can't be spared" {
-  (in_a, running) = each(
-    (Check.intact(1), some(Slot.a)),
-    (:intact(1), some(:b)),
-    (:intact(1), none),
-    (:intact(999), none),
-    (:damaged, some(:a)),
-  )
-
-  flash = copy_failed()
-  checks = Checks { ..only_the_copy, a: in_a }
-  expect begin_download(flash.bytes, checks, running, release(1)) fails :image_abandoned
-}
-
 // Version 2 is ready in B, and its download has been begun again.
 fn asked_again() -> Flash {
   var flash = v1_proven()
@@ -633,39 +540,6 @@ fn v2_unstable() -> Flash {
 }
 
 const v2_alone = Checks { ..v1_v2, a: :damaged }
-
-test "intact, unstable firmware isn't downloaded again, even where no slot could be spared" {
-  running = each(some(Slot.a), some(Slot.b), none)
-  checks = each(v1_v2, v2_alone)
-  expect begin_download(v2_unstable().bytes, checks, running, release(2)) fails :image_unstable
-}
-
-test "unstable firmware whose copy has failed is refused as already failed" {
-  var flash = copy_failed()
-  expect crash_thrice(edit flash, v1_and(1), :a) == Choice { slot: :a, reason: :only_unstable }
-  running = each(some(Slot.a), some(Slot.b), none)
-  expect begin_download(flash.bytes, v1_and(1), running, release(1)) fails :image_abandoned
-}
-
-test "the unstable slot is offered, and never the firmware that took over from it" {
-  flash = v2_unstable()
-  expect begin_download(flash.bytes, v1_v2, each(some(Slot.a), none), release(3)).slot == :b
-  expect begin_download(flash.bytes, v1_v2, :b, release(3)) fails :only_proven
-}
-
-test "a download over good firmware isn't resumed once the other is unstable" {
-  var flash = v2_proven()
-  expect begin(edit flash, v1_v2, :b, release(3)) == (:a, 0)
-  expect crash_thrice(edit flash, v1_v2, :b) == back_to_a
-  expect begin(edit flash, v1_v2, none, release(3)) == (:b, 0)
-}
-
-test "unstable firmware isn't offered while it's the only proven one" {
-  flash = v2_unstable()
-  checks = Checks { ..v1_v2, a: each(Check.damaged, :intact(9)) }
-  expect begin_download(flash.bytes, checks, :a, release(3)) fails :only_proven
-  expect begin_download(flash.bytes, checks, none, release(3)).slot == :a
-}
 
 test "a steady report that can't be recorded is refused" {
   expect report_steady(worn_out(v2_unstable()).bytes, :b, 2) fails :journal_worn_out
@@ -832,52 +706,6 @@ test "a download that can't be finished can be cancelled, and its firmware stays
 
 test "a cancel that can't be recorded is refused" {
   expect cancel_download(worn_out(v2_arriving(256)).bytes, only_v1, :a, 2) fails :journal_worn_out
-}
-
-test "the chosen slot is safe before the jump, if it's given as running" {
-  var flash = asked_again()
-  chosen = power_on(edit flash, v1_v2)
-  expect chosen == b_on_trial
-  expect begin_download(flash.bytes, v1_v2, chosen.slot, release(3)) fails :only_proven
-  expect cancel(edit flash, v1_v2, chosen.slot, 2) is none
-  expect report(edit flash, :b, 2, :healthy) == :passed_trial
-}
-
-test "a download that waits for the boot to count a third crash spares the good firmware" {
-  var flash = v2_proven()
-  chosen = crash_thrice(edit flash, v1_v2, :b)
-  expect begin(edit flash, v1_v2, each(chosen.slot, none), release(3)) == (:b, 0)
-}
-
-// Version 2 is proven in B, and its second download is still unfinished.
-fn proven_while_asked_again() -> Flash {
-  var flash = asked_again()
-  _ = power_on(edit flash, v1_v2)
-  _ = report(edit flash, :b, 2, :healthy)
-  flash
-}
-
-test "the bootloader's download spares the newer proven firmware, despite an unfinished download" {
-  var flash = proven_while_asked_again()
-  v3_v2 = Checks { ..v1_v2, a: :intact(3) }
-  expect begin(edit flash, v1_v2, none, release(3)) == (:a, 0)
-  expect finish(edit flash, v3_v2, 3) == :download_ready
-  expect power_on(edit flash, v3_v2).slot == :a
-  expect report(edit flash, :a, 3, :unhealthy) == :failed_trial
-  expect power_on(edit flash, v3_v2) == Choice { slot: :b, reason: :newer_unhealthy }
-}
-
-test "an unfinished download keeps the newer proven slot only for the same id and size" {
-  var flash = proven_while_asked_again()
-  progress(edit flash, 2, 256)
-  (firmware, offer) = each((v2, (Slot.b, u32(256))), (Firmware { ..v2, size: 999 }, (Slot.a, 0)))
-  expect begin(edit flash, v1_v2, none, firmware) == offer
-}
-
-test "of two unstable slots, the bootloader's download goes over the older" {
-  var flash = proven_while_asked_again()
-  for slot in [Slot.b, :a] { _ = crash_thrice(edit flash, v1_v2, slot) }
-  expect begin(edit flash, v1_v2, none, release(3)) == (:a, 0)
 }
 
 test "the reasons keep their numbers" {

@@ -1,6 +1,8 @@
 // The words that the tests in this folder describe a pump in.
 
-import /pump { begin_download, choose_boot, finish_download, report_health, report_progress }
+import /pump {
+  begin_download, cancel_download, choose_boot, finish_download, report_health, report_progress,
+}
 import /src/boot { Choice }
 import /src/download { Firmware }
 import /src/flash { Flash }
@@ -67,6 +69,14 @@ pub fn finish(edit flash: Flash, checks: Checks, image: ImageId) -> Reason {
   outcome = finish_download(flash.bytes, checks, image)
   flash.apply(outcome.write)
   outcome.reason
+}
+
+// Returns the slot that's named to be erased.
+pub fn cancel(edit flash: Flash, checks: Checks, running: Slot?, image: ImageId) -> Slot? {
+  cancelled = cancel_download(flash.bytes, checks, running, image)
+  expect cancelled.reason == :download_cancelled
+  flash.apply(cancelled.write)
+  cancelled.erase
 }
 
 // ---- Runs of calls ----
@@ -168,6 +178,13 @@ pub fn v2_proven() -> Flash {
 pub fn v2_unstable() -> Flash {
   var flash = v2_proven()
   _ = crash_thrice(edit flash, slots(v1, v2), :b)
+  flash
+}
+
+// v2 is ready in B, and its download has been begun again.
+pub fn v2_asked_again() -> Flash {
+  var flash = v2_ready()
+  _ = begin(edit flash, slots(v1, v2), :a, release(v2))
   flash
 }
 
