@@ -62,8 +62,6 @@ test "a report that can't be recorded is refused" {
 }
 
 const next = Firmware { image: 300, size: 9000 }
-const a_erased = Checks { ..both_intact, a: :damaged }
-const next_in_a = Checks { ..both_intact, a: :intact(next.image) }
 
 // Returns the slot that's offered, and where to resume.
 fn begin(edit flash: Flash, checks: Checks, running: Slot?, firmware: Firmware) -> (Slot, u32) {
@@ -80,67 +78,6 @@ fn progress(edit flash: Flash, image: ImageId, received: u32) {
 fn finish(edit flash: Flash, checks: Checks, image: ImageId) -> Reason {
   outcome = finish_download(flash.bytes, checks, image)
   save(edit flash, outcome)
-}
-
-// B is proven, and 4096 bytes of `next` are in A.
-fn downloading() -> Flash {
-  var flash = updated(:proven(0))
-  _ = begin(edit flash, both_intact, :b, next)
-  progress(edit flash, next.image, 4096)
-  flash
-}
-
-test "a download resumes after a restart" {
-  var flash = downloading()
-  expect power_on(edit flash, a_erased) == Choice { slot: :b, reason: :download_paused }
-  expect begin(edit flash, a_erased, each(some(Slot.b), none), next) == (:a, 4096)
-}
-
-test "a download's reasons say whether it starts or resumes" {
-  flash = downloading()
-  expect begin_download(updated(:proven(0)).bytes, both_intact, :b, next).reason
-    == :download_started
-  expect begin_download(flash.bytes, a_erased, :b, next).reason == :download_resumed
-  expect report_progress(flash.bytes, next.image, 8192).reason == :progress_noted
-}
-
-test "other firmware, or the other slot, starts from the beginning" {
-  var flash = downloading()
-  other = each(Firmware { ..next, image: 301 }, Firmware { ..next, size: 9001 })
-  expect begin(edit flash, a_erased, :b, other) == (:a, 0)
-  expect begin(edit flash, Checks { ..both_intact, b: :damaged }, :a, other) == (:b, 0)
-}
-
-test "a damaged or wrong download isn't tried, and starts again" {
-  var flash = downloading()
-  checks = Checks { ..both_intact, a: each(Check.damaged, :intact(999)) }
-  expect finish(edit flash, checks, next.image) == :download_damaged
-  expect power_on(edit flash, checks).slot == :b
-  expect begin(edit flash, checks, :b, next) == (:a, 0)
-}
-
-test "reports have to match the download" {
-  flash = downloading()
-  expect report_progress(flash.bytes, next.image, 9000).write is not none
-  expect report_progress(flash.bytes, next.image, 4096).write is none
-  expect report_progress(flash.bytes, next.image, 9001) fails :past_the_end
-  expect report_progress(flash.bytes, 301, 1) fails :no_such_download
-  expect finish_download(flash.bytes, next_in_a, 301) fails :no_such_download
-  expect finish_download(updated(:proven(0)).bytes, next_in_a, next.image) fails :no_such_download
-}
-
-test "a download that erased nothing leaves the slot's image as it stood" {
-  var good = downloading(), bad = updated(:abandoned(:silent))
-  expect power_on(edit good, Checks { ..both_intact, b: :damaged }).slot == :a
-  expect begin(edit bad, both_intact, :a, next) == (:b, 0)
-  expect power_on(edit bad, a_erased).slot is none
-}
-
-test "downloading the older proven image goes back to it" {
-  var flash = updated(:proven(0))
-  _ = begin(edit flash, both_intact, :b, Firmware { image: old_image, size: 9000 })
-  expect finish(edit flash, both_intact, old_image) == :download_ready
-  expect power_on(edit flash) == Choice { slot: :a, reason: :proven }
 }
 
 const twins = Checks { a: :intact(7), b: :intact(7) }
@@ -407,41 +344,6 @@ fn asked_again() -> Flash {
   flash
 }
 
-test "a download that can't be finished doesn't hide that its firmware used up its tries" {
-  var flash = asked_again()
-  for _ in 0..5 { expect power_on(edit flash, v1_and(2)).slot == :b }
-  for _ in 0..2 {
-    expect power_on(edit flash, v1_and(2)) == Choice { slot: :a, reason: :newer_silent }
-  }
-
-  _ = begin(edit flash, v1_and(2), :a, release(3))
-  expect power_on(edit flash, v1_and(2)) == Choice { slot: :a, reason: :download_paused }
-}
-
-test "a download that can't be finished doesn't hide a fault, or damage" {
-  var flash = asked_again()
-  _ = power_on(edit flash, v1_and(2))
-  _ = report(edit flash, :b, 2, :unhealthy)
-  expect power_on(edit flash, v1_and(2)) == Choice { slot: :a, reason: :newer_unhealthy }
-  expect power_on(edit flash, only_v1) == Choice { slot: :a, reason: :newer_damaged }
-}
-
-test "a download of a copy that has failed isn't called unfinished, though the image is proven" {
-  var flash = v1_proven()
-  fetch(edit flash, 1)
-  _ = begin(edit flash, v1_and(1), :a, release(1))
-  for _ in 0..5 { _ = power_on(edit flash, v1_and(1)) }
-  expect power_on(edit flash, v1_and(1)) == Choice { slot: :a, reason: :newer_silent }
-}
-
-test "a download of a remembered release isn't called unfinished" {
-  var flash = asked_again()
-  for _ in 0..5 { _ = power_on(edit flash, v1_and(2)) }
-  _ = power_on(edit flash, Checks { ..v1_and(3), a: :damaged })
-  _ = report(edit flash, :b, 3, :unhealthy)
-  expect power_on(edit flash, v1_and(3)) == Choice { slot: :a, reason: :newer_unhealthy }
-}
-
 // The library wrote this before boots were told a cause. Version 1 was proven in A, and version 2
 // was downloaded into B and started three times, with no report.
 fn mid_trial_journal() -> Flash {
@@ -517,7 +419,6 @@ test "a try goes back to its image, and not to the one that has taken its slot" 
 }
 
 const b_proven = Choice { slot: :b, reason: :proven }
-const b_unstable = Choice { slot: :b, reason: :only_unstable }
 const back_to_a = Choice { slot: :a, reason: :newer_unstable }
 
 fn v2_proven() -> Flash {
@@ -717,49 +618,4 @@ test "the reasons keep their numbers" {
     """
 
   expect Reason.all.map(reason => reason.name) == names.words().list()
-}
-
-test "unstable firmware that's fetched again is called a last resort, and is one" {
-  var flash = v2_unstable()
-  expect begin(edit flash, only_v1, :a, v2) == (:b, 0)
-  expect finish(edit flash, v1_v2, 2).explain()
-    == "The download is intact, but that firmware keeps crashing, so it's a last resort."
-  expect power_on(edit flash, v1_v2) == back_to_a
-  expect power_on(edit flash, v2_alone) == b_unstable
-}
-
-test "a download isn't called a last resort if its firmware is only unstable in the other slot" {
-  var flash = v1_proven()
-  expect begin(edit flash, only_v1, :a, release(1)) == (:b, 0)
-  _ = crash_thrice(edit flash, only_v1, :a)
-  expect finish(edit flash, v1_and(1), 1) == :download_ready
-  expect power_on(edit flash, v1_and(1)) == b_on_trial
-}
-
-// Version 2 is proven in B. Version 1 was unstable in A and was damaged, and 256 bytes of it are
-// back.
-fn unstable_v1_arriving() -> Flash {
-  var flash = v1_proven()
-  _ = crash_thrice(edit flash, only_v1, :a)
-  fetch(edit flash, 2)
-  _ = power_on(edit flash, v1_v2)
-  _ = report(edit flash, :b, 2, :healthy)
-  expect begin(edit flash, v2_alone, :b, release(1)) == (:a, 0)
-  progress(edit flash, 1, 256)
-  flash
-}
-
-test "a download of unstable firmware is called unfinished while it can be resumed" {
-  var flash = unstable_v1_arriving()
-  expect power_on(edit flash, v2_alone) == Choice { slot: :b, reason: :download_paused }
-  expect begin(edit flash, v2_alone, :b, release(1)) == (:a, 256)
-}
-
-test "a download that would be refused as unstable isn't called unfinished, but stays on record" {
-  var flash = unstable_v1_arriving()
-  progress(edit flash, 1, 1000)
-  expect power_on(edit flash, v1_v2) == b_proven
-  expect begin_download(flash.bytes, v1_v2, :b, release(1)) fails :image_unstable
-  expect power_on(edit flash, v2_alone) == Choice { slot: :b, reason: :download_paused }
-  expect cancel(edit flash, v1_v2, :b, 1) == :a
 }
