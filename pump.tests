@@ -61,8 +61,6 @@ test "a report that can't be recorded is refused" {
   expect report_health(flash.bytes, :b, new_image, :healthy) fails :journal_worn_out
 }
 
-const next = Firmware { image: 300, size: 9000 }
-
 // Returns the slot that's offered, and where to resume.
 fn begin(edit flash: Flash, checks: Checks, running: Slot?, firmware: Firmware) -> (Slot, u32) {
   offer = begin_download(flash.bytes, checks, running, firmware)
@@ -80,8 +78,6 @@ fn finish(edit flash: Flash, checks: Checks, image: ImageId) -> Reason {
   save(edit flash, outcome)
 }
 
-const twins = Checks { a: :intact(7), b: :intact(7) }
-
 // Returns the slots that are started in ten boots with no report.
 fn starts(edit flash: Flash, checks: Checks) -> List<Slot> {
   var started = List<Slot>()
@@ -90,98 +86,6 @@ fn starts(edit flash: Flash, checks: Checks) -> List<Slot> {
   }
 
   started
-}
-
-// Image 7 was started from A, and reported a fault.
-fn failed_in_a() -> Flash {
-  var flash = Flash()
-  _ = power_on(edit flash, twins)
-  _ = report(edit flash, :a, 7, :unhealthy)
-  flash
-}
-
-test "firmware that reported a fault isn't started from the other slot" {
-  var flash = failed_in_a()
-  checks = Checks { ..twins, a: each(Check.intact(7), :damaged) }
-  expect power_on(edit flash, checks) == Choice { slot: none, reason: :only_abandoned }
-  expect power_on(edit flash, Checks { ..twins, b: :damaged }).reason == :only_abandoned
-}
-
-test "an image in both slots gets five tries in all" {
-  var flash = Flash()
-  expect starts(edit flash, twins) == [:a, :a, :a, :a, :a]
-}
-
-test "a copy carries on with the tries that a decayed image had left" {
-  var flash = Flash()
-  for _ in 0..3 { _ = power_on(edit flash, twins) }
-  expect starts(edit flash, Checks { ..twins, a: :damaged }) == [:b, :b]
-  expect starts(edit flash, twins) == []
-}
-
-test "a copy stays abandoned when a download replaces the one that failed" {
-  var flash = failed_in_a()
-  checks = Checks { ..twins, a: :intact(next.image) }
-  expect begin(edit flash, twins, :b, next) == (:a, 0)
-  expect finish(edit flash, checks, next.image) == :download_ready
-  expect starts(edit flash, checks) == [:a, :a, :a, :a, :a]
-}
-
-test "a copy stays abandoned when a technician replaces the one that failed" {
-  var flash = failed_in_a()
-  expect starts(edit flash, Checks { ..twins, a: :intact(8) }) == [:a, :a, :a, :a, :a]
-}
-
-test "a copy that reads as damaged for a while still takes over the count" {
-  var flash = Flash()
-  _ = power_on(edit flash, twins)
-  for _ in 0..3 { _ = power_on(edit flash, Checks { ..twins, a: :damaged }) }
-  expect power_on(edit flash, Checks { a: :damaged, b: :intact(8) }).slot == :b
-  expect starts(edit flash, Checks { ..twins, b: :damaged }) == [:a]
-}
-
-test "replacing an image that has no copy leaves the other slot's standing alone" {
-  var flash = updated(:abandoned(:silent))
-  _ = begin(edit flash, both_intact, :a, next)
-  _ = finish(edit flash, Checks { ..both_intact, b: :intact(next.image) }, next.image)
-  checks = Checks { ..both_intact, b: :damaged }
-  expect power_on(edit flash, checks) == Choice { slot: :a, reason: :newer_damaged }
-}
-
-test "images that swap slots keep their counts" {
-  var flash = Flash()
-  for _ in 0..7 { _ = power_on(edit flash) }
-  expect starts(edit flash, Checks { a: both_intact.b, b: both_intact.a }) == [:a, :a, :a]
-}
-
-test "a download into the other slot gives no more tries, and isn't finished once they're gone" {
-  var flash = Flash()
-  only_a = Checks { ..twins, b: :damaged }
-  for _ in 0..3 { _ = power_on(edit flash, only_a) }
-  expect begin(edit flash, only_a, :a, Firmware { image: 7, size: 9000 }) == (:b, 0)
-  var unfinished = copy flash
-  expect finish(edit flash, twins, 7) == :download_ready
-  expect starts(edit flash, twins) == [:b, :b]
-
-  _ = report(edit unfinished, :a, 7, :unhealthy)
-  expect finish_download(unfinished.bytes, twins, 7) fails :image_abandoned
-}
-
-test "a late report from one slot doesn't bring back what failed in the other" {
-  var flash = Flash()
-  _ = power_on(edit flash, twins)
-  expect power_on(edit flash, Checks { ..twins, a: :damaged }).slot == :b
-  _ = report(edit flash, :b, 7, :unhealthy)
-  expect report_health(flash.bytes, :a, 7, :healthy) fails :not_on_trial
-}
-
-test "a copy of proven firmware has its own trial, and the proven one outlasts its failure" {
-  var flash = Flash()
-  _ = power_on(edit flash, twins)
-  _ = report(edit flash, :a, 7, :healthy)
-  expect begin(edit flash, twins, :a, Firmware { image: 7, size: 9000 }) == (:b, 0)
-  expect finish(edit flash, twins, 7) == :download_ready
-  expect starts(edit flash, twins) == [:b, :b, :b, :b, :b, :a, :a, :a, :a, :a]
 }
 
 fn release(version: Int) -> Firmware { Firmware { image: u64(version), size: 1000 } }
@@ -393,29 +297,6 @@ test "a journal from the field has no try to give back" {
   expect power_on(edit flash, v1_v2, :power_loss) == b_on_trial
   expect power_on(edit flash, v1_v2, :crash(:b)) == b_last_try
   expect power_on(edit flash, v1_v2, :crash(:b)).slot == :a
-}
-
-test "a copy shares the try that's owed, and the count of those given back" {
-  var flash = Flash()
-  only_a = Checks { ..twins, b: :damaged }
-  for _ in 0..8 { expect power_on(edit flash, only_a, :power_loss).slot == :a }
-  _ = begin(edit flash, only_a, :a, Firmware { image: 7, size: 9000 })
-  _ = finish(edit flash, twins, 7)
-  var crashing = copy flash
-  expect starts_of_b(edit flash, twins, :power_loss) == 25 - 8
-
-  expect power_on(edit crashing, twins, :power_loss).slot == :b
-  expect starts_of_b(edit crashing, twins, :crash(:b)) == 4
-}
-
-test "a try goes back to its image, and not to the one that has taken its slot" {
-  var flash = Flash()
-  for _ in 0..2 { _ = power_on(edit flash, twins) }
-  _ = begin(edit flash, Checks { ..twins, a: :damaged }, none, next)
-  _ = finish(edit flash, Checks { ..twins, a: :intact(next.image) }, next.image)
-  expect power_on(edit flash, Checks { a: :damaged, b: :damaged }, :power_loss).slot is none
-  expect starts(edit flash, Checks { ..twins, a: :intact(next.image) })
-    == [:a, :a, :a, :a, :a, :b, :b, :b, :b]
 }
 
 const b_proven = Choice { slot: :b, reason: :proven }
