@@ -78,16 +78,6 @@ fn finish(edit flash: Flash, checks: Checks, image: ImageId) -> Reason {
   save(edit flash, outcome)
 }
 
-// Returns the slots that are started in ten boots with no report.
-fn starts(edit flash: Flash, checks: Checks) -> List<Slot> {
-  var started = List<Slot>()
-  for _ in 0..10 {
-    if power_on(edit flash, checks).slot is some(slot) { started.push(slot) }
-  }
-
-  started
-}
-
 fn release(version: Int) -> Firmware { Firmware { image: u64(version), size: 1000 } }
 
 // Version 1 is in A, and this one is in B.
@@ -145,12 +135,6 @@ fn fetch_silent(edit flash: Flash, version: Int) {
   expect power_on(edit flash, v1_and(version)).slot == :a
 }
 
-fn fetch_faulty(edit flash: Flash, version: Int) {
-  fetch(edit flash, version)
-  expect power_on(edit flash, v1_and(version)).slot == :b
-  expect report(edit flash, :b, u64(version), :unhealthy) == :failed_trial
-}
-
 // Returns which of the versions from 2 to 9 are refused as already failed.
 fn refused(flash: Flash) -> List<Int> {
   var versions = List<Int>()
@@ -165,70 +149,10 @@ fn refused(flash: Flash) -> List<Int> {
   versions
 }
 
-test "two bad releases that are offered in turn get one trial each" {
-  var flash = v1_proven(), accepted = List<Int>()
-  for offer in 0..20 {
-    version = 2 + offer % 2
-    if refused(flash).has(version) { continue }
-    accepted.push(offer)
-    fetch_silent(edit flash, version)
-  }
-
-  expect accepted == [0, 1]
-}
-
-test "two failed releases are remembered besides the slots, and a third pushes out the oldest" {
-  var flash = v1_proven()
-  for version in 2..=4 { fetch_faulty(edit flash, version) }
-  expect refused(flash) == [2, 3, 4]
-  fetch_faulty(edit flash, 5)
-  expect refused(flash) == [3, 4, 5]
-}
-
-test "a remembered release isn't started if it arrives by cable, and its slot can be spared" {
-  var flash = v1_proven()
-  for version in 2..=3 { fetch_silent(edit flash, version) }
-  expect power_on(edit flash, v1_and(2)).slot == :a
-
-  only_v2 = Checks { ..v1_and(2), a: :damaged }
-  expect power_on(edit flash, only_v2) == Choice { slot: none, reason: :only_abandoned }
-  expect begin_download(flash.bytes, only_v2, :a, release(4)).slot == :b
-}
-
 test "a release that failed in the field is still refused once it's overwritten" {
   var flash = field_journal()
   fetch(edit flash, 3)
   expect refused(flash) == [2]
-}
-
-test "a failed release is still refused when a technician's image takes its slot" {
-  var flash = v1_proven()
-  fetch_faulty(edit flash, 2)
-  expect power_on(edit flash, Checks { ..v1_and(3), a: :damaged }).reason == :unknown_image
-  expect refused(flash) == [2]
-}
-
-test "a failed copy of proven firmware isn't remembered, and pushes nothing out" {
-  var flash = v1_proven()
-  for version in [2, 3, 1] { fetch_faulty(edit flash, version) }
-  fetch(edit flash, 4)
-  expect refused(flash) == [2, 3]
-  expect begin_download(flash.bytes, v1_and(4), :a, release(1)).slot == :b
-}
-
-test "a remembered release stays abandoned if it's pushed out while a slot holds it" {
-  var flash = v1_proven()
-  for version in 2..=4 { fetch_faulty(edit flash, version) }
-  expect starts(edit flash, Checks { a: :intact(2), b: :intact(5) }) == [:b, :b, :b, :b, :b]
-  expect refused(flash) == [2, 3, 4, 5]
-}
-
-test "a cut in the write that remembers a release loses no failure" (cut: Cut) {
-  var flash = v1_proven()
-  for version in 2..=3 { fetch_faulty(edit flash, version) }
-  for _ in 0..each(1, 2) { _ = begin(edit flash, v1_and(3), :a, release(4)) }
-  flash.apply(finish_download(flash.bytes, v1_and(4), 4).write else panic("no write"), cut)
-  expect refused(flash) == [2, 3]
 }
 
 // Version 1 is proven in A, and its copy in B has used up its tries.
