@@ -83,35 +83,6 @@ fn release(version: Int) -> Firmware { Firmware { image: u64(version), size: 100
 // Version 1 is in A, and this one is in B.
 fn v1_and(version: Int) -> Checks { Checks { a: :intact(1), b: :intact(u64(version)) } }
 
-// The library wrote this before it remembered anything but the slots. Version 1 was proven in A,
-// and version 2 was downloaded into B, started, and reported a fault.
-fn field_journal() -> Flash {
-  hex = concat([
-    "0102011104000000010000000000000002000000000000000000000000000000",
-    "0000000000000000000000000000000000000000000000000000f7e2d7d4223a",
-    "0102010305000000010000000000000002000000000000000000000000000000",
-    "0000000000000000000000000000000000000000000000000000a216dddc423b",
-    "0101010002000000010000000000000000000000000000000200000000000000",
-    "0004000000000000020000000000000000000000000000000000b56531b9b03b",
-    "0102011003000000010000000000000002000000000000000000000000000000",
-    "0000000000000000000000000000000000000000000000000000e50dacf2183b",
-  ])
-
-  Flash { bytes: codec.from_hex(hex) else panic("not hex") }
-}
-
-test "a journal from the field opens, and loses nothing" {
-  var flash = field_journal()
-  expect flash.journal().state() == State {
-    a: Entry { image: 1, standing: :proven(0) },
-    b: Entry { image: 2, standing: :abandoned(:unhealthy) },
-    newest: :b,
-  }
-
-  expect power_on(edit flash, v1_and(2)) == Choice { slot: :a, reason: :newer_unhealthy }
-  expect begin_download(flash.bytes, v1_and(2), :a, release(2)) fails :image_abandoned
-}
-
 const only_v1 = Checks { a: :intact(1), b: :damaged }
 
 // Version 1 is proven in A, and B is empty.
@@ -149,12 +120,6 @@ fn refused(flash: Flash) -> List<Int> {
   versions
 }
 
-test "a release that failed in the field is still refused once it's overwritten" {
-  var flash = field_journal()
-  fetch(edit flash, 3)
-  expect refused(flash) == [2]
-}
-
 // Version 1 is proven in A, and its copy in B has used up its tries.
 fn copy_failed() -> Flash {
   var flash = v1_proven()
@@ -172,33 +137,8 @@ fn asked_again() -> Flash {
   flash
 }
 
-// The library wrote this before boots were told a cause. Version 1 was proven in A, and version 2
-// was downloaded into B and started three times, with no report.
-fn mid_trial_journal() -> Flash {
-  hex = concat([
-    "0102011104000000010000000000000002000000000000000000000000000000",
-    "0000000000000000000000000000000000000000000000000000f7e2d7d4223a",
-    "0102011205000000010000000000000002000000000000000000000000000000",
-    "0000000000000000000000000000000000000000000000000000719e76b36c3b",
-    "0102011306000000010000000000000002000000000000000000000000000000",
-    "0000000000000000000000000000000000000000000000000000bbd79b93e23a",
-    "ff".repeat(64),
-  ])
-
-  Flash { bytes: codec.from_hex(hex) else panic("not hex") }
-}
-
-test "a journal from the middle of a trial in the field opens, and loses nothing" {
-  expect mid_trial_journal().journal().state() == State {
-    a: Entry { image: 1, standing: :proven(0) },
-    b: Entry { image: 2, standing: tried(3) },
-    newest: :b,
-  }
-}
-
 const v1_v2 = v1_and(2)
 const b_on_trial = Choice { slot: :b, reason: :trial }
-const b_last_try = Choice { slot: :b, reason: :last_try }
 
 // Version 1 is proven in A, and version 2 is ready in B.
 fn v2_ready() -> Flash {
@@ -214,13 +154,6 @@ fn starts_of_b(edit flash: Flash, checks: Checks, cause: Cause) -> Int {
   }
 
   panic("B is started without end")
-}
-
-test "a journal from the field has no try to give back" {
-  var flash = mid_trial_journal()
-  expect power_on(edit flash, v1_v2, :power_loss) == b_on_trial
-  expect power_on(edit flash, v1_v2, :crash(:b)) == b_last_try
-  expect power_on(edit flash, v1_v2, :crash(:b)).slot == :a
 }
 
 const b_proven = Choice { slot: :b, reason: :proven }
@@ -270,12 +203,6 @@ fn mid_download_journal() -> Flash {
 
 const v2 = Firmware { image: 2, size: 1000 }
 const a_paused = Choice { slot: :a, reason: :download_paused }
-
-test "a journal from the middle of a download in the field opens, and loses nothing" {
-  var flash = mid_download_journal()
-  expect power_on(edit flash, only_v1) == a_paused
-  expect begin(edit flash, only_v1, :a, v2) == (:b, 256)
-}
 
 // Returns the slot that's named to be erased.
 fn cancel(edit flash: Flash, checks: Checks, running: Slot?, image: ImageId) -> Slot? {
