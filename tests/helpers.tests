@@ -162,6 +162,14 @@ pub fn v2_with(standing: Standing) -> Flash {
   flash
 }
 
+// This much of v2 is on record for B.
+pub fn v2_arriving(received: u32) -> Flash {
+  var flash = v1_proven()
+  _ = begin(edit flash, slots(v1, damaged), :a, release(v2))
+  progress(edit flash, v2, received)
+  flash
+}
+
 pub fn v2_ready() -> Flash {
   var flash = v1_proven()
   fetch(edit flash, v2)
