@@ -2,7 +2,8 @@
 // other subject has a file in tests/.
 
 import ./tests/helpers {
-  choice, damaged, slots, tried, v1, v2, v2_arriving, v2_ready, v2_unstable, v2_with, worn_out,
+  choice, damaged, release, slots, tried, v1, v2, v2_arriving, v2_ready, v2_unstable, v2_with,
+  worn_out,
 }
 
 // ---- A journal of the wrong size ----
@@ -10,6 +11,12 @@ import ./tests/helpers {
 test "a journal of the wrong size is refused" {
   bytes = List.filled(each(0, 64, 127, 192), u8(0xff))
   expect choose_boot(bytes, slots(v1, v2), :other) fails :bad_journal_size
+  expect report_health(bytes, :a, v1, :healthy) fails :bad_journal_size
+  expect report_steady(bytes, :a, v1) fails :bad_journal_size
+  expect begin_download(bytes, slots(v1, damaged), :a, release(v2)) fails :bad_journal_size
+  expect report_progress(bytes, v2, 256) fails :bad_journal_size
+  expect finish_download(bytes, slots(v1, v2), v2) fails :bad_journal_size
+  expect cancel_download(bytes, slots(v1, damaged), :a, v2) fails :bad_journal_size
 }
 
 // ---- A journal with no sequence number left ----
@@ -29,6 +36,14 @@ test "a steady report that can't be recorded is refused" {
   expect report_steady(flash.bytes, :b, v2) fails :journal_worn_out
 }
 
+test "a download that can't be recorded is refused, unless its progress is on record already" {
+  bytes = worn_out(v2_arriving(256)).bytes
+  expect report_progress(bytes, v2, 256) == Outcome { write: none, reason: :progress_noted }
+  expect report_progress(bytes, v2, 512) fails :journal_worn_out
+  expect begin_download(bytes, slots(v1, damaged), :a, release(v2)) fails :journal_worn_out
+  expect finish_download(bytes, slots(v1, v2), v2) fails :journal_worn_out
+}
+
 test "a cancel that can't be recorded is refused" {
   flash = worn_out(v2_arriving(256))
   expect cancel_download(flash.bytes, slots(v1, damaged), :a, v2) fails :journal_worn_out
@@ -45,4 +60,13 @@ test "the reasons keep their numbers" {
     """
 
   expect Reason.all.map(reason => reason.name) == names.words().list()
+}
+
+test "the refusals keep their numbers" {
+  names = """
+    bad_journal_size journal_worn_out not_on_trial only_proven only_fallback image_abandoned
+    no_such_download past_the_end image_unstable not_proven
+    """
+
+  expect Refusal.all.map(refusal => refusal.name) == names.words().list()
 }

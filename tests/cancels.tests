@@ -130,3 +130,23 @@ test "a cancel keeps good firmware when the other slot's is unstable" {
   expect cancel(edit flash, slots(v1, v2), none, v1) is none
   expect boot(edit flash, slots(v1, v2)) == choice(:a, :newer_unstable)
 }
+
+test "only being given as running keeps a cancel from erasing firmware on its last try" {
+  var flash = v2_asked_again()
+  for _ in 0..4 { expect boot(edit flash, slots(v1, v2)) == choice(:b, :trial) }
+  expect boot(edit flash, slots(damaged, v2)) == choice(:b, :last_try)
+
+  var unprotected = copy flash
+  expect cancel(edit flash, slots(damaged, v2), :b, v2) is none
+  expect boot(edit flash, slots(damaged, v2), :power_loss) == choice(:b, :last_try)
+
+  expect cancel(edit unprotected, slots(damaged, v2), none, v2) == :b
+  expect boot(edit unprotected, slots(damaged, damaged), :power_loss) == choice(none, :all_damaged)
+}
+
+test "a ready release still starts if the power fails between its cancel and the erase" {
+  var flash = v2_asked_again()
+  expect cancel(edit flash, slots(v1, v2), :a, v2) == :b
+  expect boot(edit flash, slots(v1, v2), :power_loss) == choice(:b, :trial)
+  expect cancel_download(flash.bytes, slots(v1, v2), :b, v2) fails :no_such_download
+}

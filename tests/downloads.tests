@@ -39,6 +39,20 @@ test "a download's reasons say whether it starts or resumes" {
   expect report_progress(flash.bytes, v3, 512).reason == :progress_noted
 }
 
+test "the largest download resumes at the byte last reported, even if that's an earlier one" {
+  var flash = v1_proven()
+  largest = Firmware { image: v2, size: 4_294_967_295 }
+  expect begin(edit flash, slots(v1, damaged), :a, largest) == (:b, 0)
+  for received in [largest.size, 256] {
+    progress(edit flash, v2, received)
+    expect begin(edit flash, slots(v1, damaged), :a, largest) == (:b, received)
+  }
+
+  progress(edit flash, v2, 0)
+  offer = begin_download(flash.bytes, slots(v1, damaged), :a, largest)
+  expect offer.resume_at == 0 and offer.reason == :download_started
+}
+
 test "other firmware, or the other slot, starts from the beginning" {
   var flash = v3_arriving()
   other = each(release(v4), Firmware { ..release(v3), size: 1001 })

@@ -104,6 +104,18 @@ test "the unstable slot is offered, and never the firmware that took over from i
   expect begin_download(flash.bytes, slots(v1, v2), :b, release(v3)) fails :only_proven
 }
 
+test "until its third crash, firmware can download over firmware that has never crashed" {
+  var flash = v2_proven()
+  for _ in 0..2 {
+    expect boot(edit flash, slots(v1, v2), :crash(:b)).slot == :b
+  }
+
+  expect begin(edit flash, slots(v1, v2), :b, release(v3)) == (:a, 0)
+  progress(edit flash, v3, 256)
+  expect boot(edit flash, slots(damaged, v2), :crash(:b)) == choice(:b, :only_unstable)
+  expect begin(edit flash, slots(damaged, v2), :b, release(v3)) == (:a, 256)
+}
+
 test "a download over good firmware isn't resumed once the other is unstable" {
   var flash = v2_proven()
   expect begin(edit flash, slots(v1, v2), :b, release(v3)) == (:a, 0)

@@ -27,6 +27,25 @@ test "two failed releases are remembered besides the slots, and a third pushes o
   expect refused(flash) == [v3, v4, v5]
 }
 
+test "the lowest and highest ids are remembered like any other" {
+  var flash = v1_proven()
+  (lowest, highest) = (u64(0), u64.max_value())
+  for image in [lowest, highest, v2] {
+    fetch_faulty(edit flash, image)
+    expect boot(edit flash, slots(v1, image)).slot == :a
+  }
+
+  for image in [lowest, highest, v2] {
+    expect begin_download(flash.bytes, slots(v1, v2), :a, release(image)) fails :image_abandoned
+  }
+
+  fetch(edit flash, v3)
+  expect begin_download(flash.bytes, slots(v1, v3), :a, release(lowest)).slot == :b
+  for image in [highest, v2] {
+    expect begin_download(flash.bytes, slots(v1, v3), :a, release(image)) fails :image_abandoned
+  }
+}
+
 test "a remembered release isn't started if it arrives by cable, and its slot can be spared" {
   var flash = v1_proven()
   for image in [v2, v3] { fetch_silent(edit flash, image) }
