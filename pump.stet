@@ -2,6 +2,9 @@
 //
 // The library keeps nothing between calls. Each takes the journal's bytes as they are in flash, and
 // returns at most one record to add. Write it and read it back before acting on the answer.
+//
+// In the claims, `was` is what the journal knew before the call, and `saved` is what it knows once
+// the call's record is written. Their other terms are in src/rules.stet.
 
 must not panic
 
@@ -15,11 +18,11 @@ import ./src/reasons { Reason, Refusal }
 import ./src/record
 import ./src/restart { Cause, after_restart }
 import ./src/rules {
-  adds_no_starts, awaits_report, can_do_without, can_finish, check_for, comes_first, crashes,
-  ends_last_tries, entry_for, holds_proven, holds_stable, holds_unstable, holds_usable, image_in,
-  is_abandoned, is_proven, is_spare, is_truthful, is_unstable, is_usable, keeps_standings,
-  keeps_unreported, proves_nothing_new, remembers_failures, starts_left, tries_left, unreported,
-  wastes_no_tries,
+  adds_no_starts, awaits_report, can_do_without, can_finish, changes_only_download, check_for,
+  comes_first, crashes, ends_last_tries, entry_for, holds_proven, holds_stable, holds_unstable,
+  holds_usable, image_in, is_abandoned, is_proven, is_spare, is_truthful, is_unstable, is_usable,
+  keeps_standings, keeps_unreported, proves_nothing_new, remembers_failures, starts_left,
+  tries_left, unreported, wastes_no_tries,
 }
 import ./src/slots { Checks }
 import ./src/state { Download, Entry, ImageId, Slot, State, Trial }
@@ -56,6 +59,7 @@ export fn choose_boot(journal_bytes: [u8], checks: Checks, cause: Cause) -> Boot
 
   // This has the try given back or the crash counted, as `after_restart` claims.
   spec was = after_restart(recorded, checks, cause)
+  spec saved = known_after(journal_bytes, result.write)
 
   claim never allocates
   claim terminates
@@ -65,28 +69,20 @@ export fn choose_boot(journal_bytes: [u8], checks: Checks, cause: Cause) -> Boot
   // What's started is intact. It's proven, or else the write takes away one of its tries.
   claim if succeeds and result.choice.slot is some(slot) {
     check_for(checks, slot) is :intact(image)
-      and (is_proven(was, slot, image)
-        or 0
-          <= tries_left(known_after(journal_bytes, result.write), image)
-          < tries_left(was, image))
+      and (is_proven(was, slot, image) or 0 <= tries_left(saved, image) < tries_left(was, image))
   }
 
   // Whatever the cause, a start on trial uses up one of 25, and no boot adds to them.
   claim if succeeds and result.choice.slot is some(slot) and image_in(checks, slot) is some(image) {
     is_proven(recorded, slot, image)
-      or 0
-        <= starts_left(known_after(journal_bytes, result.write), image)
-        < starts_left(recorded, image)
-        <= 25
+      or 0 <= starts_left(saved, image) < starts_left(recorded, image) <= 25
   }
 
-  claim if succeeds {
-    adds_no_starts(recorded, known_after(journal_bytes, result.write), checks)
-  }
+  claim if succeeds { adds_no_starts(recorded, saved, checks) }
 
   // The only try that a later boot can give back is the one that this boot takes.
   claim if succeeds and not is_unrecorded(journal_bytes, result.write) {
-    known_after(journal_bytes, result.write).unreported
+    saved.unreported
       == if result.choice.slot is some(slot) and not holds_proven(was, checks, slot) {
         result.choice.slot
       } else {
@@ -101,14 +97,11 @@ export fn choose_boot(journal_bytes: [u8], checks: Checks, cause: Cause) -> Boot
 
   // A try is recorded for the slot that starts, so that its report will be accepted.
   claim if succeeds and result.choice.slot is some(slot) and not holds_proven(was, checks, slot) {
-    image_in(checks, slot) is some(image)
-      and awaits_report(known_after(journal_bytes, result.write), slot, image)
+    image_in(checks, slot) is some(image) and awaits_report(saved, slot, image)
   }
 
   // A last try that didn't report is over.
-  claim if succeeds and not is_worn_out(journal_bytes) {
-    ends_last_tries(was, known_after(journal_bytes, result.write))
-  }
+  claim if succeeds and not is_worn_out(journal_bytes) { ends_last_tries(was, saved) }
 
   claim if succeeds and result.if_write_fails.slot is some(slot) { holds_proven(was, checks, slot) }
 
@@ -147,9 +140,9 @@ export fn choose_boot(journal_bytes: [u8], checks: Checks, cause: Cause) -> Boot
   // A slot becomes the newer one when it starts an image that wasn't recorded for it.
   claim if succeeds {
     if result.choice.slot is some(slot) and entry_for(was, slot)?.image != image_in(checks, slot) {
-      known_after(journal_bytes, result.write).newest == slot
+      saved.newest == slot
     } else {
-      known_after(journal_bytes, result.write).newest == was.newest
+      saved.newest == was.newest
     }
   }
 
@@ -174,27 +167,17 @@ export fn choose_boot(journal_bytes: [u8], checks: Checks, cause: Cause) -> Boot
   }
 
   claim if succeeds and not is_unrecorded(journal_bytes, result.write) {
-    keeps_standings(was, known_after(journal_bytes, result.write), checks)
-      and proves_nothing_new(was, known_after(journal_bytes, result.write))
-      and wastes_no_tries(
-        was,
-        known_after(journal_bytes, result.write),
-        image_in(checks, result.choice.slot),
-      )
+    keeps_standings(was, saved, checks)
+      and proves_nothing_new(was, saved)
+      and wastes_no_tries(was, saved, image_in(checks, result.choice.slot))
   }
 
-  claim if succeeds {
-    remembers_failures(was, known_after(journal_bytes, result.write))
-  }
+  claim if succeeds { remembers_failures(was, saved) }
 
-  claim if succeeds {
-    known_after(journal_bytes, result.write).download == was.download
-  }
+  claim if succeeds { saved.download == was.download }
 
   // A download that's called unfinished can still be finished once this boot is on record.
-  claim if succeeds and result.choice.reason == :download_paused {
-    can_finish(known_after(journal_bytes, result.write))
-  }
+  claim if succeeds and result.choice.reason == :download_paused { can_finish(saved) }
 
   // The technician isn't misled.
   claim if succeeds {
@@ -219,6 +202,7 @@ export fn choose_boot(journal_bytes: [u8], checks: Checks, cause: Cause) -> Boot
 export fn report_health(journal_bytes: [u8], slot: Slot, image: ImageId, verdict: Health) -> Outcome
     fails Refusal {
   spec was = known(journal_bytes)
+  spec saved = known_after(journal_bytes, result.write)
 
   claim never allocates
   claim terminates
@@ -231,7 +215,7 @@ export fn report_health(journal_bytes: [u8], slot: Slot, image: ImageId, verdict
   claim if succeeds and result.write is not none { awaits_report(was, slot, image) }
 
   claim if succeeds {
-    entry_for(known_after(journal_bytes, result.write), slot) == Entry {
+    entry_for(saved, slot) == Entry {
       image,
       standing: if verdict == :healthy {
         :proven(crashes(was, slot, image))
@@ -243,7 +227,7 @@ export fn report_health(journal_bytes: [u8], slot: Slot, image: ImageId, verdict
 
   // Once firmware has ended its trial, it's owed no try. Another image still is.
   claim if succeeds {
-    unreported(known_after(journal_bytes, result.write))
+    unreported(saved)
       == if awaits_report(was, slot, image) and unreported(was) == image {
         none
       } else {
@@ -254,22 +238,15 @@ export fn report_health(journal_bytes: [u8], slot: Slot, image: ImageId, verdict
   // A report changes no other slot's entry.
   claim if succeeds {
     every other: Slot {
-      other == slot
-        or entry_for(known_after(journal_bytes, result.write), other) == entry_for(was, other)
+      other == slot or entry_for(saved, other) == entry_for(was, other)
     }
   }
 
-  claim if succeeds {
-    known_after(journal_bytes, result.write).download == was.download
-  }
+  claim if succeeds { saved.download == was.download }
 
-  claim if succeeds {
-    known_after(journal_bytes, result.write).newest == was.newest
-  }
+  claim if succeeds { saved.newest == was.newest }
 
-  claim if succeeds {
-    known_after(journal_bytes, result.write).remembered == was.remembered
-  }
+  claim if succeeds { saved.remembered == was.remembered }
 
   log = open(journal_bytes)
   var after = log.state()
@@ -281,6 +258,7 @@ export fn report_health(journal_bytes: [u8], slot: Slot, image: ImageId, verdict
 // before it would have crashed is never found to be unstable, so don't call it as it starts.
 export fn report_steady(journal_bytes: [u8], slot: Slot, image: ImageId) -> Outcome fails Refusal {
   spec was = known(journal_bytes)
+  spec saved = known_after(journal_bytes, result.write)
 
   claim never allocates
   claim terminates
@@ -295,8 +273,7 @@ export fn report_steady(journal_bytes: [u8], slot: Slot, image: ImageId) -> Outc
   // It clears those crashes and changes nothing else, so it only writes if there were some.
   spec cleared = Entry { image, standing: :proven(0) }
   claim if succeeds {
-    known_after(journal_bytes, result.write)
-      == if slot == :a { State { ..was, a: cleared } } else { State { ..was, b: cleared } }
+    saved == if slot == :a { State { ..was, a: cleared } } else { State { ..was, b: cleared } }
   }
 
   claim if succeeds { (result.write is none) == (crashes(was, slot, image) == 0) }
@@ -318,11 +295,12 @@ export fn begin_download(
   firmware: Firmware,
 ) -> Offer fails Refusal {
   spec was = known(journal_bytes)
+  spec saved = known_after(journal_bytes, result.write)
 
   claim never allocates
   claim terminates
   claim if succeeds { is_planned(journal_bytes, result.write) }
-  claim if succeeds { keeps_entries(journal_bytes, result.write) }
+  claim if succeeds { changes_only_download(was, saved) }
   claim if succeeds { running != result.slot }
 
   // Losing the offered slot doesn't cost the pump its last stable, proven or usable image.
@@ -409,7 +387,7 @@ export fn begin_download(
   }
 
   claim if succeeds {
-    known_after(journal_bytes, result.write).download is some(begun)
+    saved.download is some(begun)
       and is_download_of(begun, result.slot, firmware)
       and begun.received == result.resume_at
   }
@@ -433,11 +411,12 @@ export fn begin_download(
 export fn report_progress(journal_bytes: [u8], image: ImageId, received: u32) -> Outcome
     fails Refusal {
   spec was = known(journal_bytes)
+  spec saved = known_after(journal_bytes, result.write)
 
   claim never allocates
   claim terminates
   claim if succeeds { is_planned(journal_bytes, result.write) }
-  claim if succeeds { keeps_entries(journal_bytes, result.write) }
+  claim if succeeds { changes_only_download(was, saved) }
 
   // It's accepted just when it's about the download under way, and changes only how far that got.
   claim if is_writable(journal_bytes)
@@ -449,7 +428,7 @@ export fn report_progress(journal_bytes: [u8], image: ImageId, received: u32) ->
 
   claim if succeeds {
     was.download is some(earlier)
-      and known_after(journal_bytes, result.write).download is some(noted)
+      and saved.download is some(noted)
       and earlier.image == image
       and is_download_of(noted, earlier.slot, Firmware { image, size: earlier.size })
       and noted.received == received
@@ -466,19 +445,18 @@ export fn report_progress(journal_bytes: [u8], image: ImageId, received: u32) ->
 export fn finish_download(journal_bytes: [u8], checks: Checks, image: ImageId) -> Outcome
     fails Refusal {
   spec was = known(journal_bytes)
+  spec saved = known_after(journal_bytes, result.write)
 
   claim never allocates
   claim terminates
   claim if succeeds { is_planned(journal_bytes, result.write) }
   claim if succeeds {
-    keeps_standings(was, known_after(journal_bytes, result.write), checks)
-      and proves_nothing_new(was, known_after(journal_bytes, result.write))
-      and wastes_no_tries(was, known_after(journal_bytes, result.write), none)
+    keeps_standings(was, saved, checks)
+      and proves_nothing_new(was, saved)
+      and wastes_no_tries(was, saved, none)
   }
 
-  claim if succeeds {
-    remembers_failures(was, known_after(journal_bytes, result.write))
-  }
+  claim if succeeds { remembers_failures(was, saved) }
 
   // It's accepted just when it's about the download under way, and that can still be finished.
   claim if succeeds { was.download?.image == image and can_finish(was) }
@@ -492,19 +470,17 @@ export fn finish_download(journal_bytes: [u8], checks: Checks, image: ImageId) -
     if check_for(checks, slot) == :intact(image) {
       result.reason
           == (if holds_unstable(was, checks, slot) { :download_unstable } else { :download_ready })
-        and entry_for(known_after(journal_bytes, result.write), slot)?.image == image
-        and known_after(journal_bytes, result.write).newest == slot
+        and entry_for(saved, slot)?.image == image
+        and saved.newest == slot
     } else {
-      result.reason == :download_damaged and keeps_entries(journal_bytes, result.write)
+      result.reason == :download_damaged and changes_only_download(was, saved)
     }
   }
 
-  claim if succeeds { known_after(journal_bytes, result.write).download is none }
+  claim if succeeds { saved.download is none }
 
   // A try stays owed to the same image, for as long as its trial is on record.
-  claim if succeeds {
-    keeps_unreported(was, known_after(journal_bytes, result.write))
-  }
+  claim if succeeds { keeps_unreported(was, saved) }
 
   // Firmware that made the download during its own trial can still report.
   claim if succeeds {
@@ -512,7 +488,7 @@ export fn finish_download(journal_bytes: [u8], checks: Checks, image: ImageId) -
       if was.download?.slot != slot
           and image_in(checks, slot) is some(running)
           and awaits_report(was, slot, running) {
-        awaits_report(known_after(journal_bytes, result.write), slot, running)
+        awaits_report(saved, slot, running)
       }
     }
   }
@@ -535,6 +511,7 @@ export fn cancel_download(
   image: ImageId,
 ) -> Cancellation fails Refusal {
   spec was = known(journal_bytes)
+  spec saved = known_after(journal_bytes, result.write)
 
   claim never allocates
   claim terminates
@@ -550,9 +527,7 @@ export fn cancel_download(
   }
 
   // It drops the download, and changes nothing else.
-  claim if succeeds {
-    known_after(journal_bytes, result.write) == State { ..was, download: none }
-  }
+  claim if succeeds { saved == State { ..was, download: none } }
 
   // It names the download's slot just when that isn't running, is damaged or has the cancelled
   // image, and could be spared for a download.
@@ -608,11 +583,6 @@ spec fn known_after(bytes: [u8], write: Write?) -> State {
 spec fn is_planned(bytes: [u8], write: Write?) -> Bool {
   write is none
     or (Journal.of(bytes) is some(log) and log.append(known_after(bytes, write)) == write)
-}
-
-// Whether the write changes nothing but the download.
-spec fn keeps_entries(bytes: [u8], write: Write?) -> Bool {
-  State { ..known_after(bytes, write), download: none } == State { ..known(bytes), download: none }
 }
 
 spec fn is_download_of(under_way: Download, slot: Slot, firmware: Firmware) -> Bool {

@@ -165,6 +165,10 @@ pub spec fn holds_usable(state: State, checks: Checks, slot: Slot) -> Bool {
   check_for(checks, slot) is :intact(image) and is_usable(state, slot, image)
 }
 
+pub spec fn changes_only_download(before: State, after: State) -> Bool {
+  after == State { ..before, download: after.download }
+}
+
 // Whether there's a download, and its firmware could be started from its slot.
 pub spec fn can_finish(state: State) -> Bool {
   state.download is some(download) and is_usable(state, download.slot, download.image)
