@@ -19,13 +19,13 @@ import ./src/record
 import ./src/restart { Cause, after_restart }
 import ./src/rules {
   adds_no_starts, awaits_report, can_do_without, can_finish, changes_only_download, check_for,
-  comes_first, crashes, ends_last_tries, entry_for, holds_proven, holds_stable, holds_unstable,
-  holds_usable, image_in, is_abandoned, is_proven, is_spare, is_truthful, is_unstable, is_usable,
-  keeps_standings, keeps_unreported, proves_nothing_new, remembers_failures, starts_left,
-  tries_left, unreported, wastes_no_tries,
+  comes_first, comes_first_among_proven, crashes, ends_last_tries, entry_for, has_trial_run_out,
+  holds_proven, holds_stable, holds_unstable, holds_usable, image_in, is_abandoned, is_proven,
+  is_spare, is_truthful, is_unstable, is_usable, keeps_standings, keeps_unreported,
+  proves_nothing_new, remembers_failures, starts_left, tries_left, unreported, wastes_no_tries,
 }
 import ./src/slots { Checks }
-import ./src/state { Download, Entry, ImageId, Slot, State, Trial }
+import ./src/state { Download, Entry, ImageId, Slot, State }
 
 pub data Boot {
   write: Write?,
@@ -60,130 +60,125 @@ export fn choose_boot(journal_bytes: [u8], checks: Checks, cause: Cause) -> Boot
   // This has the try given back or the crash counted, as `after_restart` claims.
   spec was = after_restart(recorded, checks, cause)
   spec saved = known_after(journal_bytes, result.write)
+  spec chosen = result.choice.slot
+  spec fallback = result.if_write_fails.slot
 
   claim never allocates
   claim terminates
   claim succeeds == (journal_bytes.size > 0 and journal_bytes.size % 128 == 0)
   claim if succeeds { is_planned(journal_bytes, result.write) }
 
+  // ---- What starts ----
+
   // What's started is intact. It's proven, or else the write takes away one of its tries.
-  claim if succeeds and result.choice.slot is some(slot) {
+  claim if succeeds and chosen is some(slot) {
     check_for(checks, slot) is :intact(image)
       and (is_proven(was, slot, image) or 0 <= tries_left(saved, image) < tries_left(was, image))
   }
 
-  // Whatever the cause, a start on trial uses up one of 25, and no boot adds to them.
-  claim if succeeds and result.choice.slot is some(slot) and image_in(checks, slot) is some(image) {
-    is_proven(recorded, slot, image)
-      or 0 <= starts_left(saved, image) < starts_left(recorded, image) <= 25
-  }
-
-  claim if succeeds { adds_no_starts(recorded, saved, checks) }
-
-  // The only try that a later boot can give back is the one that this boot takes.
-  claim if succeeds and not is_unrecorded(journal_bytes, result.write) {
-    saved.unreported
-      == if result.choice.slot is some(slot) and not holds_proven(was, checks, slot) {
-        result.choice.slot
-      } else {
-        none
-      }
-  }
-
   // Whichever slot an image failed in, it only starts from one where it's proven.
-  claim if succeeds and result.choice.slot is some(slot) and image_in(checks, slot) is some(image) {
+  claim if succeeds and chosen is some(slot) and image_in(checks, slot) is some(image) {
     is_proven(was, slot, image) or not is_abandoned(was, image)
   }
 
-  // A try is recorded for the slot that starts, so that its report will be accepted.
-  claim if succeeds and result.choice.slot is some(slot) and not holds_proven(was, checks, slot) {
-    image_in(checks, slot) is some(image) and awaits_report(saved, slot, image)
-  }
+  // If the write fails, only proven firmware starts.
+  claim if succeeds and fallback is some(slot) { holds_proven(was, checks, slot) }
 
-  // A last try that didn't report is over.
-  claim if succeeds and not is_worn_out(journal_bytes) { ends_last_tries(was, saved) }
-
-  claim if succeeds and result.if_write_fails.slot is some(slot) { holds_proven(was, checks, slot) }
-
-  // The pump isn't left idle while it has something to start.
+  // A pump with proven firmware is never left idle, even if the write fails.
   claim if succeeds and any slot: Slot { holds_proven(recorded, checks, slot) } {
-    result.choice.slot is not none and result.if_write_fails.slot is not none
+    chosen is not none and fallback is not none
   }
 
+  // Nor is a pump with any usable firmware, unless its try can't be recorded.
   claim if succeeds and any slot: Slot { holds_usable(was, checks, slot) } {
-    result.choice.slot is not none or is_worn_out(journal_bytes)
+    chosen is not none or is_worn_out(journal_bytes)
   }
+
+  // ---- The order of the slots ----
 
   // Of two usable slots, known firmware comes before an unknown image, and unstable firmware last.
   // Of two equals, the newer starts.
-  claim if succeeds and not is_worn_out(journal_bytes) and result.choice.slot is some(slot) {
+  claim if succeeds and not is_worn_out(journal_bytes) and chosen is some(slot) {
     comes_first(was, checks, slot)
   }
 
-  // With no record, that order holds among proven firmware.
-  claim if succeeds and result.if_write_fails.slot is some(slot) {
-    every other: Slot {
-      if other != slot and holds_proven(was, checks, other) {
-        if holds_stable(was, checks, slot) == holds_stable(was, checks, other) {
-          slot == was.newest
-        } else {
-          holds_stable(was, checks, slot)
-        }
-      }
-    }
-  }
+  // If the write fails, that order holds among proven firmware.
+  claim if succeeds and fallback is some(slot) { comes_first_among_proven(was, checks, slot) }
 
+  // Stable firmware in the newer slot starts, however worn the journal is.
   claim if succeeds and holds_stable(was, checks, was.newest) {
-    result.choice.slot == was.newest and result.if_write_fails.slot == was.newest
+    chosen == was.newest and fallback == was.newest
   }
 
   // A slot becomes the newer one when it starts an image that wasn't recorded for it.
   claim if succeeds {
-    if result.choice.slot is some(slot) and entry_for(was, slot)?.image != image_in(checks, slot) {
+    if chosen is some(slot) and entry_for(was, slot)?.image != image_in(checks, slot) {
       saved.newest == slot
     } else {
       saved.newest == was.newest
     }
   }
 
-  // Starting proven firmware doesn't wear the flash, unless a trial has just run out, the last
-  // boot's try has to be settled, or stable firmware has crashed.
-  claim if succeeds and result.choice.slot is some(slot) and holds_proven(was, checks, slot) {
-    result.write is none
-      or recorded.unreported is not none
-      or (cause is :crash(crashed) and holds_stable(recorded, checks, crashed))
-      or any other: Slot {
-        entry_for(was, other)?.standing is some(:on_trial(Trial { tries: 5, .. }))
-      }
+  // ---- Tries ----
+
+  // Whatever the cause, a start on trial uses up one of the image's 25.
+  claim if succeeds and chosen is some(slot) and image_in(checks, slot) is some(image) {
+    is_proven(recorded, slot, image)
+      or 0 <= starts_left(saved, image) < starts_left(recorded, image) <= 25
   }
 
-  // New firmware does get its trial.
-  claim if succeeds
-      and holds_usable(was, checks, was.newest)
-      and not holds_unstable(was, checks, was.newest)
-      and entry_for(was, was.newest) is some(entry)
-      and check_for(checks, was.newest) == :intact(entry.image) {
-    result.choice.slot == was.newest or is_worn_out(journal_bytes)
+  // No boot adds to those starts.
+  claim if succeeds { adds_no_starts(recorded, saved, checks) }
+
+  // A try is recorded for the slot that starts, so that its report will be accepted.
+  claim if succeeds and chosen is some(slot) and not holds_proven(was, checks, slot) {
+    image_in(checks, slot) is some(image) and awaits_report(saved, slot, image)
   }
 
+  // The only try that a later boot can give back is the one that this boot takes.
+  spec is_on_trial = chosen is some(started) and not holds_proven(was, checks, started)
+  claim if succeeds and not is_unrecorded(journal_bytes, result.write) {
+    saved.unreported == if is_on_trial { chosen } else { none }
+  }
+
+  // A last try that didn't report is over.
+  claim if succeeds and not is_worn_out(journal_bytes) { ends_last_tries(was, saved) }
+
+  // ---- What's written ----
+
+  // Each image in a slot keeps its standing, and none becomes proven. Only the one that starts
+  // loses a try.
   claim if succeeds and not is_unrecorded(journal_bytes, result.write) {
     keeps_standings(was, saved, checks)
       and proves_nothing_new(was, saved)
-      and wastes_no_tries(was, saved, image_in(checks, result.choice.slot))
+      and wastes_no_tries(was, saved, image_in(checks, chosen))
   }
 
+  // A failed image that loses its entry is remembered.
   claim if succeeds { remembers_failures(was, saved) }
 
+  // A download stays as it was.
   claim if succeeds { saved.download == was.download }
 
-  // A download that's called unfinished can still be finished once this boot is on record.
-  claim if succeeds and result.choice.reason == :download_paused { can_finish(saved) }
+  // Starting proven firmware doesn't wear the flash, unless the last boot's try has to be settled,
+  // stable firmware has crashed, or a trial has just run out.
+  claim if succeeds and chosen is some(slot) and holds_proven(was, checks, slot) {
+    result.write is none
+      or recorded.unreported is not none
+      or (cause is :crash(crashed) and holds_stable(recorded, checks, crashed))
+      or has_trial_run_out(was)
+  }
+
+  // ---- The reason ----
 
   // The technician isn't misled.
   claim if succeeds {
     is_truthful(result.choice, was, checks)
       or (result.choice.reason == :journal_failed and is_worn_out(journal_bytes))
   }
+
+  // A download that's called unfinished can still be finished once this boot is on record.
+  claim if succeeds and result.choice.reason == :download_paused { can_finish(saved) }
 
   log = open(journal_bytes)
   before = log.state()

@@ -4,8 +4,9 @@ must not panic
 
 import ./reasons { Reason }
 import ./rules {
-  awaits_report, can_finish, comes_first, ends_last_tries, entry_for, holds_proven, image_in,
-  is_truthful, keeps_standings, proves_nothing_new, remembers_failures, tries_left, wastes_no_tries,
+  awaits_report, can_finish, comes_first, ends_last_tries, entry_for, has_trial_run_out,
+  holds_proven, image_in, is_truthful, keeps_standings, proves_nothing_new, remembers_failures,
+  tries_left, wastes_no_tries,
 }
 import ./slots { Checks, condition, install, is_unstable }
 import ./state { Entry, Slot, State, Trial, max_tries }
@@ -34,9 +35,7 @@ pub fn choose(edit state: State, checks: Checks) -> Choice {
       and state.unreported == slot
   } else {
     state.unreported == (old state).unreported
-      and (state == old state or any slot: Slot {
-        entry_for(old state, slot)?.standing is some(:on_trial(Trial { tries: 5, .. }))
-      })
+      and (state == old state or has_trial_run_out(old state))
   }
 
   claim if result.slot is some(slot)

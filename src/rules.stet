@@ -196,6 +196,19 @@ pub spec fn comes_first(state: State, checks: Checks, slot: Slot) -> Bool {
   }
 }
 
+// Whether no other slot with proven firmware should start before this one.
+pub spec fn comes_first_among_proven(state: State, checks: Checks, slot: Slot) -> Bool {
+  every other: Slot {
+    if other != slot and holds_proven(state, checks, other) {
+      if holds_stable(state, checks, slot) == holds_stable(state, checks, other) {
+        slot == state.newest
+      } else {
+        holds_stable(state, checks, slot)
+      }
+    }
+  }
+}
+
 spec fn rank(state: State, checks: Checks, slot: Slot) -> Int {
   if holds_unstable(state, checks, slot) {
     3
@@ -249,6 +262,13 @@ pub spec fn keeps_standings(before: State, after: State, checks: Checks) -> Bool
         }
       }
     }
+  }
+}
+
+// Whether an image has had its last try, and isn't yet recorded as abandoned.
+pub spec fn has_trial_run_out(state: State) -> Bool {
+  any slot: Slot {
+    entry_for(state, slot)?.standing is some(:on_trial(Trial { tries: 5, .. }))
   }
 }
 

@@ -54,6 +54,18 @@ pub proof fn a_ready_download_starts(
   prove check_for(checks, state.newest) == :intact(image)
   prove entry_for(state, state.newest)?.image == image and is_usable(state, state.newest, image)
   prove entry_for(told, told.newest)?.image == image and holds_usable(told, checks, told.newest)
+
+  // So it comes first, unless this boot makes it unstable.
+  prove crashes(state, state.newest, image) < 3
+  if holds_unstable(told, checks, told.newest) {
+    prove cause == :crash(state.newest) and crashes(state, state.newest, image) == 2
+  } else {
+    prove every slot: Slot {
+      if comes_first(told, checks, slot) { slot == told.newest }
+    }
+
+    prove choose_boot(after, checks, cause).choice.slot == told.newest
+  }
 }
 
 // Once a fault is on record, the next boot doesn't start that image, whatever the slots hold by
