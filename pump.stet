@@ -20,12 +20,13 @@ import ./src/restart { Cause, after_restart }
 import ./src/rules {
   adds_no_starts, awaits_report, can_do_without, can_finish, changes_only_download, check_for,
   comes_first, comes_first_among_proven, crashes, ends_last_tries, entry_for, has_trial_run_out,
-  holds_proven, holds_stable, holds_unstable, holds_usable, image_in, is_abandoned, is_proven,
-  is_spare, is_truthful, is_unstable, is_usable, keeps_standings, keeps_unreported,
-  proves_nothing_new, remembers_failures, starts_left, tries_left, unreported, wastes_no_tries,
+  holds_proven, holds_stable, holds_unstable, holds_usable, image_in, is_abandoned, is_download_of,
+  is_proven, is_spare, is_truthful, is_unstable, is_usable, keeps_standings, keeps_unreported,
+  may_take, preferred_slot, proves_nothing_new, remembers_failures, starts_left, tries_left,
+  unreported, wastes_no_tries,
 }
 import ./src/slots { Checks }
-import ./src/state { Download, Entry, ImageId, Slot, State }
+import ./src/state { Entry, ImageId, Slot, State }
 
 pub data Boot {
   write: Write?,
@@ -209,6 +210,7 @@ export fn report_health(journal_bytes: [u8], slot: Slot, image: ImageId, verdict
   // Only an image that has been started and isn't abandoned can pass or fail.
   claim if succeeds and result.write is not none { awaits_report(was, slot, image) }
 
+  // The image is then proven or abandoned in that slot. A healthy report clears no crashes.
   claim if succeeds {
     entry_for(saved, slot) == Entry {
       image,
@@ -230,18 +232,15 @@ export fn report_health(journal_bytes: [u8], slot: Slot, image: ImageId, verdict
       }
   }
 
-  // A report changes no other slot's entry.
+  // A report changes nothing else.
   claim if succeeds {
     every other: Slot {
       other == slot or entry_for(saved, other) == entry_for(was, other)
     }
+      and saved.download == was.download
+      and saved.newest == was.newest
+      and saved.remembered == was.remembered
   }
-
-  claim if succeeds { saved.download == was.download }
-
-  claim if succeeds { saved.newest == was.newest }
-
-  claim if succeeds { saved.remembered == was.remembered }
 
   log = open(journal_bytes)
   var after = log.state()
@@ -295,7 +294,10 @@ export fn begin_download(
   claim never allocates
   claim terminates
   claim if succeeds { is_planned(journal_bytes, result.write) }
-  claim if succeeds { changes_only_download(was, saved) }
+
+  // ---- What the pump can't lose ----
+
+  // The running slot is never offered.
   claim if succeeds { running != result.slot }
 
   // Losing the offered slot doesn't cost the pump its last stable, proven or usable image.
@@ -319,26 +321,22 @@ export fn begin_download(
       and any slot: Slot { holds_usable(was, checks, slot) }
   }
 
-  // It's accepted just when there's a slot to spare that the firmware could be started from, and
-  // it isn't unstable.
-  claim if succeeds {
-    is_usable(was, result.slot, firmware.image) and is_spare(was, checks, result.slot)
-  }
-
-  claim if is_unstable(was, checks, firmware.image) { fails }
-  claim if is_writable(journal_bytes)
-      and not is_unstable(was, checks, firmware.image)
-      and any slot: Slot {
-        running != slot and is_spare(was, checks, slot) and is_usable(was, slot, firmware.image)
-      } {
-    succeeds
-  }
-
   // A pump with nothing to start can always fetch firmware that's proven on it.
   claim if is_writable(journal_bytes)
       and running is none
       and every slot: Slot { not holds_usable(was, checks, slot) }
       and any slot: Slot { is_proven(was, slot, firmware.image) } {
+    succeeds
+  }
+
+  // ---- When it's accepted ----
+
+  // It's accepted just when there's a slot that the firmware may take, and it isn't unstable.
+  claim if succeeds { may_take(was, checks, running, result.slot, firmware.image) }
+  claim if is_unstable(was, checks, firmware.image) { fails }
+  claim if is_writable(journal_bytes)
+      and not is_unstable(was, checks, firmware.image)
+      and any slot: Slot { may_take(was, checks, running, slot, firmware.image) } {
     succeeds
   }
 
@@ -353,23 +351,12 @@ export fn begin_download(
       == (is_unstable(was, checks, firmware.image) and tries_left(was, firmware.image) > 0)
   }
 
-  // Of those slots, it goes where the unfinished download is, or else over the older image. If both
-  // have proven firmware, only the same download keeps its slot.
-  spec are_both_proven = holds_proven(was, checks, :a) and holds_proven(was, checks, :b)
-  claim if succeeds {
-    every slot: Slot {
-      if running != slot
-          and is_spare(was, checks, slot)
-          and is_usable(was, slot, firmware.image)
-          and if was.download is some(earlier)
-              and (is_download_of(earlier, earlier.slot, firmware) or not are_both_proven) {
-                slot == earlier.slot
-              } else {
-                slot != was.newest
-              } {
-        result.slot == slot
-      }
-    }
+  // ---- What's offered ----
+
+  // It goes to the preferred slot, if it may take that one.
+  spec preferred = preferred_slot(was, checks, firmware)
+  claim if succeeds and may_take(was, checks, running, preferred, firmware.image) {
+    result.slot == preferred
   }
 
   // The same download resumes at the byte last reported, and any other starts from its beginning.
@@ -381,6 +368,8 @@ export fn begin_download(
     }
   }
 
+  // That download is recorded, and nothing else changes.
+  claim if succeeds { changes_only_download(was, saved) }
   claim if succeeds {
     saved.download is some(begun)
       and is_download_of(begun, result.slot, firmware)
@@ -411,7 +400,6 @@ export fn report_progress(journal_bytes: [u8], image: ImageId, received: u32) ->
   claim never allocates
   claim terminates
   claim if succeeds { is_planned(journal_bytes, result.write) }
-  claim if succeeds { changes_only_download(was, saved) }
 
   // It's accepted just when it's about the download under way, and changes only how far that got.
   claim if is_writable(journal_bytes)
@@ -421,6 +409,7 @@ export fn report_progress(journal_bytes: [u8], image: ImageId, received: u32) ->
     succeeds
   }
 
+  claim if succeeds { changes_only_download(was, saved) }
   claim if succeeds {
     was.download is some(earlier)
       and saved.download is some(noted)
@@ -445,13 +434,6 @@ export fn finish_download(journal_bytes: [u8], checks: Checks, image: ImageId) -
   claim never allocates
   claim terminates
   claim if succeeds { is_planned(journal_bytes, result.write) }
-  claim if succeeds {
-    keeps_standings(was, saved, checks)
-      and proves_nothing_new(was, saved)
-      and wastes_no_tries(was, saved, none)
-  }
-
-  claim if succeeds { remembers_failures(was, saved) }
 
   // It's accepted just when it's about the download under way, and that can still be finished.
   claim if succeeds { was.download?.image == image and can_finish(was) }
@@ -460,7 +442,7 @@ export fn finish_download(journal_bytes: [u8], checks: Checks, image: ImageId) -
   }
 
   // Only an intact image with the right id is installed, and it's called ready unless it's unstable
-  // in that slot. Either way, the download is over.
+  // in that slot.
   claim if succeeds and was.download?.slot is some(slot) {
     if check_for(checks, slot) == :intact(image) {
       result.reason
@@ -472,7 +454,18 @@ export fn finish_download(journal_bytes: [u8], checks: Checks, image: ImageId) -
     }
   }
 
+  // Either way, the download is over.
   claim if succeeds { saved.download is none }
+
+  // Each image in a slot keeps its standing. None becomes proven, and none loses a try.
+  claim if succeeds {
+    keeps_standings(was, saved, checks)
+      and proves_nothing_new(was, saved)
+      and wastes_no_tries(was, saved, none)
+  }
+
+  // A failed image that loses its entry is remembered.
+  claim if succeeds { remembers_failures(was, saved) }
 
   // A try stays owed to the same image, for as long as its trial is on record.
   claim if succeeds { keeps_unreported(was, saved) }
@@ -527,14 +520,9 @@ export fn cancel_download(
   // It names the download's slot just when that isn't running, is damaged or has the cancelled
   // image, and could be spared for a download.
   claim if succeeds and was.download?.slot is some(slot) {
-    result.erase
-      == if running != slot
-          and (check_for(checks, slot) == :damaged or check_for(checks, slot) == :intact(image))
-          and is_spare(was, checks, slot) {
-            some(slot)
-          } else {
-            none
-          }
+    is_pulled = check_for(checks, slot) == :damaged or check_for(checks, slot) == :intact(image)
+    is_erased = running != slot and is_pulled and is_spare(was, checks, slot)
+    result.erase == if is_erased { some(slot) } else { none }
   }
 
   // The erase doesn't cost the pump its running firmware or another release.
@@ -578,10 +566,6 @@ spec fn known_after(bytes: [u8], write: Write?) -> State {
 spec fn is_planned(bytes: [u8], write: Write?) -> Bool {
   write is none
     or (Journal.of(bytes) is some(log) and log.append(known_after(bytes, write)) == write)
-}
-
-spec fn is_download_of(under_way: Download, slot: Slot, firmware: Firmware) -> Bool {
-  under_way.slot == slot and under_way.image == firmware.image and under_way.size == firmware.size
 }
 
 spec fn is_writable(bytes: [u8]) -> Bool {

@@ -2,9 +2,10 @@
 // they share no mistake with the code that they judge.
 
 import ./boot { Choice }
+import ./download { Firmware }
 import ./restart { Cause }
 import ./slots { Check, Checks }
-import ./state { Crashes, Entry, ImageId, Slot, Standing, State, Trial }
+import ./state { Crashes, Download, Entry, ImageId, Slot, Standing, State, Trial }
 
 pub spec fn entry_for(state: State, slot: Slot) -> Entry? {
   match slot {
@@ -228,6 +229,33 @@ pub spec fn is_spare(state: State, checks: Checks, slot: Slot) -> Bool {
 
   not holds_usable(state, checks, slot)
     or any other: Slot { other != slot and holds_proven(state, checks, other) }
+}
+
+// Whether the slot is spare and isn't running, and the image could be started from it.
+pub spec fn may_take(
+  state: State,
+  checks: Checks,
+  running: Slot?,
+  slot: Slot,
+  image: ImageId,
+) -> Bool {
+  running != slot and is_spare(state, checks, slot) and is_usable(state, slot, image)
+}
+
+pub spec fn is_download_of(under_way: Download, slot: Slot, firmware: Firmware) -> Bool {
+  under_way.slot == slot and under_way.image == firmware.image and under_way.size == firmware.size
+}
+
+// A download prefers the slot of the unfinished one, or else the older. If both have proven
+// firmware, only the same download keeps its slot.
+pub spec fn preferred_slot(state: State, checks: Checks, firmware: Firmware) -> Slot {
+  are_both_proven = holds_proven(state, checks, :a) and holds_proven(state, checks, :b)
+  if state.download is some(earlier)
+      and (is_download_of(earlier, earlier.slot, firmware) or not are_both_proven) {
+    return earlier.slot
+  }
+
+  if state.newest == :a { :b } else { :a }
 }
 
 // Whether the pump can lose a slot, and still have stable, proven and usable firmware if it had
