@@ -121,7 +121,7 @@ fn best_slot(state: State, checks: Checks) -> Slot? {
     (_, :unknown) => older
     (:unstable, _) => newer
     (_, :unstable) => older
-    (:damaged | :spent, :damaged | :spent) => none
+    (:damaged | :failed, :damaged | :failed) => none
   }
 }
 

@@ -78,7 +78,7 @@ pub fn cancel(edit state: State, checks: Checks, running: Slot?, image: ImageId)
 fn can_spare(state: State, checks: Checks, slot: Slot) -> Bool {
   kept = condition(state, checks, slot.other())
   match condition(state, checks, slot) {
-    :damaged | :spent => true
+    :damaged | :failed => true
     :unknown | :on_trial | :unstable => kept.is_proven()
     :stable => kept == :stable
   }

@@ -15,7 +15,7 @@ pub fn Checks.of(self, slot: Slot) -> Check {
 
 // An `unknown` image is intact, but has no standing in its slot. It came from the factory or a
 // technician's cable, or the journal was lost. Proven firmware is `stable` until its third crash.
-pub type Condition = damaged | spent | unknown | on_trial | stable | unstable
+pub type Condition = damaged | failed | unknown | on_trial | stable | unstable
 
 pub fn Condition.is_proven(self) -> Bool { self is :stable | :unstable }
 
@@ -24,7 +24,7 @@ pub fn condition(state: State, checks: Checks, slot: Slot) -> Condition {
   standing = state.standing(slot, image) else return :unknown
   match standing {
     :proven(crashes) => if crashes == max_crashes { :unstable } else { :stable }
-    else => if standing.is_spent() { :spent } else { :on_trial }
+    else => if standing.has_failed() { :failed } else { :on_trial }
   }
 }
 

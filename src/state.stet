@@ -131,11 +131,11 @@ pub fn State.standing(self, slot: Slot, image: ImageId) -> Standing? {
 
 // Whether the image couldn't be started from `slot`, because it has failed and isn't proven there.
 pub fn State.has_failed_for(self, slot: Slot, image: ImageId) -> Bool {
-  @standing(slot, image) is some(standing) and standing.is_spent()
+  @standing(slot, image) is some(standing) and standing.has_failed()
 }
 
-// Whether the image has no future: it's abandoned, or will be unless its last try reports in.
-pub fn Standing.is_spent(self) -> Bool { @failure() is not none }
+// An image has failed if it's abandoned, or will be unless its last try reports in.
+pub fn Standing.has_failed(self) -> Bool { @failure() is not none }
 
 fn Standing.failure(self) -> Failure? {
   match self {
