@@ -118,15 +118,21 @@ pub fn State.trial_slot(self, image: ImageId) -> Slot? {
 pub fn State.standing(self, slot: Slot, image: ImageId) -> Standing? {
   if @remembered_failure(image) is some(failure) { return :abandoned(failure) }
 
-  (here, there) = (@recorded(slot, image), @recorded(slot.other(), image))
-  match (here, there) {
-    (some(:proven(_) | :abandoned(_)), _) | (_, none | some(:proven(_))) => here
-    (some(:on_trial(trial)), some(:on_trial(other))) => :on_trial(Trial {
-      tries: max(trial.tries, other.tries),
-      given_back: max(trial.given_back, other.given_back),
-    })
-    else => there
+  here = @recorded(slot, image)
+  if here is some(:proven(_) | :abandoned(_)) { return here }
+
+  // It's on trial here or isn't recorded, so a copy's tries or failure can count against it.
+  match @recorded(slot.other(), image) {
+    none | some(:proven(_)) => here
+    some(:abandoned(failure)) => :abandoned(failure)
+    some(:on_trial(there)) =>
+      :on_trial(if here is some(:on_trial(trial)) { shared_counts(trial, there) } else { there })
   }
+}
+
+// Each start is counted in the slot that it's from, so the higher of two copies' counts holds.
+fn shared_counts(one: Trial, other: Trial) -> Trial {
+  Trial { tries: max(one.tries, other.tries), given_back: max(one.given_back, other.given_back) }
 }
 
 // Whether the image couldn't be started from `slot`, because it has failed and isn't proven there.
