@@ -8,7 +8,7 @@ import ./rules {
   holds_proven, image_in, is_truthful, keeps_standings, proves_nothing_new, remembers_failures,
   tries_left, wastes_no_tries,
 }
-import ./slots { Checks, condition, install, is_unstable }
+import ./slots { Checks, Condition, condition, install, is_unstable }
 import ./state { Entry, Slot, State, Trial, max_tries }
 
 // The slot to start, or none if nothing may be started.
@@ -48,7 +48,7 @@ pub fn choose(edit state: State, checks: Checks) -> Choice {
   abandon_if_silent(edit state, :a)
   abandon_if_silent(edit state, :b)
 
-  slot = best_slot(state, checks) else {
+  slot = best_slot(state, checks, Condition.is_usable) else {
     is_all_damaged = checks.a == :damaged and checks.b == :damaged
     return Choice {
       slot: none,
@@ -76,16 +76,7 @@ pub fn choose(edit state: State, checks: Checks) -> Choice {
 // Makes the choice for a boot at which nothing can be saved. A try that isn't counted could repeat
 // forever, so this only takes proven firmware.
 pub fn choose_unsaved(state: State, checks: Checks) -> Choice {
-  (newer, older) = (state.newest, state.newest.other())
-  slot: Slot? = match (condition(state, checks, newer), condition(state, checks, older)) {
-    (:stable, _) => newer
-    (_, :stable) => older
-    (:unstable, _) => newer
-    (_, :unstable) => older
-    else => none
-  }
-
-  Choice { slot, reason: :journal_failed }
+  Choice { slot: best_slot(state, checks, Condition.is_proven), reason: :journal_failed }
 }
 
 // An image that wasn't downloaded is installed by its first start from the slot.
@@ -110,19 +101,25 @@ fn abandon_if_silent(edit state: State, slot: Slot) {
   }
 }
 
-// Firmware that the journal knows comes before an unknown image, unless it's unstable, and then
-// newer before older.
-fn best_slot(state: State, checks: Checks) -> Slot? {
+// Of the slots that may start, returns the one that's first in the boot's order, or the newer of
+// two equals.
+fn best_slot(state: State, checks: Checks, may_start: fn(Condition) -> Bool) -> Slot? {
   (newer, older) = (state.newest, state.newest.other())
-  match (condition(state, checks, newer), condition(state, checks, older)) {
-    (:stable | :on_trial, _) => newer
-    (_, :stable | :on_trial) => older
-    (:unknown, _) => newer
-    (_, :unknown) => older
-    (:unstable, _) => newer
-    (_, :unstable) => older
-    (:damaged | :failed, :damaged | :failed) => none
+  (in_newer, in_older) = (condition(state, checks, newer), condition(state, checks, older))
+  match (may_start(in_newer), may_start(in_older)) {
+    (true, true) => if boot_order(in_older) < boot_order(in_newer) { older } else { newer }
+    (true, false) => newer
+    (false, true) => older
+    (false, false) => none
   }
+}
+
+// Firmware that the journal knows comes before an unknown image, unless it's unstable.
+table boot_order(held: Condition) -> Int {
+  :stable or :on_trial => 1
+  :unknown             => 2
+  :unstable            => 3
+  :damaged or :failed  => 4
 }
 
 fn why_proven(state: State, checks: Checks, slot: Slot) -> Reason {

@@ -17,6 +17,7 @@ pub fn Checks.of(self, slot: Slot) -> Check {
 // technician's cable, or the journal was lost. Proven firmware is `stable` until its third crash.
 pub type Condition = damaged | failed | unknown | on_trial | stable | unstable
 
+pub fn Condition.is_usable(self) -> Bool { self is not (:damaged | :failed) }
 pub fn Condition.is_proven(self) -> Bool { self is :stable | :unstable }
 
 pub fn condition(state: State, checks: Checks, slot: Slot) -> Condition {
