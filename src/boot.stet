@@ -2,13 +2,14 @@
 
 must not panic
 
+import ./download
 import ./reasons { Reason }
 import ./rules {
   awaits_report, can_finish, comes_first, ends_last_tries, entry_for, has_trial_run_out,
   holds_proven, image_in, is_truthful, keeps_standings, proves_nothing_new, remembers_failures,
   tries_left, wastes_no_tries,
 }
-import ./slots { Checks, Condition, condition, install, is_unstable }
+import ./slots { Checks, Condition, condition, install }
 import ./state { Entry, Slot, State, Trial, max_tries }
 
 // The slot to start, or none if nothing may be started.
@@ -126,13 +127,8 @@ fn why_proven(state: State, checks: Checks, slot: Slot) -> Reason {
   if condition(state, checks, slot) == :unstable { return :only_unstable }
   if condition(state, checks, state.newest) == :unstable { return :newer_unstable }
 
-  // A download of failed or unstable firmware can't be resumed, so it would be reported for good.
-  if state.download is some(download)
-      and download.slot != slot
-      and not state.has_failed_for(download.slot, download.image)
-      and not is_unstable(state, checks, download.image) {
-    return :download_paused
-  }
+  // A download that can't be resumed isn't mentioned, or it would be reported for good.
+  if download.can_resume(state, checks, slot) { return :download_paused }
 
   if slot == state.newest { return :proven }
   :intact(newer) = checks.of(state.newest) else return :newer_damaged

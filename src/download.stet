@@ -6,7 +6,7 @@ import ./reasons { Reason, Refusal }
 import ./rules {
   keeps_standings, keeps_unreported, proves_nothing_new, remembers_failures, wastes_no_tries,
 }
-import ./slots { Checks, condition, install, is_unstable }
+import ./slots { Checks, condition, install }
 import ./state { Download, Entry, ImageId, Slot, State, Trial }
 
 // The firmware to download. Its size is in bytes.
@@ -14,21 +14,7 @@ pub data Firmware { image: ImageId, size: u32 }
 
 // Starts the download, or takes it up where it stopped, and returns it.
 pub fn begin(edit state: State, checks: Checks, running: Slot?, firmware: Firmware) -> Download {
-  // Failed firmware is refused unless it's a repair, or an updater could go on fetching it.
-  slot = if has_failed(state, firmware.image) {
-    repair_target(state, checks, running, firmware.image) else fail Refusal.image_abandoned
-  } else if running is some(in_use) {
-    in_use.other()
-  } else {
-    idle_target(state, checks, firmware)
-  }
-
-  if is_unstable(state, checks, firmware.image) { fail Refusal.image_unstable }
-  if not can_spare(state, checks, slot) {
-    is_proven = condition(state, checks, slot).is_proven()
-    fail if is_proven { Refusal.only_proven } else { Refusal.only_fallback }
-  }
-
+  slot = target(state, checks, running, firmware)
   if state.download is some(earlier) and earlier.slot == slot and is_for(earlier, firmware) {
     return earlier
   }
@@ -36,6 +22,14 @@ pub fn begin(edit state: State, checks: Checks, running: Slot?, firmware: Firmwa
   fresh = Download { slot, image: firmware.image, size: firmware.size, received: 0 }
   state.download = fresh
   fresh
+}
+
+// Whether there's an unfinished download that `begin` would take up, with this slot running.
+pub fn can_resume(state: State, checks: Checks, running: Slot) -> Bool {
+  unfinished = state.download else return false
+  firmware = Firmware { image: unfinished.image, size: unfinished.size }
+  slot = target(state, checks, running, firmware) catch _ { return false }
+  slot == unfinished.slot
 }
 
 pub fn advance(edit state: State, image: ImageId, received: u32) {
@@ -71,6 +65,26 @@ pub fn cancel(edit state: State, checks: Checks, running: Slot?, image: ImageId)
 
   holds_another = checks.of(slot) is :intact(held) and held != image
   if running == slot or holds_another or not can_spare(state, checks, slot) { none } else { slot }
+}
+
+// Returns the slot that the firmware is to go into, or fails with why it's refused.
+fn target(state: State, checks: Checks, running: Slot?, firmware: Firmware) -> Slot {
+  // Failed firmware is refused unless it's a repair, or an updater could go on fetching it.
+  slot = if has_failed(state, firmware.image) {
+    repair_target(state, checks, running, firmware.image) else fail Refusal.image_abandoned
+  } else if running is some(in_use) {
+    in_use.other()
+  } else {
+    idle_target(state, checks, firmware)
+  }
+
+  if is_unstable(state, checks, firmware.image) { fail Refusal.image_unstable }
+  if not can_spare(state, checks, slot) {
+    is_proven = condition(state, checks, slot).is_proven()
+    fail if is_proven { Refusal.only_proven } else { Refusal.only_fallback }
+  }
+
+  slot
 }
 
 // Until some firmware is proven, any image that could still be started may be the only good one.
@@ -113,6 +127,13 @@ fn repair_target(state: State, checks: Checks, running: Slot?, image: ImageId) -
 
 fn has_failed(state: State, image: ImageId) -> Bool {
   [Slot.a, :b].any(slot => state.has_failed_for(slot, image))
+}
+
+// Whether the image is intact and unstable in either slot.
+fn is_unstable(state: State, checks: Checks, image: ImageId) -> Bool {
+  [Slot.a, :b].any(slot => {
+    checks.of(slot) == :intact(image) and condition(state, checks, slot) == :unstable
+  })
 }
 
 fn current(state: State, image: ImageId) -> Download {

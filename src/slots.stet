@@ -29,13 +29,6 @@ pub fn condition(state: State, checks: Checks, slot: Slot) -> Condition {
   }
 }
 
-// Whether the image is intact and unstable in either slot.
-pub fn is_unstable(state: State, checks: Checks, image: ImageId) -> Bool {
-  [Slot.a, :b].any(slot => {
-    checks.of(slot) == :intact(image) and condition(state, checks, slot) == :unstable
-  })
-}
-
 // Records that `slot` has got an image. If the one that it replaces has a copy in the other slot,
 // that slot's entry takes over its standing, or else the copy would get a fresh trial.
 pub fn install(edit state: State, checks: Checks, slot: Slot, entry: Entry) {
