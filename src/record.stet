@@ -1,18 +1,27 @@
 // One record of the journal, as 64 bytes. Numbers are little-endian.
 //
-//    0  format           1  two slots         2  standing of A     3  standing of B
-//    4  sequence         8  image in A       16  image in B       24  image being downloaded
-//   32  download's size 36  bytes received   40  download's slot  41  two failures
-//   42  later remembered image               50  earlier remembered image
-//   58  CRC-32 of bytes 0 to 57              62  shortfall of bytes 0 to 61
+//   At  Size  Field
+//    0     1  The format, which is 1
+//    1     1  Two slot codes: the newest slot (low half), and the unreported one (high half)
+//    2     1  The standing code of A's image
+//    3     1  The standing code of B's image
+//    4     4  The sequence number
+//    8     8  A's image
+//   16     8  B's image
+//   24     8  The image that's being downloaded
+//   32     4  The download's size
+//   36     4  How many of its bytes were received
+//   40     1  The download's slot code
+//   41     1  Two failure codes: the later remembered image's (low half), and the earlier one's
+//   42     8  The later remembered image
+//   50     8  The earlier remembered image
+//   58     4  The CRC-32 of the bytes before it
+//   62     2  The shortfall of the bytes before it
 //
-// Byte 41 says why each remembered image failed, with the later one in its low four bits. Records
-// from before images were remembered have zeros from there to byte 57, which means that none is.
+// The codes are at the end of this file. A code of 0 means that there's no such entry, slot,
+// download or remembered image, and the fields that go with it are then written as zeros.
 //
-// Byte 1 has the newest slot in its low four bits, and the unreported one in the others. A trial's
-// standing is 16, plus its tries, plus 8 for each that was given back. A proof's is 1, plus 4 for
-// each crash. Records from before boots were told a cause read as having no unreported slot,
-// nothing given back and no crashes.
+// Pumps in the field hold these bytes, so no offset or code may change.
 
 must not panic
 
@@ -26,6 +35,21 @@ import ./state {
 export const record_size = 64
 
 const format = 1
+
+const format_at = 0
+const slots_at = 1
+const a_standing_at = 2
+const b_standing_at = 3
+const sequence_at = 4
+const a_image_at = 8
+const b_image_at = 16
+const download_image_at = 24
+const download_size_at = 32
+const received_at = 36
+const download_slot_at = 40
+const failures_at = 41
+const later_image_at = 42
+const earlier_image_at = 50
 const crc_at = 58
 const shortfall_at = 62
 
@@ -38,64 +62,64 @@ pub fn encode(record: Record) -> [u8; record_size] {
 
   var bytes = [u8(0); record_size]
   state = record.state
-  bytes[0] = format
-  bytes[1] = slots_code(state.newest, state.unreported)
-  bytes.store_le32(4, record.sequence)
+  bytes[format_at] = format
+  bytes[slots_at] = slots_code(state.newest, state.unreported)
+  bytes.store_le32(sequence_at, record.sequence)
 
   if state.a is some(entry) {
-    bytes[2] = standing_code(entry.standing)
-    bytes.store_le64(8, entry.image)
+    bytes[a_standing_at] = standing_code(entry.standing)
+    bytes.store_le64(a_image_at, entry.image)
   }
 
   if state.b is some(entry) {
-    bytes[3] = standing_code(entry.standing)
-    bytes.store_le64(16, entry.image)
+    bytes[b_standing_at] = standing_code(entry.standing)
+    bytes.store_le64(b_image_at, entry.image)
   }
 
   if state.download is some(download) {
-    bytes.store_le64(24, download.image)
-    bytes.store_le32(32, download.size)
-    bytes.store_le32(36, download.received)
-    bytes[40] = slot_code(download.slot)
+    bytes.store_le64(download_image_at, download.image)
+    bytes.store_le32(download_size_at, download.size)
+    bytes.store_le32(received_at, download.received)
+    bytes[download_slot_at] = slot_code(download.slot)
   }
 
   [later, earlier] = state.remembered
-  bytes[41] = failures_code(later?.failure, earlier?.failure)
-  bytes.store_le64(42, later?.image else 0)
-  bytes.store_le64(50, earlier?.image else 0)
+  bytes[failures_at] = failures_code(later?.failure, earlier?.failure)
+  bytes.store_le64(later_image_at, later?.image else 0)
+  bytes.store_le64(earlier_image_at, earlier?.image else 0)
 
   bytes.store_le32(crc_at, crc32(bytes[..crc_at]))
   bytes.store_le16(shortfall_at, u16(shortfall(bytes)))
 
   // Each field reads back. Taken all together, they're too much for one search.
-  prove remembered_at(bytes, 42, later?.failure) == later
-  prove remembered_at(bytes, 50, earlier?.failure) == earlier
+  prove load_remembered(bytes, later_image_at, later?.failure) == later
+  prove load_remembered(bytes, earlier_image_at, earlier?.failure) == earlier
   prove bytes.load_le32(crc_at) == crc32(bytes[..crc_at])
   prove bytes.load_le16(shortfall_at) == shortfall(bytes)
-  prove bytes.load_le32(4) == record.sequence
+  prove bytes.load_le32(sequence_at) == record.sequence
   prove if state.a is some(entry) {
-    bytes.load_le64(8) == entry.image
-      and bytes[2] != absent
-      and standing_of(bytes[2]) == entry.standing
+    bytes.load_le64(a_image_at) == entry.image
+      and bytes[a_standing_at] != absent
+      and standing_of(bytes[a_standing_at]) == entry.standing
   } else {
-    bytes[2] == absent
+    bytes[a_standing_at] == absent
   }
 
   prove if state.b is some(entry) {
-    bytes.load_le64(16) == entry.image
-      and bytes[3] != absent
-      and standing_of(bytes[3]) == entry.standing
+    bytes.load_le64(b_image_at) == entry.image
+      and bytes[b_standing_at] != absent
+      and standing_of(bytes[b_standing_at]) == entry.standing
   } else {
-    bytes[3] == absent
+    bytes[b_standing_at] == absent
   }
 
   prove if state.download is some(download) {
-    bytes.load_le64(24) == download.image
-      and bytes.load_le32(32) == download.size
-      and bytes.load_le32(36) == download.received
-      and slot_of(bytes[40]) == download.slot
+    bytes.load_le64(download_image_at) == download.image
+      and bytes.load_le32(download_size_at) == download.size
+      and bytes.load_le32(received_at) == download.received
+      and slot_of(bytes[download_slot_at]) == download.slot
   } else {
-    bytes[40] == absent
+    bytes[download_slot_at] == absent
   }
 
   bytes
@@ -107,33 +131,42 @@ pub fn decode(bytes: [u8]) -> Record? {
     bytes.size == record_size and shortfall_of(bytes, shortfall_at) == stored_shortfall(bytes)
   }
 
-  if bytes.size != record_size or bytes[0] != format { return none }
+  if bytes.size != record_size or bytes[format_at] != format { return none }
   if bytes.load_le16(shortfall_at) != shortfall(bytes) { return none }
   if bytes.load_le32(crc_at) != crc32(bytes[..crc_at]) { return none }
 
-  (newest, unreported) = try slots_of(bytes[1])
+  (newest, unreported) = try slots_of(bytes[slots_at])
   var state = State { newest, unreported }
-  if bytes[2] != absent {
-    state.a = Entry { image: bytes.load_le64(8), standing: try standing_of(bytes[2]) }
+  if bytes[a_standing_at] != absent {
+    state.a = Entry {
+      image: bytes.load_le64(a_image_at),
+      standing: try standing_of(bytes[a_standing_at]),
+    }
   }
 
-  if bytes[3] != absent {
-    state.b = Entry { image: bytes.load_le64(16), standing: try standing_of(bytes[3]) }
+  if bytes[b_standing_at] != absent {
+    state.b = Entry {
+      image: bytes.load_le64(b_image_at),
+      standing: try standing_of(bytes[b_standing_at]),
+    }
   }
 
-  if bytes[40] != absent {
-    (size, received) = (bytes.load_le32(32), bytes.load_le32(36))
+  if bytes[download_slot_at] != absent {
+    (size, received) = (bytes.load_le32(download_size_at), bytes.load_le32(received_at))
     if received > size { return none }
-    slot = try slot_of(bytes[40])
-    state.download = Download { slot, image: bytes.load_le64(24), size, received }
+    slot = try slot_of(bytes[download_slot_at])
+    state.download = Download { slot, image: bytes.load_le64(download_image_at), size, received }
   }
 
-  (later, earlier) = try failures_of(bytes[41])
-  remembered = [remembered_at(bytes, 42, later), remembered_at(bytes, 50, earlier)]
+  (later, earlier) = try failures_of(bytes[failures_at])
+  remembered = [
+    load_remembered(bytes, later_image_at, later),
+    load_remembered(bytes, earlier_image_at, earlier),
+  ]
   if not are_apart(state.a, state.b, remembered) { return none }
   state.remembered = remembered
 
-  Record { sequence: bytes.load_le32(4), state }
+  Record { sequence: bytes.load_le32(sequence_at), state }
 }
 
 // Returns how far the bytes before the stored shortfall are below 0xff, in total.
@@ -226,7 +259,7 @@ fn standing_of(code: u8) -> Standing? {
   }
 }
 
-fn remembered_at(bytes: [u8], at: Size, failure: Failure?) -> Remembered? {
+fn load_remembered(bytes: [u8], at: Size, failure: Failure?) -> Remembered? {
   require at + 8 <= bytes.size
 
   Remembered { image: bytes.load_le64(at), failure: try failure }
