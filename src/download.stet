@@ -4,7 +4,8 @@ must not panic
 
 import ./reasons { Reason, Refusal }
 import ./rules {
-  keeps_standings, keeps_unreported, proves_nothing_new, remembers_failures, wastes_no_tries,
+  keeps_standings, keeps_unreported, may_take, preferred_slot, proves_nothing_new,
+  remembers_failures, wastes_no_tries,
 }
 import ./slots { Checks, condition, install }
 import ./state { Download, Entry, ImageId, Slot, State, Trial }
@@ -69,6 +70,17 @@ pub fn cancel(edit state: State, checks: Checks, running: Slot?, image: ImageId)
 
 // Returns the slot that the firmware is to go into, or fails with why it's refused.
 fn target(state: State, checks: Checks, running: Slot?, firmware: Firmware) -> Slot {
+  // `begin_download` promises these of the journal's bytes, which is too much for one search.
+  spec preferred = preferred_slot(state, checks, firmware)
+  claim if succeeds { may_take(state, checks, running, result, firmware.image) }
+  claim if succeeds and may_take(state, checks, running, preferred, firmware.image) {
+    result == preferred
+  }
+
+  claim succeeds
+    == (not rules.is_unstable(state, checks, firmware.image)
+      and any slot: Slot { may_take(state, checks, running, slot, firmware.image) })
+
   // Failed firmware is refused unless it's a repair, or an updater could go on fetching it.
   slot = if has_failed(state, firmware.image) {
     repair_target(state, checks, running, firmware.image) else fail Refusal.image_abandoned

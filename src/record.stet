@@ -28,8 +28,7 @@ must not panic
 part proofs/record
 
 import ./state {
-  Crashes, Download, Entry, Failure, GivenBack, Remembered, Slot, Standing, State, Trial, Tries,
-  are_apart,
+  Download, Entry, Failure, GivenBack, Remembered, Slot, Standing, State, Trial, Tries, are_apart,
 }
 
 export const record_size = 64
@@ -60,66 +59,39 @@ pub fn encode(record: Record) -> [u8; record_size] {
   claim decode(result) == record
   claim is_tidy(result)
 
+  State { a, b, newest, download, remembered, unreported } = record.state
+  [later, earlier] = remembered
+
   var bytes = [u8(0); record_size]
-  state = record.state
   bytes[format_at] = format
-  bytes[slots_at] = slots_code(state.newest, state.unreported)
+  bytes[slots_at] = join_halves(slot_code(newest), slot_code(unreported))
+  bytes[a_standing_at] = standing_code(a?.standing)
+  bytes[b_standing_at] = standing_code(b?.standing)
   bytes.store_le32(sequence_at, record.sequence)
-
-  if state.a is some(entry) {
-    bytes[a_standing_at] = standing_code(entry.standing)
-    bytes.store_le64(a_image_at, entry.image)
-  }
-
-  if state.b is some(entry) {
-    bytes[b_standing_at] = standing_code(entry.standing)
-    bytes.store_le64(b_image_at, entry.image)
-  }
-
-  if state.download is some(download) {
-    bytes.store_le64(download_image_at, download.image)
-    bytes.store_le32(download_size_at, download.size)
-    bytes.store_le32(received_at, download.received)
-    bytes[download_slot_at] = slot_code(download.slot)
-  }
-
-  [later, earlier] = state.remembered
-  bytes[failures_at] = failures_code(later?.failure, earlier?.failure)
+  bytes.store_le64(a_image_at, a?.image else 0)
+  bytes.store_le64(b_image_at, b?.image else 0)
+  bytes.store_le64(download_image_at, download?.image else 0)
+  bytes.store_le32(download_size_at, download?.size else 0)
+  bytes.store_le32(received_at, download?.received else 0)
+  bytes[download_slot_at] = slot_code(download?.slot)
+  bytes[failures_at] = join_halves(failure_code(later?.failure), failure_code(earlier?.failure))
   bytes.store_le64(later_image_at, later?.image else 0)
   bytes.store_le64(earlier_image_at, earlier?.image else 0)
-
   bytes.store_le32(crc_at, crc32(bytes[..crc_at]))
   bytes.store_le16(shortfall_at, u16(shortfall(bytes)))
 
   // Each field reads back. Taken all together, they're too much for one search.
-  prove load_remembered(bytes, later_image_at, later?.failure) == later
-  prove load_remembered(bytes, earlier_image_at, earlier?.failure) == earlier
   prove bytes.load_le32(crc_at) == crc32(bytes[..crc_at])
   prove bytes.load_le16(shortfall_at) == shortfall(bytes)
   prove bytes.load_le32(sequence_at) == record.sequence
-  prove if state.a is some(entry) {
-    bytes.load_le64(a_image_at) == entry.image
-      and bytes[a_standing_at] != absent
-      and standing_of(bytes[a_standing_at]) == entry.standing
-  } else {
-    bytes[a_standing_at] == absent
-  }
-
-  prove if state.b is some(entry) {
-    bytes.load_le64(b_image_at) == entry.image
-      and bytes[b_standing_at] != absent
-      and standing_of(bytes[b_standing_at]) == entry.standing
-  } else {
-    bytes[b_standing_at] == absent
-  }
-
-  prove if state.download is some(download) {
-    bytes.load_le64(download_image_at) == download.image
-      and bytes.load_le32(download_size_at) == download.size
-      and bytes.load_le32(received_at) == download.received
-      and slot_of(bytes[download_slot_at]) == download.slot
-  } else {
-    bytes[download_slot_at] == absent
+  prove load_entry(bytes, a_image_at, a?.standing) == a
+  prove load_entry(bytes, b_image_at, b?.standing) == b
+  prove load_remembered(bytes, later_image_at, later?.failure) == later
+  prove load_remembered(bytes, earlier_image_at, earlier?.failure) == earlier
+  prove if download is some(unfinished) {
+    bytes.load_le64(download_image_at) == unfinished.image
+      and bytes.load_le32(download_size_at) == unfinished.size
+      and bytes.load_le32(received_at) == unfinished.received
   }
 
   bytes
@@ -135,39 +107,40 @@ pub fn decode(bytes: [u8]) -> Record? {
   if bytes.load_le16(shortfall_at) != shortfall(bytes) { return none }
   if bytes.load_le32(crc_at) != crc32(bytes[..crc_at]) { return none }
 
-  (newest, unreported) = try slots_of(bytes[slots_at])
-  var state = State { newest, unreported }
-  if bytes[a_standing_at] != absent {
-    state.a = Entry {
-      image: bytes.load_le64(a_image_at),
-      standing: try standing_of(bytes[a_standing_at]),
-    }
-  }
+  some(some(newest)) = slot_of(low_half(bytes[slots_at])) else return none
+  unreported = try slot_of(high_half(bytes[slots_at]))
+  a = load_entry(bytes, a_image_at, try standing_of(bytes[a_standing_at]))
+  b = load_entry(bytes, b_image_at, try standing_of(bytes[b_standing_at]))
 
-  if bytes[b_standing_at] != absent {
-    state.b = Entry {
-      image: bytes.load_le64(b_image_at),
-      standing: try standing_of(bytes[b_standing_at]),
-    }
-  }
-
-  if bytes[download_slot_at] != absent {
+  var download: Download? = none
+  if (try slot_of(bytes[download_slot_at])) is some(slot) {
     (size, received) = (bytes.load_le32(download_size_at), bytes.load_le32(received_at))
     if received > size { return none }
-    slot = try slot_of(bytes[download_slot_at])
-    state.download = Download { slot, image: bytes.load_le64(download_image_at), size, received }
+    download = Download { slot, image: bytes.load_le64(download_image_at), size, received }
   }
 
-  (later, earlier) = try failures_of(bytes[failures_at])
-  remembered = [
-    load_remembered(bytes, later_image_at, later),
-    load_remembered(bytes, earlier_image_at, earlier),
-  ]
-  if not are_apart(state.a, state.b, remembered) { return none }
-  state.remembered = remembered
+  later = load_remembered(bytes, later_image_at, try failure_of(low_half(bytes[failures_at])))
+  earlier = load_remembered(bytes, earlier_image_at, try failure_of(high_half(bytes[failures_at])))
+  remembered = [later, earlier]
+  if not are_apart(a, b, remembered) { return none }
 
+  state = State { a, b, newest, download, remembered, unreported }
   Record { sequence: bytes.load_le32(sequence_at), state }
 }
+
+fn load_entry(bytes: [u8], image_at: Size, standing: Standing?) -> Entry? {
+  require image_at + 8 <= bytes.size
+
+  Entry { image: bytes.load_le64(image_at), standing: try standing }
+}
+
+fn load_remembered(bytes: [u8], image_at: Size, failure: Failure?) -> Remembered? {
+  require image_at + 8 <= bytes.size
+
+  Remembered { image: bytes.load_le64(image_at), failure: try failure }
+}
+
+// ---- Checksums ----
 
 // Returns how far the bytes before the stored shortfall are below 0xff, in total.
 //
@@ -210,75 +183,83 @@ fn build_crc_table() -> [u32; 256] {
   entries
 }
 
-// The code for a slot that has no entry, for no download, and for no unreported slot.
-const absent = 0
+// ---- Codes ----
+//
+// Each kind of value has a pair of functions. The one that reads a code returns `some(none)` for 0,
+// and none if the code has no meaning.
 
-fn slot_code(slot: Slot) -> u8 {
-  if slot == :a { 1 } else { 2 }
+fn slot_code(slot: Slot?) -> Half {
+  claim slot_of(result) == some(slot)
+
+  match slot {
+    none => 0
+    some(:a) => 1
+    some(:b) => 2
+  }
 }
 
-table slot_of(code: u8) -> Slot? {
-  1    => :a
-  2    => :b
-  else => none
+fn slot_of(code: u8) -> Slot?? {
+  match code {
+    0 => some(none)
+    1 => some(:a)
+    2 => some(:b)
+    else => none
+  }
 }
 
-fn slots_code(newest: Slot, unreported: Slot?) -> u8 {
-  claim slots_of(result) == (newest, unreported)
+fn failure_code(failure: Failure?) -> Half {
+  claim failure_of(result) == some(failure)
 
-  slot_code(newest) + 16 * if unreported is some(slot) { slot_code(slot) } else { absent }
+  match failure {
+    none => 0
+    some(:silent) => 1
+    some(:unhealthy) => 2
+  }
 }
 
-fn slots_of(code: u8) -> (Slot, Slot?)? {
-  newest = try slot_of(code % 16)
-  if code / 16 == absent { (newest, none) } else { (newest, try slot_of(code / 16)) }
+fn failure_of(code: u8) -> Failure?? {
+  match code {
+    0 => some(none)
+    1 => some(:silent)
+    2 => some(:unhealthy)
+    else => none
+  }
 }
 
-const untried_code = 16
-
-fn standing_code(standing: Standing) -> u8 {
-  claim result != absent and standing_of(result) == standing
+fn standing_code(standing: Standing?) -> u8 {
+  claim standing_of(result) == some(standing)
 
   match standing {
-    :proven(crashes) => 1 + 4 * crashes
-    :abandoned(:silent) => 2
-    :abandoned(:unhealthy) => 3
-    :on_trial(trial) => untried_code + trial.tries + 8 * trial.given_back
+    none => 0
+    some(:proven(crashes)) => 1 + 4 * crashes
+    some(:abandoned(:silent)) => 2
+    some(:abandoned(:unhealthy)) => 3
+    some(:on_trial(trial)) => 16 + trial.tries + 8 * trial.given_back
   }
 }
 
-fn standing_of(code: u8) -> Standing? {
+fn standing_of(code: u8) -> Standing?? {
   match code {
-    1 | 5 | 9 | 13 => :proven(code / 4)
-    2 => :abandoned(:silent)
-    3 => :abandoned(:unhealthy)
-    else => {
-      counts = try code.checked_sub(untried_code)
-      :on_trial(Trial { tries: try Tries.of(counts % 8), given_back: try GivenBack.of(counts / 8) })
+    0 => some(none)
+    1 | 5 | 9 | 13 => some(:proven(code / 4))
+    2 => some(:abandoned(:silent))
+    3 => some(:abandoned(:unhealthy))
+    16..=255 => {
+      (tries, given_back) = (try Tries.of((code - 16) % 8), try GivenBack.of((code - 16) / 8))
+      some(:on_trial(Trial { tries, given_back }))
     }
+    else => none
   }
 }
 
-fn load_remembered(bytes: [u8], at: Size, failure: Failure?) -> Remembered? {
-  require at + 8 <= bytes.size
+// A code that shares its byte with another.
+type Half = u8 where it < 16
 
-  Remembered { image: bytes.load_le64(at), failure: try failure }
+fn join_halves(low: Half, high: Half) -> u8 {
+  claim low_half(result) == low and high_half(result) == high
+
+  low + 16 * high
 }
 
-fn failures_code(later: Failure?, earlier: Failure?) -> u8 {
-  claim failures_of(result) == (later, earlier)
-
-  failure_code(later) + 16 * failure_code(earlier)
-}
-
-fn failures_of(code: u8) -> (Failure?, Failure?)? {
-  (try failure_codes.get(code % 16), try failure_codes.get(code / 16))
-}
-
-const failure_codes: [Failure?; 3] = [none, :silent, :unhealthy]
-
-table failure_code(failure: Failure?) -> u8 {
-  none             => 0
-  some(:silent)    => 1
-  some(:unhealthy) => 2
-}
+fn low_half(byte: u8) -> Half { byte % 16 }
+fn high_half(byte: u8) -> Half { byte / 16 }
