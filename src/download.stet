@@ -4,8 +4,8 @@ must not panic
 
 import ./reasons { Reason, Refusal }
 import ./rules {
-  keeps_standings, keeps_unreported, may_take, preferred_slot, proves_nothing_new,
-  remembers_failures, wastes_no_tries,
+  check_for, entry_for, holds_unstable, keeps_standings, keeps_unreported, may_take, preferred_slot,
+  proves_nothing_new, remembers_failures, wastes_no_tries,
 }
 import ./slots { Checks, condition, install }
 import ./state { Download, Entry, ImageId, Slot, State, Trial }
@@ -45,6 +45,20 @@ pub fn finish(edit state: State, checks: Checks, image: ImageId) -> Reason {
   claim wastes_no_tries(old state, state, none)
   claim remembers_failures(old state, state)
   claim keeps_unreported(old state, state)
+
+  // An intact image with the right id is installed.
+  claim if succeeds
+      and (old state).download?.slot is some(slot)
+      and check_for(checks, slot) == :intact(image) {
+    result
+        == (if holds_unstable(old state, checks, slot) {
+          :download_unstable
+        } else {
+          :download_ready
+        })
+      and entry_for(state, slot)?.image == image
+      and state.newest == slot
+  }
 
   slot = current(state, image).slot
   if state.has_failed_for(slot, image) { fail Refusal.image_abandoned }

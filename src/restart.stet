@@ -2,7 +2,7 @@
 
 must not panic
 
-import ./rules { counts_the_crash, gives_back_what_is_owed, is_alike }
+import ./rules { counts_the_crash, gives_back_what_is_owed, holds_stable, is_alike }
 import ./slots { Checks }
 import ./state { Entry, ImageId, Slot, State, Trial, max_crashes, max_given_back }
 
@@ -19,6 +19,11 @@ pub fn after_restart(before: State, checks: Checks, cause: Cause) -> State {
   claim result.newest == before.newest and result.download == before.download
   claim result.remembered == before.remembered and result.unreported is none
   claim if cause == :other { result.a == before.a and result.b == before.b }
+
+  // Nothing changes unless a try has to be settled, or stable firmware has crashed.
+  claim result == before
+    or before.unreported is not none
+    or (cause is :crash(crashed) and holds_stable(before, checks, crashed))
 
   var state = State { ..before, unreported: none }
   match cause {
