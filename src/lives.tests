@@ -1,7 +1,11 @@
-// Runs a pump through generated lives, and judges it by what really happened. It never reads the
-// journal, so it shares nothing with the claims.
+// Runs a pump through generated lives. It never reads the journal, and judges starts, offers and
+// refusals by what really happened.
+//
+// Two checks instead hold the library to its own next choice: whether a finished download is called
+// a last resort, and whether an erase leaves something to start.
 
 import /pump { begin_download, cancel_download, choose_boot, finish_download, report_health }
+import ./boot { Choice }
 import ./download { Firmware }
 import ./flash { Flash }
 import ./health { Health }
@@ -12,10 +16,19 @@ import ./state { Slot }
 // With so few images, the slots often hold the same one, and there's room to remember each failure.
 type Image = Int where 0 <= it <= 2
 
+// These are more than the pump can remember.
+type Release = Int where 0 <= it <= 5
+
 // A run of boots is up to six, so that tries do run out.
 type Boots = Int where 1 <= it <= 6
 
-type Event = crashes(Boots) | reports(Health) | download(Image) | cable(Slot, Image) | decay(Slot)
+type Event =
+  // The firmware starts and makes no report, whatever cause each boot is told.
+  | silent_boots(Boots)
+  | reporting_boot(Health)
+  | download(Image)
+  | cable(Slot, Image)
+  | decay(Slot)
 
 data Past { starts: Int = 0, is_rejected: Bool = false, was_healthy: Bool = false }
 
@@ -25,33 +38,41 @@ type Pump {
   // How often firmware may start without reporting that it's healthy.
   max_starts: Int = 5,
   flash: Flash = Flash(),
-  slots: [Int?; 2] = [0, 0],
+  slots: [Release?; 2] = [0, 0],
   // Whether the image in each slot has reported from there that it's healthy.
   is_proven: [Bool; 2] = [false, false],
-  pasts: [Past; 3] = [Past {}; 3],
+  pasts: [Past; 6] = [Past {}; 6],
   running: Slot? = none,
-  unfinished: (Slot, Image)? = none,
+  unfinished: (Slot, Release)? = none,
 }
 
-fn check(image: Int?) -> Check {
+fn check(image: Release?) -> Check {
   if image is some(id) { :intact(u64(id)) } else { :damaged }
 }
 
+fn firmware(image: Release) -> Firmware { Firmware { image: u64(image), size: 9000 } }
+
 fn Pump.checks(self) -> Checks { Checks { a: check(@slots[0]), b: check(@slots[1]) } }
 
-fn Pump.put(edit self, slot: Slot, image: Image?) {
+fn Pump.next_choice(self) -> Choice { choose_boot(@flash.bytes, @checks(), :other).choice }
+
+fn Pump.put(edit self, slot: Slot, image: Release?) {
   @slots[Int(slot)] = image
   @is_proven[Int(slot)] = false
 
   // The journal may forget an image that has gone from both slots, unless it failed.
-  for id in 0..=2 {
+  for id in 0..@pasts.size {
     if @slots[0] != id and @slots[1] != id and not @pasts[id].has_failed(@max_starts) {
-      @pasts[id] = Past { was_healthy: @pasts[id].was_healthy }
+      @forget(id)
     }
   }
 }
 
-fn Pump.boot(edit self, verdict: Health?, cause: Cause = :other) {
+fn Pump.forget(edit self, image: Release) {
+  @pasts[image] = Past { was_healthy: @pasts[image].was_healthy }
+}
+
+fn Pump.boot(edit self, cause: Cause = :other) {
   decision = choose_boot(@flash.bytes, @checks(), cause)
   @flash.apply(decision.write)
   @running = decision.choice.slot
@@ -62,11 +83,16 @@ fn Pump.boot(edit self, verdict: Health?, cause: Cause = :other) {
   edit past = @pasts[image]
   past.starts += 1
   expect past.was_healthy or (past.starts <= @max_starts and not past.is_rejected)
+}
 
-  health = verdict else return
+// Has the firmware that has just started, if any, make its report. Returns whether it's accepted.
+fn Pump.report(edit self, health: Health) -> Bool {
+  slot = @running else return false
+  image = @slots[Int(slot)] else panic("a damaged image is running")
+  edit past = @pasts[image]
   outcome = report_health(@flash.bytes, slot, u64(image), health) catch _ {
     expect past.was_healthy and health == :unhealthy
-    return
+    return false
   }
 
   @flash.apply(outcome.write)
@@ -76,12 +102,13 @@ fn Pump.boot(edit self, verdict: Health?, cause: Cause = :other) {
   } else {
     past.is_rejected = true
   }
+
+  true
 }
 
 // Returns the slot that's offered, unless the download is refused.
-fn Pump.begin(edit self, image: Image) -> Slot? {
-  firmware = Firmware { image: u64(image), size: 9000 }
-  offer = begin_download(@flash.bytes, @checks(), @running, firmware) catch _ { return none }
+fn Pump.begin(edit self, image: Release) -> Slot? {
+  offer = begin_download(@flash.bytes, @checks(), @running, firmware(image)) catch _ { return none }
   @flash.apply(offer.write)
   expect offer.slot != @running
   expect @pasts[image].was_healthy or not @pasts[image].has_failed(@max_starts)
@@ -94,25 +121,30 @@ fn Pump.begin(edit self, image: Image) -> Slot? {
   offer.slot
 }
 
-fn Pump.download(edit self, image: Image) {
-  slot = @begin(image) else return
+// Returns the slot that the image went into, unless it's refused.
+fn Pump.download(edit self, image: Release) -> Slot? {
+  slot = try @begin(image)
   @put(slot, image)
   outcome = finish_download(@flash.bytes, @checks(), u64(image))
   @flash.apply(outcome.write)
   @unfinished = none
 
-  next = choose_boot(@flash.bytes, @checks(), :other).choice
+  next = @next_choice()
   is_last_resort =
     @pasts[image].was_healthy and (next.slot != slot or next.reason == :only_unstable)
 
   expect outcome.reason == if is_last_resort { :download_unstable } else { :download_ready }
+  slot
 }
 
 fn Pump.undergo(edit self, event: Event, cause: Cause) {
   match event {
-    :crashes(boots) => for _ in 0..boots { @boot(none, cause) }
-    :reports(health) => @boot(health, cause)
-    :download(image) => @download(image)
+    :silent_boots(boots) => for _ in 0..boots { @boot(cause) }
+    :reporting_boot(health) => {
+      @boot(cause)
+      _ = @report(health)
+    }
+    :download(image) => _ = @download(image)
     :cable(slot, image) => @put(slot, image)
     :decay(slot) => @put(slot, none)
   }
@@ -133,7 +165,7 @@ test "whatever the causes, failing firmware gets 25 starts at most, and proven f
   var pump = Pump { max_starts: 25 }
   for (event, cause, brownouts) in events {
     pump.undergo(event, cause)
-    for _ in 0..brownouts { pump.boot(none, :power_loss) }
+    for _ in 0..brownouts { pump.boot(:power_loss) }
   }
 }
 
@@ -168,13 +200,9 @@ fn Pump.cancel(edit self, image: Image) {
 
   expect cancelled.erase == slot and not is_off_limits
   expect not @is_proven[Int(slot)] or (kept is some(id) and @pasts[id].was_healthy)
-  could_start = @can_start()
+  could_start = @next_choice().slot is not none
   @put(slot, none)
-  expect @can_start() == could_start
-}
-
-fn Pump.can_start(self) -> Bool {
-  choose_boot(@flash.bytes, @checks(), :other).choice.slot is not none
+  expect (@next_choice().slot is not none) == could_start
 }
 
 // A download that's left unfinished, and is cancelled later.
@@ -190,9 +218,10 @@ test "cancels erase only what was pulled, keep proven firmware, and give no more
   recalls: List<Recall>,
 ) {
   var pump = Pump {}
-  pump.boot(:healthy)
-  pump.download(1)
-  pump.boot(:healthy)
+  for event in [Event.reporting_boot(:healthy), :download(1), :reporting_boot(:healthy)] {
+    pump.undergo(event, :other)
+  }
+
   for recall in recalls {
     pump.undergo(recall.before, :other)
     pump.leave_unfinished(recall.image, recall.arrived)
@@ -202,59 +231,49 @@ test "cancels erase only what was pulled, keep proven firmware, and give no more
   }
 }
 
-// These are more than the pump can remember.
-type Release = Int where 0 <= it <= 5
-
 // Downloads a release into `slot`, and boots until its trial is over.
-fn Pump.try_release(edit self, slot: Slot, firmware: Firmware, verdict: Health?) {
-  @flash.apply(begin_download(@flash.bytes, @checks(), slot.other(), firmware).write)
-  @slots[Int(slot)] = Int(firmware.image)
-  outcome = finish_download(@flash.bytes, @checks(), firmware.image)
-  @flash.apply(outcome.write)
-
+fn Pump.try_release(edit self, slot: Slot, release: Release, verdict: Health?) {
+  expect @download(release) == slot
   for _ in 0..if verdict is none { 5 } else { 1 } {
-    decision = choose_boot(@flash.bytes, @checks(), :other)
-    @flash.apply(decision.write)
-    expect decision.choice.slot == slot
+    @boot()
+    expect @running == slot
   }
 
-  health = verdict else return
-  report = report_health(@flash.bytes, slot, firmware.image, health)
-  @flash.apply(report.write)
+  if verdict is some(health) { expect @report(health) }
 }
 
 test "just the failed release in the spare slot and the two before it are refused" (
   offers: List<(Release, Health?)>,
 ) {
   var pump = Pump { slots: [0, none] }
-  pump.boot(:healthy)
+  pump.undergo(:reporting_boot(:healthy), :other)
 
-  var running = Slot.a, has_spare_failed = false, remembered = List<Int>()
+  var proven = Slot.a, has_spare_failed = false, remembered = List<Release>()
   for (release, drawn) in offers {
-    spare = running.other()
-    firmware = Firmware { image: u64(release), size: 9000 }
+    pump.running = proven
+    spare = proven.other()
     is_in_spare = pump.slots[Int(spare)] == release
     if remembered.has(release) or (has_spare_failed and is_in_spare) {
       expect begin_download(
         pump.flash.bytes,
         pump.checks(),
-        running,
-        firmware,
+        proven,
+        firmware(release),
       ) fails :image_abandoned
       continue
     }
 
     if has_spare_failed
         and pump.slots[Int(spare)] is some(failed)
-        and pump.slots[Int(running)] != failed {
+        and pump.slots[Int(proven)] != failed {
       remembered.push(failed)
-      if remembered.size > 2 { remembered.remove(0) }
+      if remembered.size > 2 { pump.forget(remembered.remove(0)) }
     }
 
     // A release that's in the spare slot and hasn't failed is proven there.
     verdict: Health? = if is_in_spare { :healthy } else { drawn }
-    pump.try_release(spare, firmware, verdict)
+    pump.try_release(spare, release, verdict)
     has_spare_failed = verdict != :healthy
-    if verdict == :healthy { running = spare }
+    if verdict == :healthy { proven = spare }
   }
 }
