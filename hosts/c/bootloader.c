@@ -15,18 +15,23 @@ static bool save(const pump_Write *write) {
   return memcmp(board_flash() + write->offset, write->bytes.data, pump_record_size) == 0;
 }
 
+// Returns whether the record is saved, and logs it if it isn't.
+static bool save_or_log(const pump_Write *write) {
+  if (save(write)) return true;
+  board_log(pump_Reason_explain(pump_Reason_journal_failed));
+  return false;
+}
+
+// Returns whether the call was refused, and logs why if it was.
+static bool is_refused(bool has_failed, const pump_Refusal *refusal) {
+  if (has_failed) board_log(pump_Refusal_explain(*refusal));
+  return has_failed;
+}
+
 // Returns whether a report was accepted and has taken effect.
 static bool carry_out(pump_OutcomeOrRefusal answer) {
-  if (answer.kind == pump_OutcomeOrRefusal_failed) {
-    board_log(pump_Refusal_explain(answer.failed));
-    return false;
-  }
-
-  if (answer.ok.write.is_some && !save(&answer.ok.write.value)) {
-    board_log(pump_Reason_explain(pump_Reason_journal_failed));
-    return false;
-  }
-
+  if (is_refused(answer.kind == pump_OutcomeOrRefusal_failed, &answer.failed)) return false;
+  if (answer.ok.write.is_some && !save_or_log(&answer.ok.write.value)) return false;
   board_log(pump_Reason_explain(answer.ok.reason));
   return true;
 }
@@ -34,11 +39,11 @@ static bool carry_out(pump_OutcomeOrRefusal answer) {
 pump_SlotOrNone bootloader_choose(pump_Cause cause) {
   pump_Checks checks = check_slots();
   pump_BootOrRefusal answer = pump_choose_boot(journal(), &checks, &cause);
-  if (answer.kind == pump_BootOrRefusal_failed) {
-    board_log(pump_Refusal_explain(answer.failed));
+  if (is_refused(answer.kind == pump_BootOrRefusal_failed, &answer.failed)) {
     return (pump_SlotOrNone){.is_some = false};
   }
 
+  // If the record isn't saved, the reason in `if_write_fails` says so.
   bool is_saved = !answer.ok.write.is_some || save(&answer.ok.write.value);
   pump_Choice choice = is_saved ? answer.ok.choice : answer.ok.if_write_fails;
   board_log(pump_Reason_explain(choice.reason));
@@ -78,15 +83,8 @@ UpdateResult bootloader_update(pump_SlotOrNone running, pump_Firmware firmware) 
 
   pump_Checks checks = check_slots();
   pump_OfferOrRefusal offer = pump_begin_download(journal(), &checks, running, &firmware);
-  if (offer.kind == pump_OfferOrRefusal_failed) {
-    board_log(pump_Refusal_explain(offer.failed));
-    return UPDATE_REFUSED;
-  }
-
-  if (!save(&offer.ok.write)) {
-    board_log(pump_Reason_explain(pump_Reason_journal_failed));
-    return UPDATE_FAILED;
-  }
+  if (is_refused(offer.kind == pump_OfferOrRefusal_failed, &offer.failed)) return UPDATE_REFUSED;
+  if (!save_or_log(&offer.ok.write)) return UPDATE_FAILED;
 
   board_log(pump_Reason_explain(offer.ok.reason));
   if (!fetch_rest(&offer.ok, firmware)) return UPDATE_FAILED;
@@ -107,17 +105,10 @@ static void erase_slot(pump_Slot slot) {
 bool bootloader_cancel(pump_SlotOrNone running, uint64_t image) {
   pump_Checks checks = check_slots();
   pump_CancellationOrRefusal answer = pump_cancel_download(journal(), &checks, running, image);
-  if (answer.kind == pump_CancellationOrRefusal_failed) {
-    board_log(pump_Refusal_explain(answer.failed));
-    return false;
-  }
+  if (is_refused(answer.kind == pump_CancellationOrRefusal_failed, &answer.failed)) return false;
 
   // The record comes first, or a cut could leave a download that resumes after erased bytes.
-  if (!save(&answer.ok.write)) {
-    board_log(pump_Reason_explain(pump_Reason_journal_failed));
-    return false;
-  }
-
+  if (!save_or_log(&answer.ok.write)) return false;
   if (answer.ok.erase.is_some) erase_slot(answer.ok.erase.value);
   board_log(pump_Reason_explain(answer.ok.reason));
   return true;
