@@ -71,7 +71,7 @@ void board_log(pump_Str line) {
   board.lines++;
 }
 
-// ---- The tests ----
+// ---- Helpers ----
 
 enum { SLOT_SECTORS = SLOT_SIZE / SECTOR_SIZE };
 
@@ -91,6 +91,20 @@ static bool starts_after(pump_Cause cause, pump_Slot slot) {
 
 static bool starts(pump_Slot slot) { return starts_after(requested, slot); }
 
+static bool last_logged(pump_Reason reason) {
+  pump_Str text = pump_Reason_explain(reason);
+  return strlen(board.last_line) == text.size && memcmp(board.last_line, text.data, text.size) == 0;
+}
+
+static bool is_filled_with(pump_Slot slot, uint8_t byte) {
+  const uint8_t *bytes = board.flash + slot_address(slot);
+  return bytes[0] == byte && memcmp(bytes, bytes + 1, SLOT_SIZE - 1) == 0;
+}
+
+static void damage(pump_Slot slot) { board.flash[slot_address(slot) + 40] ^= 1; }
+
+static void spoil_next_record(void) { board.bad_record = board.records + 1; }
+
 // OLD is proven in A, and B is blank.
 static void new_pump(void) {
   memset(&board, 0, sizeof board);
@@ -100,6 +114,30 @@ static void new_pump(void) {
   board.changes = board.records = 0;
 }
 
+// NEW has had its first start in B, and hasn't reported.
+static void begin_a_trial(void) {
+  new_pump();
+  EXPECT(bootloader_update(in_a, new_firmware) == UPDATE_READY && starts(pump_Slot_b));
+}
+
+// NEW is proven in B, and has crashed twice.
+static void crash_twice(void) {
+  begin_a_trial();
+  EXPECT(!bootloader_report_steady(pump_Slot_b, NEW));
+  EXPECT(bootloader_report(pump_Slot_b, NEW, pump_Health_healthy));
+  EXPECT(starts_after(crash_in_b, pump_Slot_b) && starts_after(crash_in_b, pump_Slot_b));
+}
+
+// Leaves a download of NEW with this many sectors on record, by spoiling the record after them.
+static void interrupt_an_update(int sectors) {
+  new_pump();
+  board.bad_record = sectors + 2;
+  EXPECT(bootloader_update(in_a, new_firmware) == UPDATE_FAILED);
+  board.changes = board.slot_changes = board.lines = 0;
+}
+
+// ---- The tests ----
+
 static void firmware_that_fills_its_slot_is_installed(void) {
   new_pump();
   EXPECT(bootloader_update(in_a, new_firmware) == UPDATE_READY);
@@ -108,7 +146,7 @@ static void firmware_that_fills_its_slot_is_installed(void) {
 
 // From A, it would run on into the proven firmware in B.
 static void firmware_that_is_too_large_changes_nothing(uint32_t size) {
-  firmware_that_fills_its_slot_is_installed();
+  begin_a_trial();
   EXPECT(bootloader_report(pump_Slot_b, NEW, pump_Health_healthy));
   board.changes = board.lines = 0;
   EXPECT(bootloader_update(in_b, (pump_Firmware){.image = 3, .size = size}) == UPDATE_REFUSED);
@@ -117,7 +155,7 @@ static void firmware_that_is_too_large_changes_nothing(uint32_t size) {
 }
 
 static void a_refusal_changes_nothing(void) {
-  firmware_that_fills_its_slot_is_installed();
+  begin_a_trial();
   board.changes = 0;
   EXPECT(bootloader_update(in_b, (pump_Firmware){.image = 3, .size = 1}) == UPDATE_REFUSED);
   EXPECT(!bootloader_report(pump_Slot_b, 3, pump_Health_healthy));
@@ -142,11 +180,6 @@ static void an_update_stops_at_a_bad_record(int record) {
   EXPECT(bootloader_update(in_a, new_firmware) == UPDATE_READY);
 }
 
-static bool last_logged(pump_Reason reason) {
-  pump_Str text = pump_Reason_explain(reason);
-  return strlen(board.last_line) == text.size && memcmp(board.last_line, text.data, text.size) == 0;
-}
-
 // However an update ends, the last line that it logs says how.
 static void an_update_never_ends_in_silence(uint32_t size, pump_SlotOrNone running, int record) {
   new_pump();
@@ -163,15 +196,15 @@ static void an_update_never_ends_in_silence(uint32_t size, pump_SlotOrNone runni
 static void a_try_that_does_not_read_back_is_not_made(int byte) {
   new_pump();
   EXPECT(bootloader_update(in_a, new_firmware) == UPDATE_READY);
-  board.bad_record = board.records + 1;
+  spoil_next_record();
   board.bad_byte = byte;
   EXPECT(starts(pump_Slot_a));
   EXPECT(starts(pump_Slot_b));
 }
 
 static void a_report_that_does_not_read_back_is_not_on_record(void) {
-  firmware_that_fills_its_slot_is_installed();
-  board.bad_record = board.records + 1;
+  begin_a_trial();
+  spoil_next_record();
   EXPECT(!bootloader_report(pump_Slot_b, NEW, pump_Health_healthy));
   EXPECT(bootloader_report(pump_Slot_b, NEW, pump_Health_healthy));
 }
@@ -183,7 +216,7 @@ static void the_bootloader_repairs_proven_firmware_whose_copy_failed(void) {
   EXPECT(starts(pump_Slot_b) && bootloader_report(pump_Slot_b, OLD, pump_Health_unhealthy));
   EXPECT(bootloader_update(in_bootloader, old_firmware) == UPDATE_REFUSED);
 
-  board.flash[slot_address(pump_Slot_a) + 40] ^= 1;
+  damage(pump_Slot_a);
   EXPECT(!bootloader_choose(requested).is_some);
   EXPECT(bootloader_update(in_bootloader, old_firmware) == UPDATE_READY);
   board.changes = 0;
@@ -191,28 +224,20 @@ static void the_bootloader_repairs_proven_firmware_whose_copy_failed(void) {
 }
 
 static void power_losses_give_twenty_tries_back(void) {
-  firmware_that_fills_its_slot_is_installed();
+  begin_a_trial();
   for (int start = 2; start <= 25; start++) EXPECT(starts_after(power_loss, pump_Slot_b));
   EXPECT(starts_after(power_loss, pump_Slot_a));
 }
 
-// NEW is proven in B, and has crashed twice.
-static void crash_twice(void) {
-  firmware_that_fills_its_slot_is_installed();
-  EXPECT(!bootloader_report_steady(pump_Slot_b, NEW));
-  EXPECT(bootloader_report(pump_Slot_b, NEW, pump_Health_healthy));
-  EXPECT(starts_after(crash_in_b, pump_Slot_b) && starts_after(crash_in_b, pump_Slot_b));
-}
-
 static void a_third_crash_counts_even_if_it_does_not_read_back(void) {
   crash_twice();
-  board.bad_record = board.records + 1;
+  spoil_next_record();
   EXPECT(starts_after(crash_in_b, pump_Slot_a) && last_logged(pump_Reason_journal_failed));
 }
 
 static void a_steady_report_only_counts_if_it_reads_back(bool reads_back) {
   crash_twice();
-  if (!reads_back) board.bad_record = board.records + 1;
+  if (!reads_back) spoil_next_record();
   EXPECT(bootloader_report_steady(pump_Slot_b, NEW) == reads_back);
   EXPECT(last_logged(reads_back ? pump_Reason_steady : pump_Reason_journal_failed));
   EXPECT(starts_after(crash_in_b, reads_back ? pump_Slot_b : pump_Slot_a));
@@ -221,23 +246,10 @@ static void a_steady_report_only_counts_if_it_reads_back(bool reads_back) {
 static void a_download_of_a_last_resort_has_not_failed(void) {
   crash_twice();
   EXPECT(starts_after(crash_in_b, pump_Slot_a));
-  board.flash[slot_address(pump_Slot_b) + 40] ^= 1;
+  damage(pump_Slot_b);
   EXPECT(bootloader_update(in_a, new_firmware) == UPDATE_READY);
   EXPECT(last_logged(pump_Reason_download_unstable));
   EXPECT(starts(pump_Slot_a) && last_logged(pump_Reason_newer_unstable));
-}
-
-// Leaves a download of NEW with this many sectors on record, by spoiling the record after them.
-static void interrupt_an_update(int sectors) {
-  new_pump();
-  board.bad_record = sectors + 2;
-  EXPECT(bootloader_update(in_a, new_firmware) == UPDATE_FAILED);
-  board.changes = board.slot_changes = board.lines = 0;
-}
-
-static bool is_filled_with(pump_Slot slot, uint8_t byte) {
-  const uint8_t *bytes = board.flash + slot_address(slot);
-  return bytes[0] == byte && memcmp(bytes, bytes + 1, SLOT_SIZE - 1) == 0;
 }
 
 static void a_cancel_erases_the_whole_slot(int sectors, pump_SlotOrNone running) {
@@ -258,7 +270,7 @@ static void a_refused_cancel_changes_nothing(void) {
 
 static void a_cancel_that_names_no_slot_erases_none(void) {
   interrupt_an_update(SLOT_SECTORS);
-  board.flash[slot_address(pump_Slot_a) + 40] ^= 1;
+  damage(pump_Slot_a);
   EXPECT(starts(pump_Slot_b));
   EXPECT(bootloader_cancel(in_b, NEW) && last_logged(pump_Reason_download_cancelled));
   EXPECT(board.slot_changes == 0);
@@ -267,7 +279,7 @@ static void a_cancel_that_names_no_slot_erases_none(void) {
 
 static void a_cancel_keeps_all_that_the_pump_could_start(void) {
   interrupt_an_update(SLOT_SECTORS);
-  board.flash[slot_address(pump_Slot_a) + 40] ^= 1;
+  damage(pump_Slot_a);
   EXPECT(bootloader_cancel(in_bootloader, NEW) && last_logged(pump_Reason_download_cancelled));
   EXPECT(board.slot_changes == 0);
   EXPECT(starts(pump_Slot_b) && last_logged(pump_Reason_unknown_image));
@@ -291,7 +303,7 @@ static void the_chosen_slot_is_intact_at_the_jump(void) {
 
 static void a_cancel_that_does_not_read_back_erases_nothing(int byte) {
   interrupt_an_update(1);
-  board.bad_record = board.records + 1;
+  spoil_next_record();
   board.bad_byte = byte;
   EXPECT(!bootloader_cancel(in_a, NEW) && board.slot_changes == 0);
   EXPECT(board.lines == 1 && last_logged(pump_Reason_journal_failed));
