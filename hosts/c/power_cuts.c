@@ -164,7 +164,7 @@ static void try_every_cut(int cuts, void (*check_ending)(void)) {
       Version running;
       world = start;
       world.random += endings;
-      if (sim_run((Cut){write, tear}, &running)) return;  // There are no more writes to cut.
+      if (sim_run((Cut){.write = write, .tear = tear}, &running)) return;  // There are no more writes to cut.
       try_every_cut(cuts - 1, check_ending);
     }
   }
@@ -205,7 +205,7 @@ static void survives_a_storm(void) {
   Version running;
   for (int cut = 0; cut < 60; cut++) {
     int write = 1 + sim_random_below(1 + sim_random_below(8));
-    sim_run((Cut){write, sim_random_below(TEAR_COUNT)}, &running);
+    sim_run((Cut){.write = write, .tear = sim_random_below(TEAR_COUNT)}, &running);
   }
 
   running = run_to_the_end();

@@ -14,7 +14,6 @@ static const char *const names[VERSION_COUNT] = {
 
 static Cut planned_cut;
 static int writes;
-static int records_before_cut;  // This is 0 outside `sim_fetch_part`.
 static jmp_buf power_failure;
 
 #define SAY(...) (sim_prints ? (void)printf(__VA_ARGS__) : (void)0)
@@ -79,9 +78,9 @@ static Version version_in(pump_Slot slot) {
 
 static pump_SlotOrNone running_slot;
 static pump_Cause cause;  // What the next boot is told.
-static bool is_choosing;
-static bool is_reporting_steady;
-static bool is_cancelling;
+
+// The bootloader's call that's under way, for those whose writes the rules have to know about.
+static enum { OTHER_WORK, CHOOSING, REPORTING_STEADY, CANCELLING } call;
 
 static bool is_in_a_slot(Version version) {
   return version_in(pump_Slot_a) == version || version_in(pump_Slot_b) == version;
@@ -132,7 +131,7 @@ static void judge_overwrite(pump_Slot slot) {
          "the only proven firmware is never overwritten");
   expect(!is_stable(version_in(slot)) || is_stable(version_in(!slot)),
          "nor is the only one that doesn't keep crashing");
-  if (is_cancelling) {
+  if (call == CANCELLING) {
     expect(world.history.has_cancelled, "a cancel erases nothing until it's on record");
     expect(version_in(slot) == NO_FIRMWARE || version_in(slot) == world.pulled,
            "a cancel erases no other image");
@@ -179,7 +178,27 @@ static void note_report(Version version, pump_Health health) {
   }
 }
 
+// The power has failed just as a record was whole, so the call took effect but will never return.
+static void note_cut_call(void) {
+  switch (call) {
+    case CHOOSING:
+      world.history.lost_tries++;
+      note_boot();
+      break;
+    case REPORTING_STEADY: note_steady(); break;
+    case CANCELLING: note_cancel(); break;
+    case OTHER_WORK: break;
+  }
+}
+
 // ---- The board ----
+
+// Every run of the pump begins with this, and then sets `power_failure`.
+static void plan(Cut cut) {
+  planned_cut = cut;
+  writes = 0;
+  call = OTHER_WORK;
+}
 
 static void tear(uint8_t *flash, const uint8_t *wanted, size_t size) {
   size_t last_change = size - 1;
@@ -203,16 +222,11 @@ static bool is_dead(size_t address) { return world.is_journal_dead && address < 
 
 static void change_flash(size_t address, const uint8_t *wanted, size_t size) {
   if (address >= JOURNAL_SIZE) judge_overwrite((address - JOURNAL_SIZE) / SLOT_SIZE);
-  if (++writes == planned_cut.write) {
+  bool is_record = size == pump_record_size;
+  bool is_counted = is_record || !planned_cut.counts_only_records;
+  if (is_counted && ++writes == planned_cut.write) {
     if (!is_dead(address)) tear(world.flash + address, wanted, size);
-    bool is_whole_record = size == pump_record_size && planned_cut.tear == ALL_BITS;
-    if (is_whole_record && is_reporting_steady) note_steady();
-    if (is_whole_record && is_cancelling) note_cancel();
-    if (is_whole_record && is_choosing) {
-      world.history.lost_tries++;
-      note_boot();
-    }
-
+    if (is_record && planned_cut.tear == ALL_BITS) note_cut_call();
     SAY("* The power fails while %s is written.\n",
         address < JOURNAL_SIZE ? "the journal" : "a slot");
     longjmp(power_failure, 1);
@@ -238,9 +252,7 @@ void board_program(size_t address, const uint8_t *bytes, size_t size) {
   }
 
   change_flash(address, bytes, size);
-  if (address >= JOURNAL_SIZE || is_dead(address)) return;
-  if (is_cancelling) note_cancel();
-  if (records_before_cut > 0 && --records_before_cut == 0) longjmp(power_failure, 1);
+  if (call == CANCELLING && address < JOURNAL_SIZE && !is_dead(address)) note_cancel();
 }
 
 pump_Check board_check(pump_Slot slot) {
@@ -314,9 +326,9 @@ static bool start_up(Version version) {
 // Runs firmware for a while. Returns whether it's still running.
 static bool keep_pumping(Version version) {
   if (version != RELAPSES) {
-    is_reporting_steady = true;
+    call = REPORTING_STEADY;
     if (bootloader_report_steady(running_slot.value, id_of(version))) note_steady();
-    is_reporting_steady = false;
+    call = OTHER_WORK;
     if (!suffers(version, &world.glitches)) return true;
   }
 
@@ -333,25 +345,25 @@ static bool update(void) {
 }
 
 void sim_fetch_part(int sectors) {
-  planned_cut = NO_CUT;
-  records_before_cut = 1 + sectors;  // The first is the offer's.
+  // The first record is the offer's.
+  plan((Cut){.write = 1 + sectors, .tear = ALL_BITS, .counts_only_records = true});
   if (setjmp(power_failure)) return;
   update();
   expect(false, "the download gets that far");
 }
 
 static void cancel(void) {
-  is_cancelling = true;
+  call = CANCELLING;
   bootloader_cancel(running_slot, id_of(world.pulled));
-  is_cancelling = false;
+  call = OTHER_WORK;
 }
 
 // Boots once, and runs whatever was chosen. Returns whether the pump then restarts.
 static bool boot_and_run(Version *running) {
   SAY("  The pump boots.\n");
-  is_choosing = true;
+  call = CHOOSING;
   pump_SlotOrNone slot = running_slot = bootloader_choose(cause);
-  is_choosing = false;
+  call = OTHER_WORK;
   judge_boot(slot);
   note_boot();
   *running = slot.is_some ? version_in(slot.value) : NO_FIRMWARE;
@@ -366,9 +378,7 @@ static bool boot_and_run(Version *running) {
 }
 
 bool sim_run(Cut cut, Version *running) {
-  planned_cut = cut;
-  writes = 0;
-  is_reporting_steady = is_cancelling = false;
+  plan(cut);
   restart_by(pump_Cause_power_loss);
   if (setjmp(power_failure)) return false;
   for (int boots = 1; boot_and_run(running); boots++) {

@@ -26,6 +26,7 @@ typedef enum { NO_BITS, FIRST_HALF, RANDOM_BITS, ALL_BUT_ONE_BIT, ALL_BITS, TEAR
 typedef struct {
   int write;
   Tear tear;
+  bool counts_only_records;  // Whether erases and the slots' writes are left out of that count.
 } Cut;
 
 #define NO_CUT ((Cut){.write = 0})
