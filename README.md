@@ -6,17 +6,107 @@ C keeps the flash and the jump to the firmware. The library gets the journal's b
 checking each image and why the pump restarted. It returns a record to write, a slot, and a reason that
 a technician can read.
 
-## Try it
+## An example
+This program is [hosts/c/example.c](hosts/c/example.c). It boots a new pump, proves its first firmware
+and updates it.
 
-    stet release pump.stet --lib c --freestanding -o dist/c
-    cc -O2 -iquote dist/c hosts/c/demo.c hosts/c/bootloader.c hosts/c/simulator.c \
-      dist/c/pump_rt.c dist/c/libpump.a -o dist/demo
-    dist/demo
+```c
+// Updates a pump from v1 to v2. The journal is an array, and the slots are only their checks.
+#include <stdio.h>
+#include <stdlib.h>
+#include <string.h>
 
-That prints [the log of a simulated pump](hosts/c/demo.txt). `test/hosts.sh` also runs the power-cut
-simulator. The library is about 30 KB, needs no heap, and its own frames take under 1 KB of stack,
-though the header advises leaving 72 KB if you can. Stet only builds for 64-bit processors, so it
-can't run on a 32-bit microcontroller yet.
+#include "pump.h"
+
+enum { SECTOR_SIZE = 256, V1 = 1, V2 = 2 };
+
+static uint8_t flash[2 * SECTOR_SIZE];
+static const pump_Bytes journal = {flash, sizeof flash};
+static pump_Checks checks = {.a = {.kind = pump_Check_intact, .intact = V1},
+                             .b = {.kind = pump_Check_damaged}};
+
+static void say(pump_Str line) { printf("%.*s\n", (int)line.size, line.data); }
+
+static _Noreturn void give_up(pump_Str why) {
+  say(why);
+  exit(1);
+}
+
+// A record only counts once it reads back.
+static bool save(const pump_Write *write) {
+  if (write->erase_first) memset(flash + write->offset, 0xff, SECTOR_SIZE);
+  memcpy(flash + write->offset, write->bytes.data, pump_record_size);
+  return memcmp(flash + write->offset, write->bytes.data, pump_record_size) == 0;
+}
+
+static void carry_out(pump_OutcomeOrRefusal answer) {
+  if (answer.kind == pump_OutcomeOrRefusal_failed) give_up(pump_Refusal_explain(answer.failed));
+  if (answer.ok.write.is_some && !save(&answer.ok.write.value)) exit(1);
+  say(pump_Reason_explain(answer.ok.reason));
+}
+
+static pump_SlotOrNone boot(pump_Cause cause) {
+  pump_BootOrRefusal answer = pump_choose_boot(journal, &checks, &cause);
+  if (answer.kind == pump_BootOrRefusal_failed) give_up(pump_Refusal_explain(answer.failed));
+  bool is_saved = !answer.ok.write.is_some || save(&answer.ok.write.value);
+  pump_Choice choice = is_saved ? answer.ok.choice : answer.ok.if_write_fails;
+  if (!choice.slot.is_some) give_up(pump_Reason_explain(choice.reason));
+  printf("Slot %c starts. ", "AB"[choice.slot.value]);
+  say(pump_Reason_explain(choice.reason));
+  return choice.slot;
+}
+
+static void update(pump_SlotOrNone running, pump_Firmware firmware) {
+  pump_OfferOrRefusal offer = pump_begin_download(journal, &checks, running, &firmware);
+  if (offer.kind == pump_OfferOrRefusal_failed) give_up(pump_Refusal_explain(offer.failed));
+  if (!save(&offer.ok.write)) exit(1);
+  say(pump_Reason_explain(offer.ok.reason));
+
+  // A real pump writes the image to the slot from byte offer.ok.resume_at, and checks it afresh.
+  carry_out(pump_report_progress(journal, firmware.image, firmware.size));
+  pump_Check *check = offer.ok.slot == pump_Slot_a ? &checks.a : &checks.b;
+  *check = (pump_Check){.kind = pump_Check_intact, .intact = firmware.image};
+  carry_out(pump_finish_download(journal, &checks, firmware.image));
+}
+
+int main(void) {
+  memset(flash, 0xff, sizeof flash);
+  pump_SlotOrNone running = boot((pump_Cause){.kind = pump_Cause_power_loss});
+  carry_out(pump_report_health(journal, running.value, V1, pump_Health_healthy));
+
+  update(running, (pump_Firmware){.image = V2, .size = 1000});
+  running = boot((pump_Cause){.kind = pump_Cause_other});
+  carry_out(pump_report_health(journal, running.value, V2, pump_Health_healthy));
+}
+```
+
+Build the library and run the program with these commands, from the top of this folder.
+
+```sh
+stet build --lib c --freestanding pump.stet -o dist/c
+cc -O2 -iquote dist/c hosts/c/example.c dist/c/pump_rt.c dist/c/libpump.a -o dist/example
+dist/example
+```
+
+It prints this.
+
+```text
+Slot A starts. No known firmware is usable, so an image with no history is on trial.
+The new firmware reported that it's healthy, and is now proven.
+The download starts from its beginning.
+The download's progress is noted.
+The download is intact. Restart the pump to start it.
+Slot B starts. New firmware is on trial.
+The new firmware reported that it's healthy, and is now proven.
+```
+
+To build the library for a real pump, write `stet release` in place of `stet build`, which also proves
+and tests it. [demo.txt](hosts/c/demo.txt) is the log of a simulated pump with power cuts and bad
+releases. `test/hosts.sh` builds and runs that demo, and the other C programs.
+
+The library is about 30 KB, needs no heap, and its own frames take under 1 KB of stack, though the
+header advises leaving 72 KB if you can. Stet only builds for 64-bit processors, so it can't run on a
+32-bit microcontroller yet.
 
 ## Calling it
 Start from [hosts/c/bootloader.c](hosts/c/bootloader.c), and implement [board.h](hosts/c/board.h).

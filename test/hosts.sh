@@ -2,6 +2,11 @@
 # Builds the library for C, without a heap or a C library, and runs the programs in hosts/c.
 set -eu
 
+# Prints the block of README.md that's marked with this language.
+readme_block() {
+  sed -n "/^\`\`\`$1\$/,/^\`\`\`\$/p" README.md | sed '1d;$d'
+}
+
 stet build --lib c --freestanding pump.stet -o dist/c
 cc -O2 -ffreestanding -c dist/c/pump_rt.c -o dist/pump_rt.o
 
@@ -12,6 +17,13 @@ link() {
   cc -O2 -Wall -Wextra -Werror -iquote dist/c "hosts/c/$program.c" "$@" \
     hosts/c/bootloader.c dist/pump_rt.o dist/c/libpump.a -o "dist/$program"
 }
+
+# README.md shows the example as it is, and what it prints.
+readme_block c | diff - hosts/c/example.c
+cc -O2 -Wall -Wextra -Werror -iquote dist/c hosts/c/example.c dist/pump_rt.o dist/c/libpump.a \
+  -o dist/example
+dist/example > dist/example.txt
+readme_block text | diff - dist/example.txt
 
 link bootloader_test
 dist/bootloader_test
