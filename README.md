@@ -1,10 +1,46 @@
 # Water pump update supervisor
 
-A library for a C bootloader with two firmware slots. It follows an update through its download and
-its trial, and picks a slot that works after power cuts, damaged downloads and failed trial boots.
-C keeps the flash and the jump to the firmware. The library gets the journal's bytes, the result of
-checking each image and why the pump restarted. It returns a record to write, a slot, and a reason that
-a technician can read.
+A solar water pump far from any technician can lose power at any moment of a firmware update. This
+library keeps such a pump working. It tells a bootloader written in C which of two firmware slots to
+start and which to download into, and it goes back to the old firmware if the new one doesn't work.
+
+The library never touches the hardware. C gives it the bytes of a small journal in flash, the result of
+checking each slot's image, and why the pump restarted. It returns a record to add to the journal, a
+slot, and a reason that a technician can read.
+
+## How it works
+**Images.** Each slot, A or B, holds one image of the firmware. C checks it, and calls it either
+*intact*, with an id, or *damaged*. An empty slot counts as damaged. The *newer* slot is the one that
+last got an image. An intact image is *unknown* if the journal has no history for it, apart from having
+worked in the other slot. That's how one arrives from the factory or by a technician's cable.
+
+**Trials.** New or unknown firmware starts *on trial*, and has five *tries* in which to report that
+it's healthy. That report makes it *proven* in its slot. An unhealthy report *abandons* it at once, and
+so does the next boot once it has no try left. Firmware has *failed* if it's abandoned or out of tries,
+and a slot is *usable* if its image is intact, and either is proven there or hasn't failed. Copies of
+one image share their tries and their failure, but each has to be proven in its own slot.
+
+**Power losses.** A power loss gives back the last recorded boot's try, if that firmware hasn't
+reported. An image gets twenty back at most, so one that stays in a slot and never reports healthy is
+abandoned after 25 starts at most.
+
+**Crashes.** Proven firmware reports that it's *steady* once it has run well for a while. Three crashes
+with no steady report between them make it *unstable* in its slot. It's still proven, but it only
+starts if there's nothing better, and isn't downloaded again while it's intact.
+
+**Downloads.** A download goes into a slot that's *spare* and isn't running, and can resume after a
+restart. A slot is spare if it isn't usable, or if the other one has intact, proven firmware. But
+unstable firmware can't stand in for proven firmware that isn't unstable. Firmware that's downloaded
+again keeps its tries, and in its own slot its proof and its crashes too.
+
+**Cancels.** A cancel drops an unfinished download, and isn't a failure. The release can be downloaded
+again from its first byte. The download's slot is named to be erased if it's damaged or has the
+cancelled image, unless it's running or isn't spare.
+
+**The journal.** It knows one image for each slot, and *remembers* two more that have failed, which
+count as abandoned. Each 64-byte record holds the whole state ([layout](src/record.stet)). Records fill
+one sector, and then the other is erased and takes over, so nothing ever touches the newest. Booting
+proven firmware writes nothing, except to count a crash, or once after a try that never reported.
 
 ## An example
 This program is [hosts/c/example.c](hosts/c/example.c). It boots a new pump, proves its first firmware
@@ -109,8 +145,8 @@ header advises leaving 72 KB if you can. Stet only builds for 64-bit processors,
 32-bit microcontroller yet.
 
 ## Calling it
-Start from [hosts/c/bootloader.c](hosts/c/bootloader.c), and implement [board.h](hosts/c/board.h).
-The build's dist/c/pump.h documents each type.
+For a real pump, start from [hosts/c/bootloader.c](hosts/c/bootloader.c), and implement
+[board.h](hosts/c/board.h). The build's dist/c/pump.h documents each type.
 
 | Call | When | It returns |
 |-|-|-|
@@ -119,11 +155,13 @@ The build's dist/c/pump.h documents each type.
 | `pump_report_steady` | When proven firmware has run well for a while | A record that clears its crashes, if it has any |
 | `pump_begin_download` | Before a slot is touched, and again after a restart | The slot to overwrite, and the byte to resume at |
 | `pump_report_progress` | After each erase page of the image | A record of how far it got |
-| `pump_finish_download` | After the last byte and a fresh check | Whether the image is ready, is only a last resort, or has to be fetched again |
+| `pump_finish_download` | After the last byte and a fresh check | Whether the image is ready, is only a last resort because it's unstable, or has to be fetched again from its first byte |
 | `pump_cancel_download` | When a release is pulled before its download is finished | A record that drops the download, and the slot to erase, if any |
 | `pump_Reason_explain`, `pump_Refusal_explain` | For the log | A sentence |
 
-The rules only hold if C does its part:
+### What the caller has to do
+The rules only hold if C does its part.
+
 - **Use the same version of the supervisor in the bootloader and in every firmware on a pump.** They
   share the journal, and an older copy misreads a newer one's records without saying so. Firmware with
   a copy from before boots were told a cause has its healthy reports refused, and is abandoned though
@@ -136,18 +174,19 @@ The rules only hold if C does its part:
   jumping. If the boot's record can't be written, the chosen slot is the one in `if_write_fails`. With
   no running slot, a download or a cancel can destroy the image that's about to start. And one that's
   made before the boot is told of a third crash can take the only firmware that doesn't keep crashing.
+- **Report progress at the edges of the slot's erase pages,** since a download resumes at exactly the
+  byte that was last reported.
 - **Stop fetching before a cancel,** and then check the slots afresh. Erase all of the slot that it
   names before making the next call.
 - **Give the journal two erase sectors of NOR flash,** side by side, each a multiple of 64 bytes. They
-  can start blank. The larger they are, the safer (see [where the proofs stop](#where-the-proofs-stop)).
+  can start blank. The larger they are, the safer (see [the limits](#flash-and-the-journal)).
   Reading two full sectors of 128 KB took 0.6 ms on a desktop processor.
 - **Refuse firmware that's larger than a slot,** or it could run on into the other one.
 - **Check each whole image,** and give an intact one an id that changes with its contents, such as 8
   bytes of its hash. Pass the same id when downloading it and when reporting on it.
 - **Have that check reject firmware that's meant for another model.** An intact download with the
   wrong id isn't made ready, but it stays in its slot, and may get a trial when nothing known is usable.
-- **Reset the pump if firmware hangs,** with a watchdog. New firmware gets five starts in which to
-  report that it's healthy, not counting those that are given back, and is then abandoned.
+- **Reset the pump if firmware hangs,** with a watchdog, since only a restart uses up a try.
 - **Tell each boot its cause,** and clear the hardware's reset flags so that none is told twice. A
   brownout or a cold start is `power_loss`. A fault or the watchdog is `crash`, with the slot that was
   running, so keep that in memory that survives a reset. Anything requested or unexplained is `other`.
@@ -157,55 +196,10 @@ The rules only hold if C does its part:
   add up. Reporting once in every run is fine, since it only writes if there's a crash to clear.
 - **Boot a new pump once at the factory,** since its first firmware has a trial too.
 
-Each 64-byte record holds the whole state ([layout](src/record.stet)). Records fill one sector, and
-then the other is erased and takes over, so nothing ever touches the newest. Booting proven firmware
-writes nothing, except to count a crash, or once after a try that never reported.
-
-**A power loss gives back the last recorded boot's try,** if that firmware hasn't reported. An image
-gets twenty back at most, so one that stays in a slot and never reports healthy is abandoned after 25
-starts at most, even if it was good and the weather was bad. Its counts can start again if another
-image replaces it during its trial, and it's then put back.
-
-**Three crashes with no steady report between them make proven firmware unstable** in its slot. It then
-only starts if there's nothing better, can't overwrite proven firmware that isn't unstable, and isn't
-downloaded again while it's intact. It isn't remembered once it's replaced, so take it off the server.
-A crash only adds up once it's recorded. If a cut tears that record, the crash is lost, and if the
-journal takes no more writes, firmware with fewer than two crashes on record never gives way. Nor does
-proven firmware that drags the supply down, since a power loss isn't a crash. Until its third crash,
-firmware can still download over firmware that has never crashed.
-
-**An image that arrives by cable waits** while known firmware that isn't unstable can start, and the log
-doesn't mention it. If the journal is lost, A is tried first, even if B had the later release.
-
-**The pump remembers one image for each slot, and two more that have failed.** A third pushes out the
-oldest, which can then be downloaded and tried again, unless a slot still held it. So with one slot
-proven, three bad releases in turn are all refused, but four can go round for ever. Take a bad release
-off the server.
-
-**A cancel drops a download, and isn't a failure.** The release can be downloaded again from its first
-byte, with the tries that it had. The download's slot is named to be erased if it's damaged or has the
-cancelled image, unless it's running or couldn't be spared for a download. So a pulled release stays,
-and can still start, if the pump can't do without it. Proven firmware that can be spared is erased,
-even if no byte of its download was written. A release is out of a cancel's reach once its download is
-finished, or another has begun.
-
-**Firmware on its last try counts as failed,** for a cancel as for a download, so only being given as
-running protects it. If no running slot is given, it can be erased or overwritten, though a power loss
-before the restart would have given that try back.
-
-**If the power fails between a cancel's record and its erase, the slot keeps what it held.** The journal
-doesn't record that an erase is owed, and a second cancel is refused. So a release that had all
-arrived stays whole until a download overwrites it. If it's new to the pump, it can still get a trial
-as an unknown image. If it was already ready, on trial or proven in that slot, and was being fetched
-again, it can start at the very next boot, ahead of the older proven firmware.
-
 ## What's proved
-These hold of the library's answers for every journal, cause and result of the checks, within
-[the limits below](#where-the-proofs-stop). The claims are in [pump.stet](pump.stet) and
-[src/proofs](src/proofs), and their terms in [src/rules.stet](src/rules.stet).
-
-Firmware has *failed* if it's abandoned or out of tries. A slot is *usable* if its image is intact, and
-either is proven there or hasn't failed. The *newer* slot is the one that last got an image.
+`stet prove` shows that these hold of the library's answers for every journal, cause and result of the
+checks, up to [where the proofs stop](#where-the-proofs-stop). The claims are in [pump.stet](pump.stet)
+and [src/proofs](src/proofs), and their terms are in [src/rules.stet](src/rules.stet).
 
 **Booting**
 - An image that was checked as damaged is never chosen.
@@ -249,12 +243,12 @@ either is proven there or hasn't failed. The *newer* slot is the one that last g
 
 **Downloads**
 - The running slot is never offered. Nor is the only intact, proven firmware, or the only such firmware
-  that isn't unstable. Until some intact firmware is proven, no usable slot is offered. Any other slot
-  is *spare*.
-- A download is accepted just when there's a spare slot, its firmware isn't intact and unstable in
-  either slot, and it either hasn't failed or is proven in the spare one. So a bootloader with nothing
-  to start can always fetch firmware that's recorded as proven. A refusal to begin says "already
-  failed" just when the firmware has, and otherwise "unstable" just when it is.
+  that isn't unstable. Until some intact firmware is proven, no usable slot is offered.
+- A download is accepted just when there's a spare slot that isn't running, its firmware isn't intact
+  and unstable in either slot, and it either hasn't failed or is proven in the spare one. So a
+  bootloader with nothing to start can always fetch firmware that's recorded as proven.
+- A refusal to begin says "already failed" just when the firmware has, and otherwise "unstable" just
+  when it is.
 - If those rules allow either slot, it goes to that of an unfinished download, or else to the older.
   Between two such slots with intact, proven firmware, it takes the older, unless it's that unfinished
   download itself, with the same id and size.
@@ -288,17 +282,7 @@ either is proven there or hasn't failed. The *newer* slot is the one that last g
   that it writes what it's told to.
 - They're about which reason or refusal is given, and not the sentence that explains it.
 - They assume that the journal began blank, that a cut only leaves some of the bits unchanged, and
-  that bits then stay as they are. If the newest record decays, what it added is lost, even a try, an
-  abandonment or a proof. The pump doesn't work around records that fade after they read back, so
-  firmware whose proof was earned on its last try, and then fades, is abandoned.
-- Everything is lost if the only readable record decays. The first record is alone, and so is one
-  whose sector's other writes were all cut, along with the write that erased the other sector. That
-  takes two cuts in a row with sectors of 64 bytes, and 65 with 4 KB.
-- The pump doesn't work around worn flash. One stuck bit in the journal can stop every update, and a
-  slot whose downloads always fail is still offered. A cancel's erase isn't read back.
-- Once an image has gone from both slots, the journal can forget its proof or an unfinished trial. It
-  forgets a failure too if that's pushed out, or if the image was proven in the other slot. The image
-  then gets a new trial if it comes back, so it can have more than 25 starts in a pump's life.
+  that bits then stay as they are.
 - Trials, crashes, downloads, cancels and the order of the slots are only promised while the journal
   has a sector's worth of sequence numbers left. There are four billion, and a record uses a sector's
   worth at most.
@@ -306,24 +290,77 @@ either is proven there or hasn't failed. The *newer* slot is the one that last g
   while it stays intact in a slot follows from them, but isn't a claim itself.
 
 ## What's only tested
-- Which refusal is given, apart from "already failed" and "unstable" as a download begins, "not
-  proven", and a cancel's "not being downloaded". So are the reasons that come with `if_write_fails`,
-  a health report or a download, apart from whether a download is ready, a last resort or cancelled.
-- That the CRC catches decayed bits and rubbish in the journal, that a weakly written record doesn't
-  replace a later one, and that a sector is filled before the other is erased.
-- That older journals still open, on three that the library wrote before images were remembered,
-  before boots were told a cause, and before downloads could be cancelled.
-- Whole lives. [lives.tests](src/lives.tests) moves three images between the slots by download, cable
-  and decay, cancels their downloads, and counts the real starts. It also offers six releases in any
-  order, and checks just which are refused. [causes.tests](src/causes.tests) compares lives of power
-  losses, crashes and steady reports with a plain model.
-- The C caller. [bootloader_test.c](hosts/c/bootloader_test.c) gives it firmware that doesn't fit its
-  slot, and records that don't read back, and checks that each update and cancel logs how it ended. The
-  library doesn't know a slot's size, so only C checks that. It's also up to C to erase the whole slot
-  after a cancel, and only once the record reads back.
-- Whole updates. [power_cuts.c](hosts/c/power_cuts.c) takes seventeen stories with and without causes,
-  two of power losses, five of crashes and five of cancels. It cuts every erase and write in five ways,
-  and then every one of each recovery. It adds storms of 60 cuts, and a journal that stops taking
-  writes. It judges by what really happened, and not by the journal.
+`stet test --scripts` runs all of the tests. Those in [tests/](tests) go through the calls a subject at
+a time.
+
+- Most refusals are only tested to be the right one. The exceptions are "already failed" and "unstable"
+  as a download begins, "not proven", and a cancel's "not being downloaded".
+- So are the reasons that come with `if_write_fails`, a health report or a download, apart from whether
+  a download is ready, a last resort or cancelled.
+- Tests show that the CRC catches decayed bits and rubbish in the journal, that a weakly written record
+  doesn't replace a later one, and that a sector is filled before the other is erased.
+- Older journals still open. That's tested on three that the library wrote before images were
+  remembered, before boots were told a cause, and before downloads could be cancelled.
+- Whole lives are generated. [lives.tests](src/lives.tests) moves three images between the slots by
+  download, cable and decay, cancels their downloads, and counts the real starts. It also offers six
+  releases in any order, and checks just which are refused. [causes.tests](src/causes.tests) compares
+  lives of power losses, crashes and steady reports with a plain model.
+- The C caller is only tested. [bootloader_test.c](hosts/c/bootloader_test.c) gives it firmware that
+  doesn't fit its slot, and records that don't read back, and checks that each update and cancel logs
+  how it ended. The library doesn't know a slot's size, so only C checks that. It's also up to C to
+  erase the whole slot after a cancel, and only once the record reads back.
+- Whole updates are simulated. [power_cuts.c](hosts/c/power_cuts.c) takes seventeen stories with and
+  without causes, two of power losses, five of crashes and five of cancels. It cuts every erase and
+  write in five ways, and then every one of each recovery. It adds storms of 60 cuts, and a journal
+  that stops taking writes. It judges by what really happened, and not by the journal.
 
 Nothing has run on real flash.
+
+## Limits
+### Trials and bad releases
+- Good firmware can be abandoned if the weather is bad enough to cut all 25 of its starts.
+- Abandoned firmware isn't started, even when nothing else is left. The boot then names no slot, and
+  the bootloader has to fetch other firmware or wait for a technician.
+- Firmware on its last try counts as failed, for a cancel as for a download, so only being given as
+  running protects it. If no running slot is given, it can be erased or overwritten, though a power
+  loss before the restart would have given that try back.
+- Once an image has gone from both slots, the journal can forget its proof or an unfinished trial. It
+  forgets a failure too if that's pushed out, or if the image was proven in the other slot. The image
+  then gets a new trial if it comes back, so it can have more than 25 starts in a pump's life. Two bad
+  releases that keep replacing each other during their trials are never abandoned.
+- A third remembered failure pushes out the oldest, which can then be downloaded and tried again,
+  unless a slot still held it. So with one slot proven, three bad releases in turn are all refused, but
+  four can go round for ever. Take a bad release off the server.
+- An image that arrives by cable waits while known firmware that isn't unstable can start, and the log
+  doesn't mention it.
+
+### Crashes
+- Unstable firmware isn't remembered once it's replaced, so two such releases can go round for ever.
+  Take them off the server.
+- A crash only adds up once it's recorded. If a cut tears that record, the crash is lost, and if the
+  journal takes no more writes, firmware with fewer than two crashes on record never gives way.
+- Proven firmware that drags the supply down never gives way, since a power loss isn't a crash.
+- Until its third crash, firmware can still download over firmware that has never crashed.
+
+### Cancels
+- A pulled release stays in its slot, and can still start, if that slot is running or isn't spare. The
+  same goes once its download is finished or another has begun, since it's then out of a cancel's reach.
+- Proven firmware in a spare slot is erased if its download is cancelled, even if no byte was written.
+- If the power fails between a cancel's record and its erase, the slot keeps what it held. The journal
+  doesn't record that an erase is owed, and a second cancel is refused. So a release that had all
+  arrived stays whole until a download overwrites it. If it's new to the pump, it can still get a trial
+  as an unknown image. If it was already ready, on trial or proven in that slot, and was being fetched
+  again, it can start at the very next boot, ahead of the older proven firmware.
+
+### Flash and the journal
+- If the newest record decays, the one before it counts. What it added is lost, even a try, an
+  abandonment or a proof. The pump doesn't work around records that fade after they read back, so
+  firmware whose proof was earned on its last try, and then fades, is abandoned.
+- Everything is lost if the only readable record decays. The first record is alone, and so is one
+  whose sector's other writes were all cut, along with the write that erased the other sector. That
+  takes two cuts in a row with sectors of 64 bytes, and 65 with 4 KB.
+- If the journal is lost, both images are unknown, and A is tried first, even if B had the later
+  release. So a pump can go back a release, and its log won't say so.
+- The pump doesn't work around worn flash. One stuck bit in the journal can stop every update and
+  cancel, and a slot whose downloads always fail is still offered. A cancel's erase isn't read back.
+- After about four billion records the journal takes no more, and only proven firmware starts.
