@@ -146,6 +146,8 @@ pub proof fn an_unfinished_download_is_not_refused(
     prove not is_unstable(told, checks, firmware.image)
     prove holds_stable(state, checks, started)
     prove not is_unstable(state, checks, firmware.image)
+
+    // So the download may take its slot again.
     prove is_spare(state, checks, download.slot) and is_usable(state, download.slot, firmware.image)
   }
 }
